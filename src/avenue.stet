@@ -1,0 +1,162 @@
+// What a technician knows about an avenue, and how it's read from a file.
+import json { Json }
+import ./phases { Side }
+
+// These ranges are far wider than any real street needs. They keep the arithmetic exact.
+pub type Length = Decimal(2)
+pub type Width = Length where 1 <= it <= 1000
+pub type Distance = Length where 1 <= it <= 100_000
+pub type Pace = Length where 0.1 <= it <= 4       // Feet or metres a second.
+pub type Speed = Int where 1 <= it <= 200         // Miles or kilometres an hour.
+pub type Count = Int where 0 <= it <= 100_000     // Vehicles an hour.
+pub type Capacity = Int where 1 <= it <= 100_000  // Vehicles in an hour of green.
+pub type Lanes = Int where 1 <= it <= 20
+pub type TurnLanes = Int where 0 <= it <= 20
+pub type Minimum = Int where 0 <= it <= 600  // Seconds.
+
+pub type Name = Text
+  where not it.is_blank(), "can't be blank",
+    it.chars.all(c => c >= ' ' and not c.is_unsafe_to_print()), "can't hold control characters"
+
+// `per_speed_unit` is the feet in a mile, or the metres in a kilometre.
+pub table Units | length: Str | speed: Str | per_speed_unit: Int | usual_pace: Pace
+    | top_pace: Pace {
+  us     | "ft" | "mph"  | 5280 | 3.5  | 4
+  metric | "m"  | "km/h" | 1000 | 1.06 | 1.22
+}
+
+// These are in clockwise order.
+pub table Heading | short: Str {
+  northbound      | "NB"
+  eastbound       | "EB"
+  southbound      | "SB"
+  westbound       | "WB"
+}
+
+// Left turns either wait for a gap in the through green, go only on their own arrow, or aren't
+// made.
+pub type LeftTurn = permitted | protected | banned
+
+pub data Approach {
+  left: Count = 0,
+  through: Count,
+  right: Count = 0,
+  lanes: Lanes,  // For through traffic and right turns, and for left turns that have no lane.
+  left_lanes: TurnLanes = 0,
+  lane_capacity: Capacity = 1800,
+  left_turn: LeftTurn = :permitted,
+}
+  where left_turn != :protected or left_lanes > 0, "a protected left turn needs left_lanes",
+    left_turn != :banned or (left == 0 and left_lanes == 0),
+    "a banned left turn can't have a count or lanes"
+
+pub data Intersection {
+  name: Name,
+  distance: Distance? = none,  // From the intersection before.
+  speed: Speed? = none,        // Along that distance, if it isn't the avenue's usual speed.
+  cross_speed: Speed,
+  avenue_width: Width,
+  cross_width: Width,
+  walking_speed: Pace? = none,
+  min_walk: Minimum = 0,
+  min_yellow: Minimum = 0,
+  min_red: Minimum = 0,
+  northbound: Approach? = none,
+  eastbound: Approach? = none,
+  southbound: Approach? = none,
+  westbound: Approach? = none,
+}
+
+pub data Avenue {
+  name: Name,
+  units: Units,
+  heading: Heading,  // The way that one drives to meet the intersections in the order listed.
+  speed: Speed,
+  intersections: Intersections,
+}
+
+pub type Intersections = List<Intersection> where it.size > 0, "can't be empty"
+
+Avenue is Json
+
+pub data Invalid { message: Text }
+
+pub fn read(source: [u8]) -> Avenue {
+  avenue = json.decode_strict<Avenue>(source) catch e { fail Invalid { message: "{e}" } }
+  for index, intersection in avenue.intersections {
+    if avenue.mistake(intersection, is_first: index == 0) is some(mistake) {
+      fail Invalid { message: "{intersection.name}: {mistake}" }
+    }
+  }
+
+  avenue
+}
+
+// Checks what depends on the intersection's place in the avenue.
+fn Avenue.mistake(self, intersection: Intersection, is_first: Bool) -> Text? {
+  if is_first and (intersection.distance is not none or intersection.speed is not none) {
+    return "the first intersection takes no distance or speed, since none comes before it"
+  }
+
+  if not is_first and intersection.distance is none {
+    return "needs its distance from the intersection before"
+  }
+
+  for side in Side.all {
+    if side.is_avenue and @approach(intersection, side) is none {
+      return "needs its {@heading_of(side).name} approach"
+    }
+  }
+
+  if intersection.walking_speed is some(pace) and pace > @units.top_pace {
+    return "walking_speed can't be above {@units.top_pace} {@units.length} a second"
+  }
+
+  none
+}
+
+pub fn Avenue.heading_of(self, side: Side) -> Heading {
+  Heading.all[(Int(@heading) + side.right_turns) % 4]
+}
+
+// Returns none where the cross street is one-way, or ends at the avenue.
+pub fn Avenue.approach(self, intersection: Intersection, side: Side) -> Approach? {
+  match @heading_of(side) {
+    :northbound => intersection.northbound
+    :eastbound => intersection.eastbound
+    :southbound => intersection.southbound
+    :westbound => intersection.westbound
+  }
+}
+
+// The speed on the block that ends at this intersection. Beyond either end, it's the usual speed.
+pub fn Avenue.block_speed(self, index: Int) -> Speed {
+  @intersections.get(index)?.speed else @speed
+}
+
+// The distance of each intersection from the first.
+pub fn Avenue.positions(self) -> List<Length> {
+  var positions = List<Length>(), position: Length = 0
+  for intersection in @intersections {
+    if intersection.distance is some(distance) { position += distance }
+    positions.push(position)
+  }
+
+  positions
+}
+
+// The driving time from the first intersection to each, to the nearest second. Only the totals are
+// rounded, so that the errors don't add up along the avenue.
+pub fn Avenue.travel_times(self) -> List<Int> {
+  var times = List<Int>(), microseconds = 0
+  for index, intersection in @intersections {
+    if intersection.distance is some(distance) {
+      hundredths_an_hour = @block_speed(index) * @units.per_speed_unit * 100
+      microseconds += distance.units * 3_600_000_000 / hundredths_an_hour
+    }
+
+    times.push((microseconds + 500_000) / 1_000_000)
+  }
+
+  times
+}

@@ -1,0 +1,52 @@
+import ./samples { alder, alder_json }
+
+// What's wrong with the sample after a piece of its text is replaced.
+fn complaint(before: Str, after: Str) -> Text {
+  _ = read(alder_json.replace(before, after)) catch e { return e.message }
+  "accepted"
+}
+
+test "approaches are found by the avenue's heading" {
+  eastward = alder()
+  mill = eastward.intersections[0]
+  expect Side.all.map(side => eastward.approach(mill, side)?.through else 0) == [880, 150, 700, 170]
+
+  northward = Avenue { ..eastward, heading: :northbound }
+  expect Side.all.map(side => northward.approach(mill, side)?.through else 0)
+    == [170, 880, 150, 700]
+}
+
+test "distances and driving times add up along the avenue" {
+  expect alder().positions() == [0, 1250, 2150, 3650, 5500]
+
+  // The blocks take 24.35, 17.53, 29.22 and, at 40 mph, 31.53 seconds.
+  expect alder().travel_times() == [0, 24, 42, 71, 103]
+  expect Avenue { ..alder(), units: :metric, speed: 36 }.travel_times() == [0, 125, 215, 365, 532]
+}
+
+test "a mistake in the file is refused, with its place" {
+  expect complaint(`"through": 880`, `"through": -1`)
+    == `"intersections[0].eastbound.through": must be 0 to 100000`
+  expect complaint(`"min_walk"`, `"min_wlak"`)
+    == `"intersections[2]": line 22: min_wlak isn't allowed here. Did you mean min_walk?`
+  expect complaint(`"cross_width": 36`, `"cross_width": 0`)
+    == `"intersections[0].cross_width": must be 1 to 1000`
+  expect complaint(`"speed": 40`, `"speed": 0`) == `"intersections[4].speed": must be 1 to 200`
+  expect complaint(`Mill Street`, `Mill\nStreet`)
+    == `"intersections[0].name": can't hold control characters`
+  expect complaint(`"left_lanes": 1, "left_turn"`, `"left_turn"`)
+    == `"intersections[1].eastbound": a protected left turn needs left_lanes`
+  expect complaint(`"protected"`, `"banned"`)
+    == `"intersections[1].eastbound": a banned left turn can't have a count or lanes`
+}
+
+test "an intersection has to fit its place in the avenue" {
+  expect complaint(`, "distance": 900`, "")
+    == "School Lane: needs its distance from the intersection before"
+  expect complaint(`"Mill Street"`, `"Mill Street", "distance": 5`)
+    == "Mill Street: the first intersection takes no distance or speed, since none comes before it"
+  expect complaint(`"heading": "eastbound"`, `"heading": "northbound"`)
+    == "School Lane: needs its southbound approach"
+  expect complaint(`"us"`, `"metric"`)
+    == "School Lane: walking_speed can't be above 1.22 m a second"
+}
