@@ -1,0 +1,150 @@
+// The times that keep people safe. They come from widths and speeds alone, and never from traffic.
+import ./avenue { Avenue, Intersection, LeftTurn, Length, Pace, Speed, Units, Width }
+import ./phases { Side }
+
+const shortest_walk = 7
+const shortest_arrow = 5
+const shortest_yellow = 3
+
+// Whole seconds. The upper limit is beyond anything that the input's ranges can lead to.
+pub type Seconds = Int where 0 <= it <= 100_000
+
+// What follows a green, before anything that conflicts with it may start.
+pub data Change { yellow: Seconds, red: Seconds }
+
+// What an approach has to be given. The crosswalk on its right opens with its through green.
+pub data Needs {
+  walk: Seconds,
+  flashing: Seconds,  // Flashing don't-walk, which ends with the green.
+  through_change: Change,
+  left_turn: LeftTurn,
+  arrow: Seconds,  // This and `arrow_change` are zero unless the left turn is protected.
+  arrow_change: Change,
+}
+
+// The least time for the through phase, from the start of its green to the end of its red.
+pub fn Needs.through_split(self) -> Int {
+  @walk + @flashing + @through_change.yellow + @through_change.red
+}
+
+pub fn Needs.left_split(self) -> Int { @arrow + @arrow_change.yellow + @arrow_change.red }
+
+// Braking is in feet or metres a second, each second.
+table braking(units: Units) -> Int {
+  :us     => 10
+  :metric => 3
+}
+
+table car_length(units: Units) -> Width {
+  :us     => 20
+  :metric => 6.1
+}
+
+table turning_speed(units: Units) -> Speed {
+  :us     => 20
+  :metric => 30
+}
+
+// Someone who steps off as the walk ends reaches the far curb before the flashing does.
+spec fn lets_walker_cross(flashing: Int, width: Width, pace: Pace) -> Bool {
+  flashing * pace.units >= width.units
+}
+
+// A driver who is too close to stop, after a second to react, reaches the line before the red.
+spec fn lets_driver_stop(yellow: Int, speed: Speed, units: Units) -> Bool {
+  yellow >= 3 and 2 * braking(units) * (yellow - 1) * 3600 >= speed * units.per_speed_unit
+}
+
+// A car that enters as the yellow ends is out of the intersection when the red clearance does.
+spec fn lets_car_clear(red: Int, width: Width, speed: Speed, units: Units) -> Bool {
+  red * speed * units.per_speed_unit * 100 >= (width.units + car_length(units).units) * 3600
+}
+
+fn flashing_time(width: Width, pace: Pace) -> Seconds {
+  claim lets_walker_cross(result, width, pace) and not lets_walker_cross(result - 1, width, pace)
+
+  width.units.ceil_div(pace.units)
+}
+
+fn yellow_time(speed: Speed, units: Units) -> Seconds {
+  claim lets_driver_stop(result, speed, units) and not lets_driver_stop(result - 1, speed, units)
+
+  max(1 + (speed * units.per_speed_unit).ceil_div(2 * braking(units) * 3600), shortest_yellow)
+}
+
+fn red_time(width: Width, speed: Speed, units: Units) -> Seconds {
+  claim lets_car_clear(result, width, speed, units)
+  claim not lets_car_clear(result - 1, width, speed, units)
+
+  ((width.units + car_length(units).units) * 36).ceil_div(speed * units.per_speed_unit)
+}
+
+// The needs of one approach, in the order of `Side.all`.
+pub fn needs_at(road: Avenue, index: Int) -> [Needs; 4] {
+  [
+    needs_of(road, index, :outbound),
+    needs_of(road, index, :rightward),
+    needs_of(road, index, :inbound),
+    needs_of(road, index, :leftward),
+  ]
+}
+
+// Whether these times are enough for this approach, at the speed of its own block.
+pub spec fn is_enough(needs: Needs, road: Avenue, index: Int, side: Side) -> Bool {
+  site = road.intersections.get(index) else return false
+  crossed = if side.is_avenue { site.cross_width } else { site.avenue_width }
+  speed = match side {
+    :outbound => road.block_speed(index)
+    :inbound => road.block_speed(index + 1)
+    :rightward | :leftward => site.cross_speed
+  }
+
+  turning = min(speed, turning_speed(road.units))
+  is_arrow_enough = needs.arrow >= 5
+    and lets_driver_stop(needs.arrow_change.yellow, speed, road.units)
+    and lets_car_clear(needs.arrow_change.red, site.avenue_width, turning, road.units)
+    and lets_car_clear(needs.arrow_change.red, site.cross_width, turning, road.units)
+    and needs.arrow_change.yellow >= site.min_yellow
+    and needs.arrow_change.red >= site.min_red
+
+  needs.walk >= max(7, site.min_walk)
+    and lets_walker_cross(needs.flashing, crossed, site.walking_speed else road.units.usual_pace)
+    and lets_driver_stop(needs.through_change.yellow, speed, road.units)
+    and lets_car_clear(needs.through_change.red, crossed, speed, road.units)
+    and needs.through_change.yellow >= site.min_yellow
+    and needs.through_change.red >= site.min_red
+    and needs.left_turn == (road.approach(site, side)?.left_turn else :banned)
+    and (needs.left_turn != :protected or is_arrow_enough)
+}
+
+// Both directions of a street get the same yellow and red, each for the worse of their speeds. So
+// their greens can end together, and a driver who is waiting to turn left isn't caught out.
+pub fn needs_of(road: Avenue, index: Int, side: Side) -> Needs {
+  claim is_enough(result, road, index, side)
+
+  site = road.intersections[index]
+  before = if side.is_avenue { road.block_speed(index) } else { site.cross_speed }
+  after = if side.is_avenue { road.block_speed(index + 1) } else { site.cross_speed }
+  slowest = min(before, after)
+  crossed = if side.is_avenue { site.cross_width } else { site.avenue_width }
+  yellow = max(yellow_time(max(before, after), road.units), site.min_yellow)
+  red = max(red_time(crossed, slowest, road.units), site.min_red)
+
+  left_turn = road.approach(site, side)?.left_turn else :banned
+  has_arrow = left_turn == :protected
+  turn_width = max(site.avenue_width, site.cross_width)
+  turn_red = red_time(turn_width, min(slowest, turning_speed(road.units)), road.units)
+
+  Needs {
+    walk: max(shortest_walk, site.min_walk),
+    flashing: flashing_time(crossed, site.walking_speed else road.units.usual_pace),
+    through_change: Change { yellow, red },
+    left_turn,
+    arrow: if has_arrow { shortest_arrow } else { 0 },
+    arrow_change: if has_arrow {
+      Change { yellow, red: max(turn_red, site.min_red) }
+    } else {
+      Change { yellow: 0, red: 0 }
+    },
+  }
+}
