@@ -20,7 +20,7 @@ pub data Needs {
   left_turn: LeftTurn,
   arrow: Seconds,  // This and `arrow_change` are zero unless the left turn is protected.
   arrow_change: Change,
-}
+} where left_turn == :protected or arrow + arrow_change.yellow + arrow_change.red == 0
 
 // The least time for the through phase, from the start of its green to the end of its red.
 pub fn Needs.through_split(self) -> Int {
@@ -79,14 +79,23 @@ fn red_time(width: Width, speed: Speed, units: Units) -> Seconds {
   ((width.units + car_length(units).units) * 36).ceil_div(speed * units.per_speed_unit)
 }
 
-// The needs of one approach, in the order of `Side.all`.
+// The needs of each approach, in the order of `Side.all`.
 pub fn needs_at(road: Avenue, index: Int) -> [Needs; 4] {
+  claim are_enough(result, road, index)
+
   [
     needs_of(road, index, :outbound),
     needs_of(road, index, :rightward),
     needs_of(road, index, :inbound),
     needs_of(road, index, :leftward),
   ]
+}
+
+pub spec fn are_enough(needs: [Needs; 4], road: Avenue, index: Int) -> Bool {
+  every side: Side {
+    is_enough(needs[Int(side)], road, index, side)
+      and needs[Int(side)].through_change == needs[Int(side.opposite())].through_change
+  }
 }
 
 // Whether these times are enough for this approach, at the speed of its own block.

@@ -1,0 +1,195 @@
+// One controller's cycle. The avenue goes first and the cross street second, in both rings.
+import ./clearance { Needs }
+import ./phases { Phase, Ring, Side, conflicts, crosses_crosswalk }
+
+pub type Cycle = Int where 1 <= it <= 600
+
+// Which of the avenue's left arrows come after the oncoming green. The cross street's always come
+// before it, since their order makes no difference to the wave.
+pub table TurnOrder | lags_outbound: Bool | lags_inbound: Bool {
+  both_lead         | false               | false
+  outbound_lags     | true                | false
+  inbound_lags      | false               | true
+  both_lag          | true                | true
+}
+
+pub fn TurnOrder.lags(self, side: Side) -> Bool {
+  (side == :outbound and @lags_outbound) or (side == :inbound and @lags_inbound)
+}
+
+// How a cycle is shared out. A split runs from the start of a green to the end of its red
+// clearance. Each through phase gets what the oncoming left turn leaves of its street's time.
+pub data Division { cycle: Cycle, avenue_split: Int, left_splits: [Int; 4] }
+
+pub fn Division.street_split(self, side: Side) -> Int {
+  if side.is_avenue { @avenue_split } else { @cycle - @avenue_split }
+}
+
+// Whether this side's through phase, and the left turn that crosses it, get all that they need.
+pub spec fn fits_pair(needs: [Needs; 4], side: Side, street_split: Int, left_split: Int) -> Bool {
+  turning = needs[Int(side.opposite())]
+  left_split >= turning.left_split()
+    and (turning.left_turn == :protected or left_split == 0)
+    and street_split - left_split >= needs[Int(side)].through_split()
+}
+
+pub spec fn fits(needs: [Needs; 4], division: Division) -> Bool {
+  0 <= division.avenue_split <= division.cycle and every side: Side {
+    fits_pair(needs, side, division.street_split(side), division.left_splits[Int(side.opposite())])
+  }
+}
+
+// A lagging arrow ends the oncoming green early. If an oncoming driver may be waiting there to turn
+// left, that driver would take the yellow for everyone's, and turn into traffic: the yellow trap.
+fn may_lag(needs: [Needs; 4], side: Side) -> Bool {
+  needs[Int(side)].left_turn == :protected and needs[Int(side.opposite())].left_turn != :permitted
+}
+
+pub type Timing {
+  pub readonly needs: [Needs; 4],
+  pub readonly division: Division,
+  pub readonly order: TurnOrder,
+}
+  claim fits(@needs, @division)
+  claim if @order.lags_outbound { may_lag(@needs, :outbound) }
+  claim if @order.lags_inbound { may_lag(@needs, :inbound) }
+
+pub fn Timing.new(needs: [Needs; 4], division: Division) -> Timing {
+  proved require fits(needs, division)
+  claim result.needs == needs and result.division == division
+
+  Timing { needs, division, order: :both_lead }
+}
+
+// Returns none if the order lags an arrow that isn't there, or would set a yellow trap.
+pub fn Timing.with_order(self, order: TurnOrder) -> Timing? {
+  claim if result is some(other) { other.needs == @needs and other.division == @division }
+
+  if order.lags_outbound and not may_lag(@needs, :outbound) { return none }
+  if order.lags_inbound and not may_lag(@needs, :inbound) { return none }
+  Timing { ..self, order }
+}
+
+pub fn Timing.cycle(self) -> Cycle { @division.cycle }
+
+// A phase's intervals. `start` counts from the start of the controller's own cycle. A through
+// phase's walk and flashing don't-walk together fill its green. An unused left phase takes no time.
+pub data Slot { start: Int, green: Int, yellow: Int, red: Int, walk: Int, flashing: Int }
+
+pub fn Slot.split(self) -> Int { @green + @yellow + @red }
+
+pub fn Timing.slot(self, phase: Phase) -> Slot {
+  claim result.start >= 0 and result.start + result.split() <= @cycle()
+  claim is_not_shortened(result, phase, @needs[Int(phase.side)])
+
+  needs = @needs[Int(phase.side)]
+  street_start = if phase.side.is_avenue { 0 } else { @division.avenue_split }
+  turning = if phase.turn == :left { phase.side } else { phase.side.opposite() }
+  left_split = @division.left_splits[Int(turning)]
+  through_split = @division.street_split(phase.side) - left_split
+  lags = @order.lags(turning)
+
+  match phase.turn {
+    :left => {
+      change = needs.arrow_change
+      Slot {
+        start: street_start + if lags { through_split } else { 0 },
+        green: left_split - change.yellow - change.red,
+        yellow: change.yellow,
+        red: change.red,
+        walk: 0,
+        flashing: 0,
+      }
+    }
+    :through => {
+      change = needs.through_change
+      green = through_split - change.yellow - change.red
+      Slot {
+        start: street_start + if lags { 0 } else { left_split },
+        green,
+        yellow: change.yellow,
+        red: change.red,
+        walk: green - needs.flashing,
+        flashing: needs.flashing,
+      }
+    }
+  }
+}
+
+pub spec fn is_not_shortened(slot: Slot, phase: Phase, needs: Needs) -> Bool {
+  match phase.turn {
+    :left => slot.green >= needs.arrow
+      and slot.yellow == needs.arrow_change.yellow
+      and slot.red == needs.arrow_change.red
+    :through => slot.walk >= needs.walk
+      and slot.flashing == needs.flashing
+      and slot.walk + slot.flashing == slot.green
+      and slot.yellow == needs.through_change.yellow
+      and slot.red == needs.through_change.red
+  }
+}
+
+// The ring's phases, in the order that they run.
+pub fn Timing.sequence(self, ring: Ring) -> [Phase; 4] {
+  // Each phase starts as the one before it ends, and together they take exactly one cycle.
+  claim @slot(result[0]).start == 0
+  claim every i in 1..4 {
+    @slot(result[i]).start == @slot(result[i - 1]).start + @slot(result[i - 1]).split()
+  }
+
+  claim @slot(result[0]).split()
+      + @slot(result[1]).split()
+      + @slot(result[2]).split()
+      + @slot(result[3]).split()
+    == @cycle()
+
+  through = Phase { side: ring.avenue, turn: :through }
+  left = Phase { side: ring.avenue.opposite(), turn: :left }
+  (first, second) = if @order.lags(left.side) { (through, left) } else { (left, through) }
+  [
+    first,
+    second,
+    Phase { side: ring.cross.opposite(), turn: :left },
+    Phase { side: ring.cross, turn: :through },
+  ]
+}
+
+// Whether the phase shows green or yellow, or is still clearing, at this second of the cycle.
+spec fn is_running(slot: Slot, second: Int) -> Bool {
+  slot.start <= second < slot.start + slot.green + slot.yellow + slot.red
+}
+
+pub proof fn conflicting_phases_never_run_together(
+  timing: Timing,
+  a: Phase,
+  b: Phase,
+  second: Int,
+) {
+  require conflicts(a, b)
+  claim not (is_running(timing.slot(a), second) and is_running(timing.slot(b), second))
+}
+
+pub proof fn no_phase_runs_over_an_open_crosswalk(
+  timing: Timing,
+  phase: Phase,
+  beside: Side,
+  second: Int,
+) {
+  require crosses_crosswalk(phase, beside)
+
+  spec crosswalk = timing.slot(Phase { side: beside, turn: :through })
+  claim if crosswalk.start <= second < crosswalk.start + crosswalk.walk + crosswalk.flashing {
+    not is_running(timing.slot(phase), second)
+  }
+}
+
+// Where left turns wait for a gap, the oncoming green ends no later than their own.
+pub proof fn there_is_no_yellow_trap(timing: Timing, side: Side) {
+  require timing.needs[Int(side)].left_turn == :permitted
+  require timing.needs[Int(side)].through_change
+    == timing.needs[Int(side.opposite())].through_change
+
+  spec own = timing.slot(Phase { side, turn: :through })
+  spec oncoming = timing.slot(Phase { side: side.opposite(), turn: :through })
+  claim oncoming.start + oncoming.green <= own.start + own.green
+}
