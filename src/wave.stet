@@ -1,0 +1,172 @@
+// Finds the offsets and turn orders that give the widest bands of green. It changes no split.
+import ./phases { Phase, Side }
+import ./timing { Slot, Timing, TurnOrder }
+
+// The controller's own cycle starts `offset` seconds into the master cycle.
+pub data Signal { timing: Timing, offset: Int, travel_time: Int }
+
+// The cars that pass the first intersection in the `width` seconds from `start`, on the master
+// clock. An outbound band begins there, and an inbound band ends there.
+pub data Band { side: Side, start: Int, width: Int }
+
+pub data Wave { signals: List<Signal>, outbound: Band, inbound: Band }
+
+// When the front of the band passes a place that's this many seconds from the first intersection.
+pub fn Band.arrival(self, travel_time: Int) -> Int {
+  if @side == :outbound { @start + travel_time } else { @start - travel_time }
+}
+
+fn through(timing: Timing, side: Side) -> Slot { timing.slot(Phase { side, turn: :through }) }
+
+// How long before this second of the master clock the side's through green last began.
+pub fn Signal.since_green(self, side: Side, second: Int) -> Int {
+  (second - @offset - through(@timing, side).start).floor_mod(@timing.cycle())
+}
+
+// Whether the whole band passes within one green.
+pub fn Signal.passes(self, band: Band) -> Bool {
+  band.width == 0
+    or @since_green(band.side, band.arrival(@travel_time)) + band.width
+      <= through(@timing, band.side).green
+}
+
+// All the timings share one cycle. If two answers are otherwise as good, the `busier` side gets the
+// wider band.
+pub fn widest_wave(timings: [Timing], travel_times: [Int], busier: Side) -> Wave {
+  require timings.size > 0, travel_times.size == timings.size
+  claim result.signals.size == timings.size
+  claim every i, signal in result.signals {
+    signal.timing.needs == timings[i].needs
+      and signal.timing.division == timings[i].division
+      and signal.travel_time == travel_times[i]
+  }
+
+  claim every signal in result.signals {
+    signal.passes(result.outbound) and signal.passes(result.inbound)
+  }
+
+  cycle = timings[0].cycle()
+  var (outbound, inbound) = widest_bands(timings, travel_times, busier)
+
+  // The master clock is set by the first controller, so that its offset is zero.
+  shift = place(timings[0], travel_times[0], outbound, inbound).offset
+  outbound.start = (outbound.start - shift).floor_mod(cycle)
+  inbound.start = (inbound.start - shift).floor_mod(cycle)
+
+  var signals = List<Signal>()
+  for i, timing in timings {
+    signals.push(place(timing, travel_times[i], outbound, inbound))
+  }
+
+  Wave { signals, outbound, inbound }
+}
+
+// What the search needs to know of an intersection.
+type Gate {
+  outbound_green: Int,
+  inbound_green: Int,
+  // For each turn order, the inbound band's start that meets the start of its green here, when an
+  // outbound band that starts at zero meets the start of its own.
+  ideal_starts: List<Int>,
+}
+
+fn Gate.new(timing: Timing, travel_time: Int) -> Gate {
+  ideal_starts = TurnOrder.all.filter_map(order => {
+    ordered = try timing.with_order(order)
+    stagger = through(ordered, :inbound).start - through(ordered, :outbound).start
+    (2 * travel_time + stagger).floor_mod(timing.cycle())
+  })
+
+  Gate {
+    outbound_green: through(timing, :outbound).green,
+    inbound_green: through(timing, :inbound).green,
+    ideal_starts,
+  }
+}
+
+// The widest inbound band from `start` that can pass along with this outbound band.
+fn Gate.inbound_room(self, start: Int, outbound_width: Int, cycle: Int) -> Int {
+  if outbound_width == 0 { return @inbound_green }
+
+  var room = 0
+  for ideal in @ideal_starts {
+    // The offset can only move earlier from there, by the outbound green that the band doesn't use.
+    // That helps if it brings the next inbound green forward to meet the inbound band.
+    late = (start - ideal).floor_mod(cycle)
+    if cycle - late <= @outbound_green - outbound_width { return @inbound_green }
+    room = max(room, @inbound_green - late)
+  }
+
+  room
+}
+
+// Once the bands are fixed, each intersection can be fitted to them without regard to the others.
+// So trying every outbound width and every gap between the bands covers all offsets and turn
+// orders.
+fn widest_bands(timings: [Timing], travel_times: [Int], busier: Side) -> (Band, Band) {
+  cycle = timings[0].cycle()
+  gates = List.filled_by(timings.size, i => Gate(timings[i], travel_times[i]))
+  widest = gates.map(gate => gate.outbound_green).min() else panic("there's an intersection")
+
+  var best = (0, 0, 0), best_rank = (0, 0, 0)
+  for start in 0..cycle {
+    for outbound in 0..=widest {
+      var inbound = cycle
+      for gate in gates {
+        inbound = min(inbound, gate.inbound_room(start, outbound, cycle))
+      }
+
+      rank = (
+        min(outbound, inbound),
+        outbound + inbound,
+        if busier == :outbound { outbound } else { inbound },
+      )
+      if rank > best_rank {
+        best = (outbound, inbound, start)
+        best_rank = rank
+      }
+    }
+  }
+
+  (
+    Band { side: :outbound, start: 0, width: best.0 },
+    Band { side: :inbound, start: best.2, width: best.1 },
+  )
+}
+
+// Of the settings that pass both bands, picks the one with the fewest lagging arrows, and then the
+// one that best centers the bands in their greens, which forgives drivers who are a little fast or
+// slow.
+fn place(timing: Timing, travel_time: Int, outbound: Band, inbound: Band) -> Signal {
+  claim result.passes(outbound) and result.passes(inbound) and result.travel_time == travel_time
+  claim result.timing.needs == timing.needs and result.timing.division == timing.division
+
+  var best: Signal? = none, least_cost = (Int.max_value(), 0)
+  for order in TurnOrder.all {
+    ordered = timing.with_order(order) else continue
+    lagging = Side.all.count(side => order.lags(side))
+
+    // Counting from the band makes a tie fall the same way wherever the master clock starts.
+    for lead in 0..timing.cycle() {
+      offset = (outbound.arrival(travel_time) - lead).floor_mod(timing.cycle())
+      signal = Signal { timing: ordered, offset, travel_time }
+      if not (signal.passes(outbound) and signal.passes(inbound)) { continue }
+
+      cost = (lagging, signal.off_center(outbound) + signal.off_center(inbound))
+      if cost < least_cost {
+        best = signal
+        least_cost = cost
+      }
+    }
+  }
+
+  best else panic("the search found room for both bands at every signal")
+}
+
+// The square of the difference between the spare green before the band and after it.
+fn Signal.off_center(self, band: Band) -> Int {
+  if band.width == 0 { return 0 }
+  before = @since_green(band.side, band.arrival(@travel_time))
+  after = through(@timing, band.side).green - band.width - before
+  (before - after).pow(2)
+}

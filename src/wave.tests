@@ -1,0 +1,125 @@
+import arrays
+import ./avenue { LeftTurn }
+import ./clearance { Change, Needs }
+import ./timing { Division }
+
+// Tiny times keep the cycle short enough to try every offset.
+fn tiny_needs(left_turn: LeftTurn) -> Needs {
+  Needs {
+    walk: 1,
+    flashing: 0,
+    through_change: Change { yellow: 1, red: 0 },
+    left_turn,
+    arrow: if left_turn == :protected { 1 } else { 0 },
+    arrow_change: Change { yellow: 0, red: 0 },
+  }
+}
+
+// A left split of zero means that those turns wait for a gap.
+fn tiny_timing(cycle: Int, avenue_split: Int, outbound_left: Int, inbound_left: Int) -> Timing {
+  left_splits = [outbound_left, 0, inbound_left, 0]
+  needs =
+    arrays.map(left_splits, split => tiny_needs(if split > 0 { :protected } else { :permitted }))
+  Timing.new(needs, Division { cycle, avenue_split, left_splits })
+}
+
+fn widths(wave: Wave) -> (Int, Int) { (wave.outbound.width, wave.inbound.width) }
+
+test "signals half a cycle apart alternate, and both bands get the whole green" {
+  timing = tiny_timing(60, 31, 0, 0)
+  wave = widest_wave([timing, timing, timing], [0, 30, 60], :outbound)
+  expect widths(wave) == (30, 30)
+  expect wave.signals.map(signal => signal.offset) == [0, 30, 0]
+}
+
+test "signals a quarter cycle apart share the loss, and the busier side gets the odd second" {
+  expect widths(widest_wave([tiny_timing(60, 31, 0, 0); 2], [0, 15], :outbound)) == (15, 15)
+  expect widths(widest_wave([tiny_timing(61, 31, 0, 0); 2], [0, 16], :outbound)) == (16, 15)
+  expect widths(widest_wave([tiny_timing(61, 31, 0, 0); 2], [0, 16], :inbound)) == (15, 16)
+}
+
+test "a lagging arrow makes up for awkward spacing" {
+  wave = widest_wave([tiny_timing(60, 31, 0, 0), tiny_timing(60, 41, 10, 10)], [0, 25], :outbound)
+  expect widths(wave) == (30, 30)
+  expect wave.signals.map(signal => signal.timing.order) == [:both_lead, :inbound_lags]
+}
+
+test "where no two-way band exists, the busier side gets one" {
+  expect widths(widest_wave([tiny_timing(60, 11, 0, 0); 2], [0, 15], :inbound)) == (0, 10)
+}
+
+// Sends a car off each second, and returns whether each meets only green.
+fn nonstop_cars(signals: [Signal], side: Side) -> List<Bool> {
+  cycle = signals[0].timing.cycle()
+  List.filled_by(cycle, second => signals.all(signal => {
+    slot = signal.timing.slot(Phase { side, turn: :through })
+    arrival = if side == :outbound {
+      second + signal.travel_time
+    } else {
+      second - signal.travel_time
+    }
+
+    slot.start <= (arrival - signal.offset).floor_mod(cycle) < slot.start + slot.green
+  }))
+}
+
+fn longest_run(cars: [Bool]) -> Int {
+  var longest = 0, run = 0
+  for i in 0..2 * cars.size {
+    run = if cars[i % cars.size] { run + 1 } else { 0 }
+    longest = max(longest, run)
+  }
+
+  longest
+}
+
+// The narrower band, and the two together.
+fn measure(signals: [Signal]) -> (Int, Int) {
+  outbound = longest_run(nonstop_cars(signals, :outbound))
+  inbound = longest_run(nonstop_cars(signals, :inbound))
+  (min(outbound, inbound), outbound + inbound)
+}
+
+fn best_by_brute_force(edit signals: List<Signal>, next: Int) -> (Int, Int) {
+  if next == signals.size { return measure(signals) }
+
+  var best = (0, 0)
+  for order in TurnOrder.all {
+    signals[next].timing = signals[next].timing.with_order(order) else continue
+    for offset in 0..if next == 0 { 1 } else { signals[0].timing.cycle() } {
+      signals[next].offset = offset
+      best = max(best, best_by_brute_force(edit signals, next + 1))
+    }
+  }
+
+  best
+}
+
+type SmallCycle = Int where 12 <= it <= 15
+type Green = Int where 1 <= it <= 6
+type Arrow = Int where 0 <= it <= 3
+data Crossing { green: Green, outbound_left: Arrow, inbound_left: Arrow, block: u8 }
+
+test "no offsets or turn orders give wider bands" (cycle: SmallCycle, crossings: [Crossing; 3]) {
+  var signals = List<Signal>(), travel_time = 0
+  for crossing in crossings {
+    avenue_split = crossing.green + 1 + max(crossing.outbound_left, crossing.inbound_left)
+    timing = tiny_timing(cycle, avenue_split, crossing.outbound_left, crossing.inbound_left)
+    signals.push(Signal { timing, offset: 0, travel_time })
+    travel_time += crossing.block
+  }
+
+  wave = widest_wave(
+    signals.map(signal => signal.timing),
+    signals.map(signal => signal.travel_time),
+    :outbound,
+  )
+  (outbound, inbound) = widths(wave)
+  expect wave.signals[0].offset == 0
+  expect measure(wave.signals) == (min(outbound, inbound), outbound + inbound)
+  expect measure(wave.signals) == best_by_brute_force(edit signals, 0)
+  for band in [wave.outbound, wave.inbound] {
+    cars = nonstop_cars(wave.signals, band.side)
+    for second in band.start..band.start + band.width { expect cars[second % cycle] }
+  }
+}
