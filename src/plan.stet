@@ -1,0 +1,109 @@
+// Times the whole avenue at each cycle length, and chooses one.
+import ./avenue { Avenue }
+import ./clearance { are_enough, needs_at }
+import ./phases { Side }
+import ./splits
+import ./timing { Cycle, Timing }
+import ./traffic { lane_groups }
+import ./wave { Wave }
+
+pub type Percent = Int where it >= 0
+
+pub data Plan {
+  cycle: Cycle,
+  wave: Wave,
+  delay: F64,   // The vehicle-seconds lost in an hour, along the whole avenue.
+  excess: Int,  // The vehicles an hour that can't be carried.
+}
+
+// A plan for every cycle that fits, shortest first, and two positions in that list.
+pub data Study { plans: List<Plan>, least_delay: Size, chosen: Size }
+
+// This intersection needs a longer cycle than any that was allowed.
+pub data NoRoom { intersection: Text, needed: Int }
+
+// Every intersection runs the common cycle, with the times that its own widths and speeds call for.
+pub spec fn is_safe(plan: Plan, road: Avenue) -> Bool {
+  plan.wave.signals.size == road.intersections.size and every i, signal in plan.wave.signals {
+    signal.timing.division.cycle == plan.cycle and are_enough(signal.timing.needs, road, i)
+  }
+}
+
+// `extra_delay` is how much more than the least delay may be spent on a better wave.
+pub fn study(road: Avenue, shortest: Cycle, longest: Cycle, extra_delay: Percent) -> Study {
+  require shortest <= longest
+  claim if succeeds {
+    result.chosen < result.plans.size
+      and every plan in result.plans { is_safe(plan, road) and shortest <= plan.cycle <= longest }
+  }
+
+  needed = List.filled_by(road.intersections.size, i => splits.shortest_cycle(needs_at(road, i)))
+  tightest = needed.find_max_by(seconds => seconds) else panic("there's an intersection")
+  if needed[tightest] > longest {
+    fail NoRoom { intersection: road.intersections[tightest].name, needed: needed[tightest] }
+  }
+
+  var plans = List<Plan>()
+  for cycle in max(shortest, needed[tightest])..=longest { plans.push(plan_for(road, cycle)) }
+
+  least_delay = find_least_delay(plans)
+  chosen = find_best_wave(plans, plans[least_delay], extra_delay)
+  Study { plans, least_delay, chosen }
+}
+
+// The cycle has to be long enough for every intersection.
+pub fn plan_for(road: Avenue, cycle: Cycle) -> Plan {
+  claim result.cycle == cycle and is_safe(result, road)
+
+  var timings = List<Timing>(), delay = 0.0, excess = 0
+  for index, site in road.intersections {
+    invariant timings.size == index
+    invariant every i, done in timings {
+      done.division.cycle == cycle and are_enough(done.needs, road, i)
+    }
+
+    groups = lane_groups(road, site)
+    divided =
+      splits.divide(needs_at(road, index), groups, cycle) else panic("the cycle is long enough")
+    delay += splits.total_delay(divided, groups)
+    excess += splits.total_excess(divided, groups)
+    timings.push(divided)
+  }
+
+  busier = if through_count(road, :inbound) > through_count(road, :outbound) {
+    Side.inbound
+  } else {
+    Side.outbound
+  }
+
+  Plan { cycle, wave: wave.widest_wave(timings, road.travel_times(), busier), delay, excess }
+}
+
+fn through_count(road: Avenue, side: Side) -> Int {
+  road.intersections.sum(site => road.approach(site, side)?.through else 0)
+}
+
+// A plan that carries all the traffic comes before any that doesn't.
+fn find_least_delay(plans: [Plan]) -> Size {
+  plans.find_min_by(plan => (plan.excess > 0, plan.delay)) else panic("some cycle fits")
+}
+
+// Bands are compared as shares of the cycle, since a longer cycle has fewer of them in an hour.
+fn find_best_wave(plans: [Plan], baseline: Plan, extra_delay: Percent) -> Size {
+  claim result < plans.size and plans[result].excess <= baseline.excess
+
+  allowed = baseline.delay * (1.0 + F64(extra_delay) / 100.0)
+  var best: Size? = none
+  for index, plan in plans {
+    if plan.excess > baseline.excess or plan.delay > allowed { continue }
+    if best is some(leader) and plan.merit() <= plans[leader].merit() { continue }
+    best = index
+  }
+
+  best else panic("the baseline is one of the plans")
+}
+
+fn Plan.merit(self) -> (F64, F64, F64) {
+  (outbound, inbound) = (@wave.outbound.width, @wave.inbound.width)
+  (F64(min(outbound, inbound)) / F64(@cycle), F64(outbound + inbound) / F64(@cycle), -@delay)
+}

@@ -1,0 +1,47 @@
+import ./samples { alder }
+import ./wave { Band }
+
+fn sketch(cycle: Cycle, outbound: Int, inbound: Int, delay: F64, excess: Int = 0) -> Plan {
+  bands = Wave {
+    signals: [],
+    outbound: Band { side: :outbound, start: 0, width: outbound },
+    inbound: Band { side: :inbound, start: 0, width: inbound },
+  }
+
+  Plan { cycle, wave: bands, delay, excess }
+}
+
+fn choice(plans: [Plan], extra_delay: Percent) -> Int {
+  plans[find_best_wave(plans, plans[find_least_delay(plans)], extra_delay)].cycle
+}
+
+test "a better wave wins only within the allowed delay" {
+  plans = [sketch(60, 10, 10, 100.0), sketch(80, 20, 20, 110.0), sketch(100, 40, 40, 150.0)]
+  expect [0, 9, 10, 49, 50].map(percent => choice(plans, percent)) == [60, 60, 80, 80, 100]
+}
+
+test "bands are compared by the narrower share, then by both, and then by delay" {
+  expect choice([sketch(60, 20, 20, 100.0), sketch(100, 30, 60, 100.0)], 10) == 60
+  expect choice([sketch(60, 15, 15, 100.0), sketch(100, 25, 26, 101.0)], 10) == 100
+  expect choice([sketch(60, 15, 15, 101.0), sketch(100, 25, 25, 100.0)], 10) == 100
+  expect choice([sketch(60, 15, 15, 0.0), sketch(100, 25, 25, 0.0)], 10) == 60
+}
+
+test "neither delay nor the wave is a reason to overload an approach" {
+  expect choice([sketch(60, 30, 30, 90.0, excess: 1), sketch(80, 5, 5, 100.0)], 50) == 80
+  expect choice([sketch(60, 30, 30, 101.0, excess: 9), sketch(80, 5, 5, 100.0, excess: 8)], 50)
+    == 80
+}
+
+test "cycles too short for the tightest intersection are left out" {
+  expect study(alder(), 1, 89, 10).plans.map(plan => plan.cycle) == [87, 88, 89]
+  expect study(alder(), 95, 95, 10).plans.map(plan => plan.cycle) == [95]
+  expect study(alder(), 1, 86, 10) fails NoRoom { intersection: "Market Street", needed: 87 }
+}
+
+test "one intersection alone gets its whole greens as bands" {
+  road = Avenue { ..alder(), intersections: [alder().intersections[0]] }
+  plan = plan_for(road, 70)
+  expect plan.wave.outbound.width == plan.wave.signals[0].timing.division.avenue_split - 6
+  expect plan.wave.inbound.width == plan.wave.outbound.width
+}
