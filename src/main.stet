@@ -1,15 +1,26 @@
-// The command: it reads an avenue, and prints what it found.
+// The command: it reads an avenue, times its signals and prints the report.
 import cli
 import io
 import system
 import ./avenue
+import ./plan { Percent }
+import ./report
+import ./timing { Cycle }
 
-// Times the traffic signals along an avenue.
+// Times the traffic signals along an avenue for a green wave in both directions.
 data Options {
-  file: cli.FileOrDash,  // the avenue, as JSON, or - for standard input
-}
+  file: cli.FileOrDash,       // the avenue, as JSON, or - for standard input
+  min_cycle: Cycle = 1,       // the shortest cycle to try, if it fits
+  max_cycle: Cycle = 150,     // the longest cycle to try
+  extra_delay: Percent = 10,  // how much more delay to accept for a better wave
+} where min_cycle <= max_cycle, "--min-cycle is above --max-cycle"
 
-Options is cli.Cli { file as "FILE" }
+Options is cli.Cli {
+  file as "FILE",
+  min_cycle as "--min-cycle SECONDS",
+  max_cycle as "--max-cycle SECONDS",
+  extra_delay as "--extra-delay PERCENT"
+}
 
 fn report_error(exit_code: u8, message: Str) -> u8 {
   io.report(exit_code, "greenwave: {system.unquoted_line(message)}")
@@ -22,8 +33,14 @@ fn main() -> u8 {
   }
 
   road = avenue.read(source) catch e { return report_error(2, e.message) }
-  output = "{road.name}: {road.intersections.size.with_noun("signal", "signals")}\n"
-  io.write_stdout(output) catch e { return report_error(3, "the output is incomplete: {e}") }
+  study = plan.study(road, options.min_cycle, options.max_cycle, options.extra_delay) catch e {
+    need = "{e.intersection} needs a cycle of {e.needed} s for its pedestrian and clearance times"
+    return report_error(1, "{need}, but --max-cycle is {options.max_cycle}")
+  }
+
+  io.write_stdout(report.render(road, study)) catch e {
+    return report_error(3, "the output is incomplete: {e}")
+  }
 
   0
 }

@@ -17,7 +17,7 @@ pub data Plan {
 }
 
 // A plan for every cycle that fits, shortest first, and two positions in that list.
-pub data Study { plans: List<Plan>, least_delay: Size, chosen: Size }
+pub data Study { plans: List<Plan>, baseline: Size, chosen: Size }
 
 // This intersection needs a longer cycle than any that was allowed.
 pub data NoRoom { intersection: Text, needed: Int }
@@ -29,7 +29,7 @@ pub spec fn is_safe(plan: Plan, road: Avenue) -> Bool {
   }
 }
 
-// `extra_delay` is how much more than the least delay may be spent on a better wave.
+// `extra_delay` is how much more than the baseline's delay may be spent on a better wave.
 pub fn study(road: Avenue, shortest: Cycle, longest: Cycle, extra_delay: Percent) -> Study {
   require shortest <= longest
   claim if succeeds {
@@ -46,9 +46,9 @@ pub fn study(road: Avenue, shortest: Cycle, longest: Cycle, extra_delay: Percent
   var plans = List<Plan>()
   for cycle in max(shortest, needed[tightest])..=longest { plans.push(plan_for(road, cycle)) }
 
-  least_delay = find_least_delay(plans)
-  chosen = find_best_wave(plans, plans[least_delay], extra_delay)
-  Study { plans, least_delay, chosen }
+  baseline = find_baseline(plans)
+  chosen = find_best_wave(plans, plans[baseline], extra_delay)
+  Study { plans, baseline, chosen }
 }
 
 // The cycle has to be long enough for every intersection.
@@ -83,8 +83,8 @@ fn through_count(road: Avenue, side: Side) -> Int {
   road.intersections.sum(site => road.approach(site, side)?.through else 0)
 }
 
-// A plan that carries all the traffic comes before any that doesn't.
-fn find_least_delay(plans: [Plan]) -> Size {
+// The plan with the least delay, among those that carry all the traffic if any do.
+fn find_baseline(plans: [Plan]) -> Size {
   plans.find_min_by(plan => (plan.excess > 0, plan.delay)) else panic("some cycle fits")
 }
 

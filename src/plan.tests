@@ -12,7 +12,7 @@ fn sketch(cycle: Cycle, outbound: Int, inbound: Int, delay: F64, excess: Int = 0
 }
 
 fn choice(plans: [Plan], extra_delay: Percent) -> Int {
-  plans[find_best_wave(plans, plans[find_least_delay(plans)], extra_delay)].cycle
+  plans[find_best_wave(plans, plans[find_baseline(plans)], extra_delay)].cycle
 }
 
 test "a better wave wins only within the allowed delay" {

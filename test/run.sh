@@ -4,7 +4,7 @@ set -eu
 examples=$(dirname "$0")/../examples
 
 "$PROGRAM" "$examples/alder.json" > out
-grep -q 'Alder Avenue' out
+diff "$examples/alder.txt" out
 
 code=0
 "$PROGRAM" missing 2> err || code=$?

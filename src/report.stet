@@ -1,0 +1,81 @@
+// Everything that the command prints for a study.
+import ./avenue { Avenue }
+import ./plan { Plan, Study }
+import ./sheet { lanes_name, table_of, timing_sheet }
+import ./traffic { lane_groups }
+import ./wave { Band }
+
+pub fn render(road: Avenue, study: Study) -> Text {
+  chosen = study.plans[study.chosen]
+  var sections: List<Text> = [
+    summary(road, chosen),
+    overloads(road, chosen),
+    comparison(road, study),
+  ]
+  for index, signal in chosen.wave.signals { sections.push(timing_sheet(road, index, signal)) }
+  sections.join("\n")
+}
+
+fn summary(road: Avenue, chosen: Plan) -> Text {
+  var rows: List<List<Text>> = [["Cycle", "{chosen.cycle} s"]]
+  for band in [chosen.wave.outbound, chosen.wave.inbound] {
+    rows.push(["Band {road.heading_of(band.side).name}", band_text(band, chosen.cycle)])
+  }
+
+  rows.push(["Estimated delay", "{delay_text(chosen)} vehicle-hours an hour"])
+  "{road.name}\n\n{table_of(rows, word_columns: 2)}"
+}
+
+fn band_text(band: Band, cycle: Int) -> Text {
+  if band.width == 0 { return "none" }
+  "{band.width} s ({(100.0 * F64(band.width) / F64(cycle)).to_fixed(0)}%)"
+}
+
+fn delay_text(plan: Plan) -> Text { (plan.delay / 3600.0).to_fixed(1) }
+
+fn overloads(road: Avenue, chosen: Plan) -> Text {
+  var rows: List<List<Text>> = [["Intersection", "Approach", "Vehicles/h", "Capacity", "Excess"]]
+  for index, signal in chosen.wave.signals {
+    site = road.intersections[index]
+    for group in lane_groups(road, site) {
+      excess = group.excess(signal.timing.slot(group.phase).green, chosen.cycle)
+      if excess == 0 { continue }
+      rows.push([
+        site.name,
+        lanes_name(road, group),
+        "{group.vehicles}",
+        "{group.vehicles - excess}",
+        "{excess}",
+      ])
+    }
+  }
+
+  if rows.size == 1 { return "No approach is overloaded.\n" }
+  "OVERLOADED APPROACHES\n{table_of(rows, word_columns: 2)}"
+}
+
+// Shows enough of the other cycles to judge what the choice cost.
+fn comparison(road: Avenue, study: Study) -> Text {
+  (outbound, inbound) = (road.heading_of(:outbound).short, road.heading_of(:inbound).short)
+  var rows: List<List<Text>> = [
+    ["", "Cycle", "Delay", "Excess", "{outbound} band", "{inbound} band"],
+  ]
+  for index, plan in study.plans {
+    var notes = List<Str>()
+    if index == 0 { notes.push("shortest") }
+    if index == study.baseline { notes.push("baseline") }
+    if index == study.chosen { notes.push("chosen") }
+    if notes.is_empty() and plan.cycle % 10 != 0 { continue }
+
+    rows.push([
+      notes.join(", "),
+      "{plan.cycle}",
+      delay_text(plan),
+      "{plan.excess}",
+      band_text(plan.wave.outbound, plan.cycle),
+      band_text(plan.wave.inbound, plan.cycle),
+    ])
+  }
+
+  "CYCLES COMPARED\n{table_of(rows, word_columns: 1)}"
+}
