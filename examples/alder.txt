@@ -20,6 +20,42 @@ chosen      125  108.5       0  40 s (32%)  40 s (32%)
             140  115.6       0  48 s (34%)  48 s (34%)
             150  120.6       0  53 s (35%)  53 s (35%)
 
+TIME AND DISTANCE
+Each column is 3 s.  . green  = yellow  # red  \ EB band  / WB band  X both
+
+s  0         30        60        90        120       150       180       210       240
+   |         |         |         |         |         |         |         |         |
+EB \\\\\\\\\\\\\\..............=#############\\\\\\\\\\\\\...............=############# Mill Street
+WB .............../////////////=#############..............//////////////=############# 0 ft
+     \\\\\\\\\\\XX////////////                \\\\\\\\\\\\XX///////////
+      \\\\\\\\\XXXX/////////                    \\\\\\\\\XXXX/////////
+       \\\\\\\XXXXXXX//////                      \\\\\\XXXXXXX///////
+         \\\XXXXXXXXXX////                        \\\\XXXXXXXXXX///
+          \XXXXXXXXXXXX/                            \XXXXXXXXXXXX/
+EB #######.\\\\\\\\\\\\\\=#########################..\\\\\\\\\\\\\==################### Market Street
+WB #######/////////////.=##########################//////////////==#################### 1250 ft
+        /////XXXXXXXXX\\\\                        ////XXXXXXXXX\\\\\
+       ///////XXXXXX\\\\\\\\                    ////////XXXXXX\\\\\\\
+     ///////////XXX\\\\\\\\\\                  //////////XXX\\\\\\\\\\\
+EB #####.........\\\\\\\\\\\\\\=##################.........\\\\\\\\\\\\\==############# School Lane
+WB ./////////////..............=############.//////////////.............==############. 2150 ft
+   /////////////   \\\\\\\\\\\\\            /////////////   \\\\\\\\\\\\\\            /
+   ///////////      \\\\\\\\\\\\\\        //////////////      \\\\\\\\\\\\\         ///
+   /////////          \\\\\\\\\\\\\      /////////////          \\\\\\\\\\\\\     /////
+   ////////             \\\\\\\\\\\\\  /////////////             \\\\\\\\\\\\\\  //////
+   //////                \\\\\\\\\\\\XX////////////                \\\\\\\\\\\\X///////
+EB =#####################..\\\\\\\\\\\\\....=#####################...\\\\\\\\\\\\\....= Station Road
+WB ////..=######################..../////////////..=######################...////////// 3650 ft
+   ///                      \\\\\\XXXXXXXX//////                      \\\\\\XXXXXXX////
+   //                         \\\XXXXXXXXXX///                         \\\\XXXXXXXXXX//
+                               \XXXXXXXXXXXX/                            XXXXXXXXXXXXX/
+   \                          //XXXXXXXXXXXX\\                          //XXXXXXXXXXX\\
+   \\                        /////XXXXXXXX\\\\\                        ////XXXXXXXXX\\\
+   \\\\                     ///////XXXXXX\\\\\\\                     ////////XXXXXX\\\\
+   \\\\\                  //////////XXXX\\\\\\\\\\                  //////////XXX\\\\\\
+EB \\\\\\.=####################.......\\\\\\\\\\\\\==###################.......\\\\\\\\ Orchard Road
+WB ==####################/////////////.......=#####################/////////////....... 5500 ft
+
 CONTROLLER 1: Mill Street
 Cycle 125 s, offset 0 s. Phase 2 turns green at second 0 of the master cycle.
 

@@ -1,5 +1,6 @@
 // Everything that the command prints for a study.
 import ./avenue { Avenue }
+import ./diagram
 import ./plan { Plan, Study }
 import ./sheet { lanes_name, table_of, timing_sheet }
 import ./traffic { lane_groups }
@@ -11,6 +12,7 @@ pub fn render(road: Avenue, study: Study) -> Text {
     summary(road, chosen),
     overloads(road, chosen),
     comparison(road, study),
+    diagram.draw(road, chosen),
   ]
   for index, signal in chosen.wave.signals { sections.push(timing_sheet(road, index, signal)) }
   sections.join("\n")
