@@ -38,7 +38,7 @@ fn main() -> u8 {
     return report_error(1, "{need}, but --max-cycle is {options.max_cycle}")
   }
 
-  io.write_stdout(report.render(road, study)) catch e {
+  io.with_stdout(print => print(report.render(road, study))) catch e {
     return report_error(3, "the output is incomplete: {e}")
   }
 

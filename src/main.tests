@@ -1,5 +1,5 @@
 // These tests run the real main on a simulated machine.
-import server/scenarios { CommandResult, run_command }
+import server/scenarios { CommandResult, run_command, start_command }
 import ./samples { alder_json }
 
 const alder_report: Str = embed "../examples/alder.txt"
@@ -40,5 +40,13 @@ test "a wrong option, or input that can't be read, ends with 2" with scenarios {
       == CommandResult { exit_code: 2, stderr: "greenwave: \"x\": no such file or folder\n" }
     expect run_command("-", input: "\{}")
       == CommandResult { exit_code: 2, stderr: "greenwave: \"name\": is needed\n" }
+  })
+}
+
+test "a reader that goes away, as head does, ends the tool with 141" with scenarios {
+  with_tool(() => {
+    process = start_command("alder.json")
+    process.close_output()
+    expect process.wait_for_exit(1m) == 141
   })
 }
