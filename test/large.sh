@@ -1,0 +1,40 @@
+#!/bin/sh
+# Runs the built program, $PROGRAM, on a very long avenue, and on numbers at the ends of their ranges.
+set -eu
+
+# Prints an avenue of $1 intersections. Each approach has $2 vehicles in each movement, and $3 lanes
+# with a capacity of $4. Blocks are up to $5 long.
+avenue() {
+  approach="{\"left\": $2, \"through\": $2, \"right\": $2, \"lanes\": $3, \"left_lanes\": $3,
+    \"lane_capacity\": $4, \"left_turn\": \"protected\"}"
+  rest="\"cross_speed\": 50, \"avenue_width\": 18, \"cross_width\": 12, \"northbound\": $approach,
+    \"eastbound\": $approach, \"southbound\": $approach, \"westbound\": $approach"
+  echo '{"name": "Long", "units": "metric", "heading": "westbound", "speed": 50, "intersections": ['
+  echo "{\"name\": \"Street 1\", $rest}"
+  for i in $(seq 2 "$1"); do
+    echo ", {\"name\": \"Street $i\", \"distance\": $(($5 - i * 37 % 200)), $rest}"
+  done
+  echo ']}'
+}
+
+# Expects $1 timing sheets in the file out, whose rings each add up to the cycle.
+expect_sheets() {
+  cycle=$(awk '/^Cycle / { print $2; exit }' out)
+  test "$(grep -c '^CONTROLLER' out)" = "$1"
+  test "$(grep -cE "^[12] +total +$cycle\$" out)" = $((2 * $1))
+}
+
+avenue 500 150 2 1800 400 | "$PROGRAM" - > out
+expect_sheets 500
+grep -q '^No approach is overloaded' out
+
+avenue 5 100000 1 1 100000 | "$PROGRAM" - --max-cycle 600 > out
+expect_sheets 5
+test "$(grep -cE '^Street . .* lanes +[12]00000 +0 +[12]00000$' out)" = 40
+
+avenue 5 100000 20 100000 100000 | "$PROGRAM" - --min-cycle 600 --max-cycle 600 > out
+expect_sheets 5
+
+avenue 5 0 1 1800 201 | "$PROGRAM" - > out
+expect_sheets 5
+grep -q '^Estimated delay  0.0 ' out
