@@ -4,7 +4,7 @@
 SPEC.md is a short brief, so these were decided without the owner.
 
 - **Which standard sets the pedestrian and clearance times?** It names none. The program uses the common North American formulas on level ground (README.md lists them), and lets a file ask for longer times. An agency should compare them with its own policy.
-- **How is delay balanced against the wave?** Green times are set for delay alone. The balance is in the cycle: of those whose delay is within 10% of the least, the one with the best band wins.
+- **How is delay balanced against the wave?** Green times are set for delay alone. The balance is in the cycle: of those whose delay is within 10% of the baseline (see README.md), the one with the best band wins.
 - **What is "the widest band in both directions"?** The narrower of the two bands is made as wide as it can be, and then the other. So a direction is never given up for the sake of the other, even a busier one.
 - **Which controllers?** Fixed-time controllers with two rings and eight phases, where traffic keeps to the right.
 
@@ -15,3 +15,16 @@ SPEC.md is a short brief, so these were decided without the owner.
 4. A driver who is waiting for a gap to turn left never gets a yellow while oncoming traffic keeps its green.
 5. A car inside a printed band meets green at every signal, and no other offsets or turn orders give a wider band.
 6. Every overloaded approach is listed with its excess traffic.
+
+## Other rules
+- Both directions of a street share one yellow and one red clearance. Where the speed changes at an intersection, the faster block sets the yellow and the slower one the red. Beyond the avenue's ends, the speed is its usual one.
+- Every intersection has four crosswalks, which are served in every cycle. Each opens with the through phase that has it on its right. A cross-street phase with no approach still runs, for its crosswalk.
+- The walk stretches to fill any green that the flashing don't-walk doesn't need.
+- The cross street's arrows always lead. One on the avenue may lag only if the oncoming left turn is protected or banned, and does so only if the bands need it.
+- The first controller's offset is 0. Where a signal has green to spare, the bands are centered in it.
+- If the two bands could be swapped, the direction with more through traffic gets the wider. If there's no two-way band, one direction gets a band and the other's is printed as "none".
+- Time that would save no delay goes to the avenue's through traffic.
+- Against a car that goes straight on, a right turn counts as 1.18 cars, a protected left as 1.05, and a permitted left as 1.1, 2, 3, 4 or 5, stepping up at 200, 600, 800 and 1,000 oncoming vehicles an hour. Only the green counts toward capacity.
+- Overload is judged for an approach's left-turn lanes and for its other lanes separately. Excess is rounded up to a whole vehicle. Counts are used as given, even downstream of an overloaded approach.
+- The table of cycles shows the shortest, the baseline, the chosen one and each multiple of 10 s.
+- Numbers are refused outside these ranges: widths 1 to 1,000, distances 1 to 100,000, speeds 1 to 200, walking speeds from 0.1, counts 0 to 100,000, lane capacities 1 to 100,000, up to 20 lanes of each kind, and minimum times up to 600 s. The number of intersections has no limit.

@@ -1,3 +1,66 @@
 # greenwave
 
-Times a row of traffic signals along an avenue. SPEC.md says what it's to do.
+Times a row of traffic signals. From turning counts, lane capacities, crossing widths and distances, it chooses one cycle length, and each intersection's green times, turn order and offset. It prints the overloaded approaches, a diagram of time against distance, and a timing sheet for each controller.
+
+    stet build                       # writes tmp/main
+    tmp/main examples/alder.json     # prints examples/alder.txt
+    tmp/main examples/alder.json --min-cycle 100 --max-cycle 100
+
+| Option | Default | |
+|-|-|-|
+| `--min-cycle SECONDS` | the shortest that fits | Give both the same number to fix the cycle. |
+| `--max-cycle SECONDS` | 150 | Up to 600. |
+| `--extra-delay PERCENT` | 10 | How much more delay to accept for a better wave. |
+
+A file named `-` is standard input. The exit code is 0 for a plan, even one with overloaded approaches, 1 if no allowed cycle has room for the pedestrian and clearance times, 2 for a mistake in the file or the options, and 3 if the output couldn't be written.
+
+## The file
+It's JSON, and [examples/alder.json](examples/alder.json) is one to copy. A misspelled field is refused.
+
+| The avenue | |
+|-|-|
+| `name` | |
+| `units` | `us` for feet and mph, or `metric` for metres and km/h. Lengths take two decimals, and speeds are whole. |
+| `heading` | `northbound`, `eastbound`, `southbound` or `westbound`: the way you drive to meet the intersections in the order listed |
+| `speed` | The speed of the wave, which also sets the avenue's yellows and reds |
+| `intersections` | One or more |
+
+| An intersection | |
+|-|-|
+| `name` | |
+| `distance` | From the intersection before. The first has none. |
+| `speed` | Optional: the speed along that distance |
+| `cross_speed` | The cross street's speed |
+| `avenue_width`, `cross_width` | The distance across the avenue, and across the cross street |
+| `walking_speed` | Optional: 3.5 ft/s or 1.06 m/s by default, and at most 4 ft/s or 1.22 m/s |
+| `min_walk`, `min_yellow`, `min_red` | Optional seconds, which can only lengthen those times. Use them for a downgrade, a stop line that's set far back, or your agency's policy. |
+| `northbound`, `eastbound`, `southbound`, `westbound` | The approaches. Leave out a cross-street approach that doesn't exist. |
+
+| An approach | Default | |
+|-|-|-|
+| `left`, `through`, `right` | 0, but `through` is needed | Vehicles an hour |
+| `lanes` | needed | Lanes, apart from those only for left turns |
+| `left_lanes` | 0 | |
+| `lane_capacity` | 1800 | The cars that one lane carries in an hour of green |
+| `left_turn` | `permitted` | `permitted` turns wait for a gap, `protected` ones go only on an arrow and need `left_lanes`, and `banned` ones aren't made. |
+
+## How it chooses
+1. **Safe times** come first, each rounded up to a whole second. The walk is at least 7 s, and the flashing don't-walk covers the whole width before the yellow starts. The yellow is 1 s to react, plus the speed over twice a braking rate of 10 ft/s² (3 m/s²), and at least 3 s. The red clearance covers the width and a car of 20 ft (6.1 m). An arrow is green for at least 5 s, and clears the wider street at no more than 20 mph (30 km/h).
+2. **Green times.** For each cycle, each intersection gets the division with the least delay, among those that overload nothing if there are any. Delay is the Highway Capacity Manual's estimate for an hour of random arrivals, so it takes no credit for the wave.
+3. **Offsets and turn orders** make the narrower of the two bands as wide as it can be, and then the other. Driving times are rounded to the nearest second.
+4. **The cycle.** The *baseline* is the cycle with the least delay, among those that overload nothing if there are any. Of the cycles with no more excess traffic than that, and at most `--extra-delay` more delay, the one whose narrower band is the largest share of it wins.
+
+## Reading a sheet
+Phases have their usual eight-phase numbers, with 2 for through traffic along `heading`. `Start` counts from the start of the controller's own cycle, which is `offset` seconds into the master cycle. `Split` is green, yellow and red clearance together. `Walk` and `Flashing` fill the green. `Load` is volume over capacity, and `Excess` is the vehicles an hour that can't be carried.
+
+## What's proved
+For every avenue, in the plan that's chosen:
+- Every controller runs the common cycle. In each ring, the phases follow one another in whole seconds that add up to it exactly.
+- Conflicting phases never overlap, counting their yellows and red clearances. No phase runs while a crosswalk in its path is open. Right turns and permitted left turns aren't protected, and have to yield.
+- Every walk, flashing don't-walk, arrow, yellow and red clearance is at least as long as step 1 says. The constants there, and finding each block's speed and each approach in the file, are only tested.
+- A driver who is waiting for a gap to turn left never gets a yellow while oncoming traffic keeps its green.
+- A lane group has an excess exactly when its demand is above its capacity. Working out those two from the counts, and listing the group, are only tested.
+
+**Checked on every run:** both bands pass every signal within its green.
+
+**Only tested:** that no division has less delay and no offsets or turn orders give wider bands (both against brute force, on small cases), the delay estimates, the choice of cycle, reading the file, and all printing. One test reads the printed sheets of generated avenues back, checks their sums and conflicts, and drives cars through them to measure the bands.
