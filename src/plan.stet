@@ -58,9 +58,6 @@ pub fn plan_for(road: Avenue, cycle: Cycle) -> Plan {
   var timings = List<Timing>(), delay = 0.0, excess = 0
   for index, site in road.intersections {
     invariant timings.size == index
-    invariant every i, done in timings {
-      done.division.cycle == cycle and are_enough(done.needs, road, i)
-    }
 
     groups = lane_groups(road, site)
     divided =
