@@ -1,10 +1,10 @@
-import arrays
 import ./avenue { LeftTurn }
 import ./clearance { Change, Needs }
 import ./timing { Division }
 
 // Tiny times keep the cycle short enough to try every offset.
-fn tiny_needs(left_turn: LeftTurn) -> Needs {
+fn tiny_needs(left_split: Int) -> Needs {
+  left_turn: LeftTurn = if left_split > 0 { :protected } else { :permitted }
   Needs {
     walk: 1,
     flashing: 0,
@@ -18,8 +18,7 @@ fn tiny_needs(left_turn: LeftTurn) -> Needs {
 // A left split of zero means that those turns wait for a gap.
 fn tiny_timing(cycle: Int, avenue_split: Int, outbound_left: Int, inbound_left: Int) -> Timing {
   left_splits = [outbound_left, 0, inbound_left, 0]
-  needs =
-    arrays.map(left_splits, split => tiny_needs(if split > 0 { :protected } else { :permitted }))
+  needs = [tiny_needs(outbound_left), tiny_needs(0), tiny_needs(inbound_left), tiny_needs(0)]
   Timing.new(needs, Division { cycle, avenue_split, left_splits })
 }
 
