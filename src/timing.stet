@@ -131,6 +131,11 @@ pub spec fn is_not_shortened(slot: Slot, phase: Phase, needs: Needs) -> Bool {
 
 // The ring's phases, in the order that they run.
 pub fn Timing.sequence(self, ring: Ring) -> [Phase; 4] {
+  // No phase of the ring is left out.
+  claim every phase: Phase {
+    result.has(phase) == ((phase.number() + 3) / 4 == ring.number)
+  }
+
   // Each phase starts as the one before it ends, and together they take exactly one cycle.
   claim @slot(result[0]).start == 0
   claim every i in 1..4 {
