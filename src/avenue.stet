@@ -82,6 +82,15 @@ Avenue is Json
 pub data Invalid { message: Text }
 
 pub fn read(source: [u8]) -> Avenue {
+  // No file can shorten the flashing don't-walk by giving a pace above 4 ft/s or 1.22 m/s.
+  claim if succeeds {
+    every site in result.intersections {
+      if site.walking_speed is some(pace) {
+        pace.units <= if result.units == :us { 400 } else { 122 }
+      }
+    }
+  }
+
   avenue = json.decode_strict<Avenue>(source) catch e { fail Invalid { message: "{e}" } }
   for index, intersection in avenue.intersections {
     if avenue.mistake(intersection, is_first: index == 0) is some(mistake) {
@@ -121,6 +130,18 @@ pub fn Avenue.heading_of(self, side: Side) -> Heading {
 
 // Returns none where the cross street is one-way, or ends at the avenue.
 pub fn Avenue.approach(self, intersection: Intersection, side: Side) -> Approach? {
+  // Safe times and overloads are both judged by this lookup, so its sixteen cases are spelled out.
+  claim result == match (@heading, side) {
+    (:northbound, :outbound) | (:southbound, :inbound) => intersection.northbound
+    (:northbound, :inbound) | (:southbound, :outbound) => intersection.southbound
+    (:northbound, :rightward) | (:southbound, :leftward) => intersection.eastbound
+    (:northbound, :leftward) | (:southbound, :rightward) => intersection.westbound
+    (:eastbound, :outbound) | (:westbound, :inbound) => intersection.eastbound
+    (:eastbound, :inbound) | (:westbound, :outbound) => intersection.westbound
+    (:eastbound, :rightward) | (:westbound, :leftward) => intersection.southbound
+    (:eastbound, :leftward) | (:westbound, :rightward) => intersection.northbound
+  }
+
   match @heading_of(side) {
     :northbound => intersection.northbound
     :eastbound => intersection.eastbound

@@ -50,3 +50,12 @@ test "an intersection has to fit its place in the avenue" {
   expect complaint(`"us"`, `"metric"`)
     == "School Lane: walking_speed can't be above 1.22 m a second"
 }
+
+test "a walking speed is accepted up to its limit" {
+  (units, limit, above) = each(("us", "4", "4.01"), ("metric", "1.22", "1.23"))
+  source = alder_json.replace(`"us"`, "\"{units}\"")
+  expect read(source.replace(`"walking_speed": 3`, "\"walking_speed\": {limit}")) succeeds
+  expect read(source.replace(`"walking_speed": 3`, "\"walking_speed\": {above}")) fails Invalid {
+    ..,
+  }
+}

@@ -1,6 +1,7 @@
 // The times that keep people safe. They come from widths and speeds alone, and never from traffic.
 import ./avenue { Avenue, Intersection, LeftTurn, Length, Pace, Speed, Units, Width }
 import ./phases { Side }
+import ./safety { are_enough, is_enough, lets_car_clear, lets_driver_stop, lets_walker_cross }
 
 const shortest_walk = 7
 const shortest_arrow = 5
@@ -45,23 +46,9 @@ table turning_speed(units: Units) -> Speed {
   :metric => 30
 }
 
-// Someone who steps off as the walk ends reaches the far curb before the flashing does.
-spec fn lets_walker_cross(flashing: Int, width: Width, pace: Pace) -> Bool {
-  flashing * pace.units >= width.units
-}
-
-// A driver who is too close to stop, after a second to react, reaches the line before the red.
-spec fn lets_driver_stop(yellow: Int, speed: Speed, units: Units) -> Bool {
-  yellow >= 3 and 2 * braking(units) * (yellow - 1) * 3600 >= speed * units.per_speed_unit
-}
-
-// A car that enters as the yellow ends is out of the intersection when the red clearance does.
-spec fn lets_car_clear(red: Int, width: Width, speed: Speed, units: Units) -> Bool {
-  red * speed * units.per_speed_unit * 100 >= (width.units + car_length(units).units) * 3600
-}
-
 fn flashing_time(width: Width, pace: Pace) -> Seconds {
-  claim lets_walker_cross(result, width, pace) and not lets_walker_cross(result - 1, width, pace)
+  claim lets_walker_cross(result, width, pace.units)
+  claim not lets_walker_cross(result - 1, width, pace.units)
 
   width.units.ceil_div(pace.units)
 }
@@ -89,41 +76,6 @@ pub fn needs_at(road: Avenue, index: Int) -> [Needs; 4] {
     needs_of(road, index, :inbound),
     needs_of(road, index, :leftward),
   ]
-}
-
-pub spec fn are_enough(needs: [Needs; 4], road: Avenue, index: Int) -> Bool {
-  every side: Side {
-    is_enough(needs[Int(side)], road, index, side)
-      and needs[Int(side)].through_change == needs[Int(side.opposite())].through_change
-  }
-}
-
-// Whether these times are enough for this approach, at the speed of its own block.
-pub spec fn is_enough(needs: Needs, road: Avenue, index: Int, side: Side) -> Bool {
-  site = road.intersections.get(index) else return false
-  crossed = if side.is_avenue { site.cross_width } else { site.avenue_width }
-  speed = match side {
-    :outbound => road.block_speed(index)
-    :inbound => road.block_speed(index + 1)
-    :rightward | :leftward => site.cross_speed
-  }
-
-  turning = min(speed, turning_speed(road.units))
-  is_arrow_enough = needs.arrow >= 5
-    and lets_driver_stop(needs.arrow_change.yellow, speed, road.units)
-    and lets_car_clear(needs.arrow_change.red, site.avenue_width, turning, road.units)
-    and lets_car_clear(needs.arrow_change.red, site.cross_width, turning, road.units)
-    and needs.arrow_change.yellow >= site.min_yellow
-    and needs.arrow_change.red >= site.min_red
-
-  needs.walk >= max(7, site.min_walk)
-    and lets_walker_cross(needs.flashing, crossed, site.walking_speed else road.units.usual_pace)
-    and lets_driver_stop(needs.through_change.yellow, speed, road.units)
-    and lets_car_clear(needs.through_change.red, crossed, speed, road.units)
-    and needs.through_change.yellow >= site.min_yellow
-    and needs.through_change.red >= site.min_red
-    and needs.left_turn == (road.approach(site, side)?.left_turn else :banned)
-    and (needs.left_turn != :protected or is_arrow_enough)
 }
 
 // Both directions of a street get the same yellow and red, each for the worse of their speeds. So

@@ -45,3 +45,20 @@ test "a file's minimums lengthen a change, and never shorten it" {
   road.intersections[1].min_red = 1
   expect needs_of(road, 1, :inbound).through_change == Change { yellow: 5, red: 2 }
 }
+
+test "metric times agree with ones worked out by hand" {
+  var road = Avenue { ..alder(), units: :metric, speed: 60 }
+  road.intersections[1].avenue_width = 24
+  road.intersections[1].cross_width = 21.2
+
+  // At 1.06 m/s, 21.2 m take just 20 s. A car needs 1 + 2.78 s to stop from 60 km/h, 1.64 s to
+  // clear 27.3 m at that speed, and 3.61 s to clear 30.1 m at 30 km/h.
+  expect needs_of(road, 1, :outbound) == Needs {
+    walk: 7,
+    flashing: 20,
+    through_change: Change { yellow: 4, red: 2 },
+    left_turn: :protected,
+    arrow: 5,
+    arrow_change: Change { yellow: 4, red: 4 },
+  }
+}

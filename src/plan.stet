@@ -1,7 +1,8 @@
 // Times the whole avenue at each cycle length, and chooses one.
 import ./avenue { Avenue }
-import ./clearance { are_enough, needs_at }
+import ./clearance { needs_at }
 import ./phases { Side }
+import ./safety { are_enough }
 import ./splits
 import ./timing { Cycle, Timing }
 import ./traffic { lane_groups }
