@@ -1,6 +1,7 @@
 // Estimates of capacity and delay, after the Highway Capacity Manual. The time that's lost as a
 // queue starts is taken to equal the yellow that drivers use, so only the green counts.
 import ./avenue { Avenue, Intersection }
+import ./demand { has_traffic, is_excess, matches_file }
 import ./phases { Phase, Side, Turn }
 
 // What a vehicle costs in green time, in hundredths of a car that goes straight on.
@@ -28,8 +29,19 @@ pub data LaneGroup {
 
 // Lanes that have no traffic are left out.
 pub fn lane_groups(road: Avenue, site: Intersection) -> List<LaneGroup> {
+  claim every group in result { matches_file(group, road, site) }
+  claim every side: Side, lanes: Turn {
+    result.count(group => group.phase.side == side and group.lanes == lanes)
+      == if has_traffic(road, site, side, lanes) { 1 } else { 0 }
+  }
+
   var groups = List<LaneGroup>()
-  for side in Side.all {
+  for done, side in Side.all {
+    invariant every other: Side, lanes: Turn {
+      groups.count(group => group.phase.side == other and group.lanes == lanes)
+        == if Int(other) < done and has_traffic(road, site, other, lanes) { 1 } else { 0 }
+    }
+
     approach = road.approach(site, side) else continue
     oncoming = road.approach(site, side.opposite()).map(other => other.through + other.right) else 0
     has_arrow = approach.left_turn == :protected
@@ -79,6 +91,7 @@ pub fn LaneGroup.excess(self, green: Int, cycle: Int) -> Int {
   require green >= 0, cycle > 0
   claim (result > 0) == is_overloaded(self, green, cycle)
   claim 0 <= result <= @vehicles
+  claim is_excess(result, self, green, cycle)
 
   carried = @vehicles * @saturation * green / (@demand * cycle)
   if carried < @vehicles { @vehicles - carried } else { 0 }

@@ -49,3 +49,32 @@ test "every counted vehicle is in exactly one group" (approach: Approach) {
   groups = lane_groups(road, site).filter(group => group.phase.side == :leftward)
   expect groups.sum(group => group.vehicles) == approach.left + approach.through + approach.right
 }
+
+test "a left turn that waits for a gap counts for more at each step of oncoming traffic" {
+  (oncoming, weight) = each(
+    (0, 110),
+    (199, 110),
+    (200, 200),
+    (599, 200),
+    (600, 300),
+    (799, 300),
+    (800, 400),
+    (999, 400),
+    (1000, 500),
+    (200_000, 500),
+  )
+
+  // Oncoming right turns take up gaps too, and oncoming left turns don't.
+  site = Intersection {
+    ..alder().intersections[0],
+    eastbound: Approach { left: 1, through: 0, lanes: 1, left_lanes: each(0, 1) },
+    westbound: Approach {
+      left: 500,
+      through: oncoming / 2,
+      right: oncoming - oncoming / 2,
+      lanes: 1,
+    },
+  }
+
+  expect lane_groups(alder(), site)[0].demand == weight
+}
