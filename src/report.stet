@@ -1,16 +1,16 @@
 // Everything that the command prints for a study.
 import ./avenue { Avenue }
 import ./diagram
+import ./overloads { Overload, find_overloads }
 import ./plan { Plan, Study }
 import ./sheet { lanes_name, table_of, timing_sheet }
-import ./traffic { lane_groups }
 import ./wave { Band }
 
 pub fn render(road: Avenue, study: Study) -> Text {
   chosen = study.plans[study.chosen]
   var sections: List<Text> = [
     summary(road, chosen),
-    overloads(road, chosen),
+    overload_table(road, chosen),
     comparison(road, study),
     diagram.draw(road, chosen),
   ]
@@ -35,25 +35,23 @@ fn band_text(band: Band, cycle: Int) -> Text {
 
 fn delay_text(plan: Plan) -> Text { (plan.delay / 3600.0).to_fixed(1) }
 
-fn overloads(road: Avenue, chosen: Plan) -> Text {
-  var rows: List<List<Text>> = [["Intersection", "Approach", "Vehicles/h", "Capacity", "Excess"]]
-  for index, signal in chosen.wave.signals {
-    site = road.intersections[index]
-    for group in lane_groups(road, site) {
-      excess = group.excess(signal.timing.slot(group.phase).green, chosen.cycle)
-      if excess == 0 { continue }
-      rows.push([
-        site.name,
-        lanes_name(road, group),
-        "{group.vehicles}",
-        "{group.vehicles - excess}",
-        "{excess}",
-      ])
-    }
-  }
+fn overload_table(road: Avenue, chosen: Plan) -> Text {
+  overloads = find_overloads(road, chosen)
+  if overloads.is_empty() { return "No approach is overloaded.\n" }
 
-  if rows.size == 1 { return "No approach is overloaded.\n" }
+  var rows: List<List<Text>> = [["Intersection", "Approach", "Vehicles/h", "Capacity", "Excess"]]
+  rows.append(overloads.map(overload => overload_row(road, overload)))
   "OVERLOADED APPROACHES\n{table_of(rows, word_columns: 2)}"
+}
+
+fn overload_row(road: Avenue, overload: Overload) -> List<Text> {
+  [
+    road.intersections[overload.index].name,
+    lanes_name(road, overload.group),
+    "{overload.group.vehicles}",
+    "{overload.group.vehicles - overload.excess}",
+    "{overload.excess}",
+  ]
 }
 
 // Shows enough of the other cycles to judge what the choice cost.

@@ -143,7 +143,7 @@ test "so do any avenue's" (crossings: [Crossing; 3], units: Units, is_reversed: 
 
 test "each overloaded approach is listed with its excess" {
   // Market Street's arrows get 5 s of 87, which carry 1800 × 5 / 87 / 1.05 = 98.5 cars an hour.
-  expect overloads(alder(), plan.plan_for(alder(), 87)) == """
+  expect overload_table(alder(), plan.plan_for(alder(), 87)) == """
     OVERLOADED APPROACHES
     Intersection   Approach       Vehicles/h  Capacity  Excess
     Market Street  EB left lanes         150        98      52
@@ -151,7 +151,18 @@ test "each overloaded approach is listed with its excess" {
     Market Street  NB left lanes         110        98      12
 
     """
-  expect overloads(alder(), plan.plan_for(alder(), 97)) == "No approach is overloaded.\n"
+  expect overload_table(alder(), plan.plan_for(alder(), 97)) == "No approach is overloaded.\n"
+}
+
+test "an approach is listed from its first vehicle over capacity" {
+  // At its shortest cycle, Mill Street gives the avenue 18 s of 55, so a lane carries 589.09 cars.
+  var road = Avenue { ..alder(), intersections: [alder().intersections[0]] }
+  excess = each(0..=10)
+  road.intersections[0].eastbound = Approach { through: 589 + excess, lanes: 1 }
+  listed =
+    overload_table(road, plan.plan_for(road, 55)).lines().filter(line => line.starts_with("Mill"))
+  expect listed.map(line => numbers_in(line))
+    == if excess == 0 { [] } else { [[589 + excess, 589, excess]] }
 }
 
 test "a flood of traffic takes nothing from the pedestrians" {
