@@ -1,5 +1,6 @@
 // What a technician knows about an avenue, and how it's read from a file.
 import json { Json }
+import ./bands { block_time, is_driving_time }
 import ./phases { Side }
 
 // These ranges are far wider than any real street needs. They keep the arithmetic exact.
@@ -169,8 +170,13 @@ pub fn Avenue.positions(self) -> List<Length> {
 // The driving time from the first intersection to each, to the nearest second. Only the totals are
 // rounded, so that the errors don't add up along the avenue.
 pub fn Avenue.travel_times(self) -> List<Int> {
+  claim result.size == @intersections.size
+  claim every index, seconds in result { is_driving_time(seconds, self, index) }
+
   var times = List<Int>(), microseconds = 0
   for index, intersection in @intersections {
+    invariant microseconds == @intersections[..index].sum(site => block_time(self, site))
+
     if intersection.distance is some(distance) {
       hundredths_an_hour = @block_speed(index) * @units.per_speed_unit * 100
       microseconds += distance.units * 3_600_000_000 / hundredths_an_hour

@@ -1,4 +1,5 @@
 // Finds the offsets and turn orders that give the widest bands of green. It changes no split.
+import ./bands { is_green_wave, stays_green }
 import ./phases { Phase, Side }
 import ./timing { Slot, Timing, TurnOrder }
 
@@ -25,6 +26,8 @@ pub fn Signal.since_green(self, side: Side, second: Int) -> Int {
 
 // Whether the whole band passes within one green.
 pub fn Signal.passes(self, band: Band) -> Bool {
+  claim if band.width >= 0 { result == stays_green(self, band) }
+
   band.width == 0
     or @since_green(band.side, band.arrival(@travel_time)) + band.width
       <= through(@timing, band.side).green
@@ -41,9 +44,7 @@ pub fn widest_wave(timings: [Timing], travel_times: [Int], busier: Side) -> Wave
       and signal.travel_time == travel_times[i]
   }
 
-  claim every signal in result.signals {
-    signal.passes(result.outbound) and signal.passes(result.inbound)
-  }
+  claim is_green_wave(result)
 
   cycle = timings[0].cycle()
   var (outbound, inbound) = widest_bands(timings, travel_times, busier)
@@ -104,6 +105,9 @@ fn Gate.inbound_room(self, start: Int, outbound_width: Int, cycle: Int) -> Int {
 // So trying every outbound width and every gap between the bands covers all offsets and turn
 // orders.
 fn widest_bands(timings: [Timing], travel_times: [Int], busier: Side) -> (Band, Band) {
+  claim result.0.side == :outbound and result.0.width >= 0
+  claim result.1.side == :inbound and result.1.width >= 0
+
   cycle = timings[0].cycle()
   gates = List.filled_by(timings.size, i => Gate(timings[i], travel_times[i]))
   widest = gates.map(gate => gate.outbound_green).min() else panic("there's an intersection")

@@ -1,0 +1,54 @@
+// What the claims mean by a band of green, from a driver's side. It knows nothing of the search.
+import ./avenue { Avenue, Intersection }
+import ./phases { Phase, Side }
+import ./safety { lengths_per_speed_unit }
+import ./wave { Band, Signal, Wave }
+
+// The time to drive the block that ends at this intersection, in whole microseconds.
+pub spec fn block_time(road: Avenue, site: Intersection) -> Int {
+  distance = site.distance else return 0
+  hundredths_an_hour = 100 * (site.speed else road.speed) * lengths_per_speed_unit(road.units)
+  distance.units * 3600 * 1_000_000 / hundredths_an_hour
+}
+
+// Whether this is the driving time from the first intersection, to the nearest second.
+pub spec fn is_driving_time(seconds: Int, road: Avenue, index: Int) -> Bool {
+  0 <= index < road.intersections.size
+    and (
+      seconds * 1_000_000 - road.intersections[..index + 1].sum(site => block_time(road, site))
+    ).abs() <= 500_000
+}
+
+// What a controller's own clock reads as a car passes it, if the car passes the first intersection
+// at this second of the master clock. An inbound car gets there last.
+pub spec fn clock_at(signal: Signal, side: Side, second: Int) -> Int {
+  passing = if side == :outbound {
+    second + signal.travel_time
+  } else {
+    second - signal.travel_time
+  }
+
+  (passing - signal.offset).floor_mod(signal.timing.division.cycle)
+}
+
+// Whether the band's first car arrives on green, with enough of it left for the rest.
+pub spec fn stays_green(signal: Signal, band: Band) -> Bool {
+  slot = signal.timing.slot(Phase { side: band.side, turn: :through })
+  front = clock_at(signal, band.side, band.start)
+  band.width == 0 or slot.start <= front < front + band.width <= slot.start + slot.green
+}
+
+pub spec fn is_green_wave(wave: Wave) -> Bool {
+  wave.outbound.side == :outbound
+    and wave.inbound.side == :inbound
+    and every signal in wave.signals {
+      stays_green(signal, wave.outbound) and stays_green(signal, wave.inbound)
+    }
+}
+
+pub proof fn no_car_in_a_band_has_to_stop(signal: Signal, band: Band, second: Int) {
+  require stays_green(signal, band), band.start <= second < band.start + band.width
+
+  spec slot = signal.timing.slot(Phase { side: band.side, turn: :through })
+  claim slot.start <= clock_at(signal, band.side, second) < slot.start + slot.green
+}
