@@ -2,6 +2,7 @@
 import ./avenue { Avenue, Intersection }
 import ./phases { Phase, Side }
 import ./safety { lengths_per_speed_unit }
+import ./timing { Timing }
 import ./wave { Band, Signal, Wave }
 
 // The time to drive the block that ends at this intersection, in whole microseconds.
@@ -51,4 +52,42 @@ pub proof fn no_car_in_a_band_has_to_stop(signal: Signal, band: Band, second: In
 
   spec slot = signal.timing.slot(Phase { side: band.side, turn: :through })
   claim slot.start <= clock_at(signal, band.side, second) < slot.start + slot.green
+}
+
+// Whether the wave has these green times and driving times, with any offsets and turn orders. A
+// Timing can't hold an order that would set a yellow trap.
+pub spec fn is_wave_for(wave: Wave, timings: [Timing], travel_times: [Int]) -> Bool {
+  wave.signals.size == timings.size == travel_times.size
+    and is_green_wave(wave)
+    and wave.outbound.width >= 0
+    and wave.inbound.width >= 0
+    and every i, signal in wave.signals {
+      signal.timing.needs == timings[i].needs
+        and signal.timing.division == timings[i].division
+        and signal.travel_time == travel_times[i]
+    }
+}
+
+// Compares the widths of two pairs of bands, each outbound and then inbound. The narrower band
+// counts first and then the other. If one pair is the other swapped, the busier side should have
+// the wider.
+pub spec fn is_better(widths: (Int, Int), other: (Int, Int), busier: Side) -> Bool {
+  (narrow, other_narrow) = (min(widths.0, widths.1), min(other.0, other.1))
+  (wide, other_wide) = (max(widths.0, widths.1), max(other.0, other.1))
+  if narrow != other_narrow { return narrow > other_narrow }
+  if wide != other_wide { return wide > other_wide }
+  if busier == :outbound { widths.0 > other.0 } else { widths.1 > other.1 }
+}
+
+pub spec fn none_is_better(
+  widths: (Int, Int),
+  timings: [Timing],
+  travel_times: [Int],
+  busier: Side,
+) -> Bool {
+  every rival: Wave {
+    if is_wave_for(rival, timings, travel_times) {
+      not is_better((rival.outbound.width, rival.inbound.width), widths, busier)
+    }
+  }
 }

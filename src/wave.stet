@@ -1,5 +1,7 @@
 // Finds the offsets and turn orders that give the widest bands of green. It changes no split.
-import ./bands { is_green_wave, stays_green }
+part proofs/wave
+
+import ./bands { is_better, is_wave_for, none_is_better, stays_green }
 import ./phases { Phase, Side }
 import ./timing { Slot, Timing, TurnOrder }
 
@@ -37,14 +39,9 @@ pub fn Signal.passes(self, band: Band) -> Bool {
 // wider band.
 pub fn widest_wave(timings: [Timing], travel_times: [Int], busier: Side) -> Wave {
   require timings.size > 0, travel_times.size == timings.size
-  claim result.signals.size == timings.size
-  claim every i, signal in result.signals {
-    signal.timing.needs == timings[i].needs
-      and signal.timing.division == timings[i].division
-      and signal.travel_time == travel_times[i]
-  }
-
-  claim is_green_wave(result)
+  proved require every timing in timings { timing.division.cycle == timings[0].division.cycle }
+  claim is_wave_for(result, timings, travel_times)
+  claim none_is_better((result.outbound.width, result.inbound.width), timings, travel_times, busier)
 
   cycle = timings[0].cycle()
   var (outbound, inbound) = widest_bands(timings, travel_times, busier)
@@ -72,6 +69,8 @@ type Gate {
 }
 
 fn Gate.new(timing: Timing, travel_time: Int) -> Gate {
+  claim is_gate_for(result, timing, travel_time)
+
   ideal_starts = TurnOrder.all.filter_map(order => {
     ordered = try timing.with_order(order)
     stagger = through(ordered, :inbound).start - through(ordered, :outbound).start
@@ -87,6 +86,10 @@ fn Gate.new(timing: Timing, travel_time: Int) -> Gate {
 
 // The widest inbound band from `start` that can pass along with this outbound band.
 fn Gate.inbound_room(self, start: Int, outbound_width: Int, cycle: Int) -> Int {
+  claim every width: Int {
+    if has_room(self, start, outbound_width, width, cycle) { result >= width }
+  }
+
   if outbound_width == 0 { return @inbound_green }
 
   var room = 0
@@ -105,6 +108,9 @@ fn Gate.inbound_room(self, start: Int, outbound_width: Int, cycle: Int) -> Int {
 // So trying every outbound width and every gap between the bands covers all offsets and turn
 // orders.
 fn widest_bands(timings: [Timing], travel_times: [Int], busier: Side) -> (Band, Band) {
+  proved require timings.size == travel_times.size
+  proved require every timing in timings { timing.division.cycle == timings[0].division.cycle }
+  claim none_is_better((result.0.width, result.1.width), timings, travel_times, busier)
   claim result.0.side == :outbound and result.0.width >= 0
   claim result.1.side == :inbound and result.1.width >= 0
 
@@ -114,9 +120,23 @@ fn widest_bands(timings: [Timing], travel_times: [Int], busier: Side) -> (Band, 
 
   var best = (0, 0, 0), best_rank = (0, 0, 0)
   for start in 0..cycle {
-    for outbound in 0..=widest {
+    invariant best.0 >= 0 and best.1 >= 0 and best_rank == rank_of(best.0, best.1, busier)
+    invariant every tried in 0..start { is_unbeaten(best, gates, tried, widest + 1, cycle, busier) }
+
+    for outbound in 0..widest + 1 {
+      invariant best.0 >= 0 and best.1 >= 0 and best_rank == rank_of(best.0, best.1, busier)
+      invariant every tried in 0..start {
+        is_unbeaten(best, gates, tried, widest + 1, cycle, busier)
+      }
+
+      invariant is_unbeaten(best, gates, start, outbound, cycle, busier)
+
       var inbound = cycle
       for gate in gates {
+        invariant every width in 0..=cycle {
+          if all_have_room(gates, start, outbound, width, cycle) { inbound >= width }
+        }
+
         inbound = min(inbound, gate.inbound_room(start, outbound, cycle))
       }
 
@@ -132,6 +152,7 @@ fn widest_bands(timings: [Timing], travel_times: [Int], busier: Side) -> (Band, 
     }
   }
 
+  proof search_covers_every_wave(best, gates, widest, timings, travel_times, busier)
   (
     Band { side: :outbound, start: 0, width: best.0 },
     Band { side: :inbound, start: best.2, width: best.1 },
@@ -142,7 +163,9 @@ fn widest_bands(timings: [Timing], travel_times: [Int], busier: Side) -> (Band, 
 // one that best centers the bands in their greens, which forgives drivers who are a little fast or
 // slow.
 fn place(timing: Timing, travel_time: Int, outbound: Band, inbound: Band) -> Signal {
-  claim result.passes(outbound) and result.passes(inbound) and result.travel_time == travel_time
+  proved require outbound.width >= 0 and inbound.width >= 0
+  claim stays_green(result, outbound) and stays_green(result, inbound)
+  claim result.travel_time == travel_time
   claim result.timing.needs == timing.needs and result.timing.division == timing.division
 
   var best: Signal? = none, least_cost = (Int.max_value(), 0)

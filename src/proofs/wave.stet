@@ -1,0 +1,153 @@
+// Why no wave beats the search's: any wave's bands have room at every gate, and the search tries
+// every pair of bands that does.
+part of wave
+
+spec fn ideal_start(timing: Timing, travel_time: Int) -> Int {
+  stagger = timing.slot(Phase { side: :inbound, turn: :through }).start
+    - timing.slot(Phase { side: :outbound, turn: :through }).start
+  (2 * travel_time + stagger).floor_mod(timing.division.cycle)
+}
+
+// Whether the gate holds this timing's greens, and the ideal start of each turn order that it
+// allows.
+spec fn is_gate_for(gate: Gate, timing: Timing, travel_time: Int) -> Bool {
+  gate.outbound_green == timing.slot(Phase { side: :outbound, turn: :through }).green
+    and gate.inbound_green == timing.slot(Phase { side: :inbound, turn: :through }).green
+    and every order: TurnOrder {
+      if timing.with_order(order) is some(ordered) {
+        gate.ideal_starts.has(ideal_start(ordered, travel_time))
+      }
+    }
+}
+
+// The inbound band is `late` for its green. It may fit even so, or once the offset has moved
+// earlier.
+spec fn fits_when_late(gate: Gate, late: Int, outbound: Int, inbound: Int, cycle: Int) -> Bool {
+  late + inbound <= gate.inbound_green or cycle - late + outbound <= gate.outbound_green
+}
+
+// Whether bands of these widths could both pass, if the inbound one starts `gap` seconds later.
+spec fn has_room(gate: Gate, gap: Int, outbound: Int, inbound: Int, cycle: Int) -> Bool {
+  cycle > 0
+    and 0 <= outbound <= gate.outbound_green
+    and 0 <= inbound <= gate.inbound_green
+    and (outbound == 0 or inbound == 0 or any ideal in gate.ideal_starts {
+      fits_when_late(gate, (gap - ideal).floor_mod(cycle), outbound, inbound, cycle)
+    })
+}
+
+spec fn all_have_room(gates: [Gate], gap: Int, outbound: Int, inbound: Int, cycle: Int) -> Bool {
+  every gate in gates { has_room(gate, gap, outbound, inbound, cycle) }
+}
+
+spec fn rank_of(outbound: Int, inbound: Int, busier: Side) -> (Int, Int, Int) {
+  (min(outbound, inbound), outbound + inbound, if busier == :outbound { outbound } else { inbound })
+}
+
+// No bands with this gap, and an outbound width below `tried`, have room and are better than
+// `best`.
+spec fn is_unbeaten(
+  best: (Int, Int, Int),
+  gates: [Gate],
+  gap: Int,
+  tried: Int,
+  cycle: Int,
+  busier: Side,
+) -> Bool {
+  every outbound in 0..tried {
+    every inbound in 0..=cycle {
+      if all_have_room(gates, gap, outbound, inbound, cycle) {
+        not is_better((outbound, inbound), (best.0, best.1), busier)
+      }
+    }
+  }
+}
+
+proof fn difference_of_remainders(a: Int, b: Int, cycle: Int) {
+  require cycle > 0
+  claim (a.floor_mod(cycle) - b.floor_mod(cycle)).floor_mod(cycle) == (a - b).floor_mod(cycle)
+}
+
+proof fn green_bands_have_room(
+  gate: Gate,
+  timing: Timing,
+  signal: Signal,
+  outbound: Band,
+  inbound: Band,
+) {
+  require is_gate_for(gate, timing, signal.travel_time)
+  require signal.timing.needs == timing.needs, signal.timing.division == timing.division
+  require outbound.side == :outbound, outbound.width >= 0, stays_green(signal, outbound)
+  require inbound.side == :inbound, inbound.width >= 0, stays_green(signal, inbound)
+
+  spec cycle = timing.division.cycle
+  spec gap = (inbound.start - outbound.start).floor_mod(cycle)
+  claim has_room(gate, gap, outbound.width, inbound.width, cycle)
+
+  spec out_slot = signal.timing.slot(Phase { side: :outbound, turn: :through })
+  spec in_slot = signal.timing.slot(Phase { side: :inbound, turn: :through })
+  spec ideal = ideal_start(signal.timing, signal.travel_time)
+  prove timing.with_order(signal.timing.order) == signal.timing
+  prove gate.ideal_starts.has(ideal)
+  prove gate.outbound_green == out_slot.green and gate.inbound_green == in_slot.green
+  if outbound.width > 0 and inbound.width > 0 {
+    spec a = outbound.start + signal.travel_time - signal.offset
+    spec b = inbound.start - signal.travel_time - signal.offset
+    spec stagger = in_slot.start - out_slot.start
+    difference_of_remainders(
+      inbound.start - outbound.start,
+      2 * signal.travel_time + stagger,
+      cycle,
+    )
+    shifted_difference(b, a, stagger, cycle)
+    spec lead = b.floor_mod(cycle) - a.floor_mod(cycle) - stagger
+    prove (gap - ideal).floor_mod(cycle) == lead.floor_mod(cycle)
+    prove -cycle < lead < cycle
+    prove lead.floor_mod(cycle) == if lead < 0 { lead + cycle } else { lead }
+    prove fits_when_late(gate, (gap - ideal).floor_mod(cycle), outbound.width, inbound.width, cycle)
+  }
+}
+
+proof fn shifted_difference(a: Int, b: Int, shift: Int, cycle: Int) {
+  require cycle > 0
+  claim (a.floor_mod(cycle) - b.floor_mod(cycle) - shift).floor_mod(cycle)
+    == (a - b - shift).floor_mod(cycle)
+}
+
+proof fn search_covers_every_wave(
+  best: (Int, Int, Int),
+  gates: [Gate],
+  widest: Int,
+  timings: [Timing],
+  travel_times: [Int],
+  busier: Side,
+) {
+  require gates.size == timings.size == travel_times.size, gates.size > 0
+
+  spec cycle = timings[0].division.cycle
+
+  require every timing in timings { timing.division.cycle == cycle }
+  require every i, gate in gates { is_gate_for(gate, timings[i], travel_times[i]) }
+  require any gate in gates { gate.outbound_green == widest }
+  require every gap in 0..cycle { is_unbeaten(best, gates, gap, widest + 1, cycle, busier) }
+
+  claim none_is_better((best.0, best.1), timings, travel_times, busier)
+
+  prove every rival: Wave {
+    if is_wave_for(rival, timings, travel_times) {
+      not is_better((rival.outbound.width, rival.inbound.width), (best.0, best.1), busier)
+    }
+  } by {
+    spec gap = (rival.inbound.start - rival.outbound.start).floor_mod(cycle)
+    prove every i in 0..gates.size {
+      has_room(gates[i], gap, rival.outbound.width, rival.inbound.width, cycle)
+    } by {
+      green_bands_have_room(gates[i], timings[i], rival.signals[i], rival.outbound, rival.inbound)
+    }
+
+    prove all_have_room(gates, gap, rival.outbound.width, rival.inbound.width, cycle)
+    prove rival.outbound.width <= widest
+    prove rival.inbound.width <= gates[0].inbound_green <= cycle
+    prove is_unbeaten(best, gates, gap, widest + 1, cycle, busier)
+  }
+}
