@@ -22,7 +22,7 @@ SPEC.md is a short brief, so these were decided without the owner.
 - The walk stretches to fill any green that the flashing don't-walk doesn't need.
 - The cross street's arrows always lead. One on the avenue may lag only if the oncoming left turn is protected or banned, and does so only if the bands need it.
 - The first controller's offset is 0. Where a signal has green to spare, the bands are centered in it.
-- If the two bands could be swapped, the direction with more through traffic gets the wider. If there's no two-way band, one direction gets a band and the other's is printed as "none".
+- If the two bands could be swapped, the direction with more through traffic gets the wider, or on a tie, the `heading`. If there's no two-way band, one direction gets a band and the other's is printed as "none".
 - Time that would save no delay goes to the avenue's through traffic.
 - Against a car that goes straight on, a right turn counts as 1.18 cars, a protected left as 1.05, and a permitted left as 1.1, 2, 3, 4 or 5, stepping up at 200, 600, 800 and 1,000 oncoming vehicles an hour. Only the green counts toward capacity.
 - Overload is judged for an approach's left-turn lanes and for its other lanes separately. Excess is rounded up to a whole vehicle. Counts are used as given, even downstream of an overloaded approach.

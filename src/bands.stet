@@ -91,3 +91,17 @@ pub spec fn none_is_better(
     }
   }
 }
+
+// The direction with more through traffic, counted at every intersection. A tie goes to outbound.
+pub spec fn busier_side(road: Avenue) -> Side {
+  outbound = road.intersections.sum(site => road.approach(site, :outbound)?.through else 0)
+  inbound = road.intersections.sum(site => road.approach(site, :inbound)?.through else 0)
+  if outbound >= inbound { :outbound } else { :inbound }
+}
+
+// No wave with the same green times and driving times has better bands.
+pub spec fn is_widest(wave: Wave, busier: Side) -> Bool {
+  timings = wave.signals.map(signal => signal.timing)
+  travel_times = wave.signals.map(signal => signal.travel_time)
+  none_is_better((wave.outbound.width, wave.inbound.width), timings, travel_times, busier)
+}

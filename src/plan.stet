@@ -1,6 +1,6 @@
 // Times the whole avenue at each cycle length, and chooses one.
 import ./avenue { Avenue }
-import ./bands { is_driving_time, is_green_wave }
+import ./bands { busier_side, is_driving_time, is_green_wave, is_widest }
 import ./clearance { needs_at }
 import ./phases { Side }
 import ./safety { are_enough }
@@ -31,9 +31,11 @@ pub spec fn is_safe(plan: Plan, road: Avenue) -> Bool {
   }
 }
 
-// The bands are green at every signal, for a car that drives each block at the file's speed.
-pub spec fn keeps_its_bands(plan: Plan, road: Avenue) -> Bool {
+// The bands are green at every signal, for a car that drives each block at the file's speed, and no
+// others are better.
+pub spec fn has_best_bands(plan: Plan, road: Avenue) -> Bool {
   is_green_wave(plan.wave)
+    and is_widest(plan.wave, busier_side(road))
     and every i, signal in plan.wave.signals { is_driving_time(signal.travel_time, road, i) }
 }
 
@@ -46,7 +48,7 @@ pub fn study(road: Avenue, shortest: Cycle, longest: Cycle, extra_delay: Percent
   }
 
   claim if succeeds {
-    every plan in result.plans { keeps_its_bands(plan, road) }
+    every plan in result.plans { has_best_bands(plan, road) }
   }
 
   needed = List.filled_by(road.intersections.size, i => splits.shortest_cycle(needs_at(road, i)))
@@ -66,7 +68,7 @@ pub fn study(road: Avenue, shortest: Cycle, longest: Cycle, extra_delay: Percent
 // The cycle has to be long enough for every intersection.
 pub fn plan_for(road: Avenue, cycle: Cycle) -> Plan {
   claim result.cycle == cycle and is_safe(result, road)
-  claim keeps_its_bands(result, road)
+  claim has_best_bands(result, road)
 
   var timings = List<Timing>(), delay = 0.0, excess = 0
   for index, site in road.intersections {

@@ -1,3 +1,4 @@
+import ./avenue { Approach, Count, Intersection }
 import ./samples { alder }
 import ./wave { Band }
 
@@ -44,4 +45,31 @@ test "one intersection alone gets its whole greens as bands" {
   plan = plan_for(road, 70)
   expect plan.wave.outbound.width == plan.wave.signals[0].timing.division.avenue_split - 6
   expect plan.wave.inbound.width == plan.wave.outbound.width
+}
+
+// Two of Mill Street, 15 s apart, with so much through traffic each way.
+fn two_mills(eastbound: [Count; 2], westbound: [Count; 2]) -> Avenue {
+  intersections = List.filled_by(2, index => Intersection {
+    ..alder().intersections[0],
+    distance: if index == 0 { none } else { 770 },
+    eastbound: Approach { through: eastbound[index], lanes: 2 },
+    westbound: Approach { through: westbound[index], lanes: 2 },
+    northbound: none,
+    southbound: none,
+  })
+
+  Avenue { ..alder(), intersections }
+}
+
+fn band_widths(road: Avenue, cycle: Cycle) -> (Int, Int) {
+  bands = plan_for(road, cycle).wave
+  (bands.outbound.width, bands.inbound.width)
+}
+
+test "the wider band goes to the direction with more through traffic along the whole avenue" {
+  // A cycle of 59 s has greens of 22 s, and the round trip of 30 s costs the two bands 29 s.
+  expect band_widths(two_mills([500, 500], [400, 599]), 59) == (8, 7)
+  expect band_widths(two_mills([500, 500], [400, 600]), 59) == (8, 7)
+  expect band_widths(two_mills([500, 500], [400, 601]), 59) == (7, 8)
+  expect band_widths(two_mills([500, 500], [601, 400]), 59) == (7, 8)
 }

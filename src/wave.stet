@@ -1,7 +1,7 @@
 // Finds the offsets and turn orders that give the widest bands of green. It changes no split.
 part proofs/wave
 
-import ./bands { is_better, is_wave_for, none_is_better, stays_green }
+import ./bands { is_better, is_wave_for, is_widest, none_is_better, stays_green }
 import ./phases { Phase, Side }
 import ./timing { Slot, Timing, TurnOrder }
 
@@ -41,7 +41,7 @@ pub fn widest_wave(timings: [Timing], travel_times: [Int], busier: Side) -> Wave
   require timings.size > 0, travel_times.size == timings.size
   proved require every timing in timings { timing.division.cycle == timings[0].division.cycle }
   claim is_wave_for(result, timings, travel_times)
-  claim none_is_better((result.outbound.width, result.inbound.width), timings, travel_times, busier)
+  claim is_widest(result, busier)
 
   cycle = timings[0].cycle()
   var (outbound, inbound) = widest_bands(timings, travel_times, busier)
