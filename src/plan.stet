@@ -2,10 +2,10 @@
 import ./avenue { Avenue }
 import ./bands { busier_side, is_driving_time, is_green_wave, is_widest }
 import ./clearance { needs_at }
-import ./phases { Side }
+import ./phases { Phase, Side }
 import ./safety { are_enough }
 import ./splits
-import ./timing { Cycle, Timing }
+import ./timing { Cycle, Timing, there_is_no_yellow_trap }
 import ./traffic { lane_groups }
 import ./wave { Wave }
 
@@ -31,6 +31,19 @@ pub spec fn is_safe(plan: Plan, road: Avenue) -> Bool {
   }
 }
 
+// Where the file has left turns wait for a gap, the oncoming green ends no later than their own.
+pub proof fn a_safe_plan_has_no_yellow_trap(plan: Plan, road: Avenue, index: Int, side: Side) {
+  require is_safe(plan, road), 0 <= index < road.intersections.size
+  require road.approach(road.intersections[index], side)?.left_turn == :permitted
+
+  spec timing = plan.wave.signals[index].timing
+  spec own = timing.slot(Phase { side, turn: :through })
+  spec oncoming = timing.slot(Phase { side: side.opposite(), turn: :through })
+  claim oncoming.start + oncoming.green <= own.start + own.green
+
+  there_is_no_yellow_trap(timing, side)
+}
+
 // The bands are green at every signal, for a car that drives each block at the file's speed, and no
 // others are better.
 pub spec fn has_best_bands(plan: Plan, road: Avenue) -> Bool {
@@ -50,6 +63,10 @@ pub fn study(road: Avenue, shortest: Cycle, longest: Cycle, extra_delay: Percent
   claim if succeeds {
     every plan in result.plans { has_best_bands(plan, road) }
   }
+
+  // An avenue is refused only if some intersection has no room in the longest cycle.
+  claim fails
+    == any i in 0..road.intersections.size { splits.shortest_cycle(needs_at(road, i)) > longest }
 
   needed = List.filled_by(road.intersections.size, i => splits.shortest_cycle(needs_at(road, i)))
   tightest = needed.find_max_by(seconds => seconds) else panic("there's an intersection")

@@ -2,11 +2,16 @@
 import ./avenue { Avenue }
 import ./diagram
 import ./overloads { Overload, find_overloads }
-import ./plan { Plan, Study }
+import ./plan { Plan, Study, has_best_bands, is_safe }
 import ./sheet { lanes_name, table_of, timing_sheet }
 import ./wave { Band }
 
 pub fn render(road: Avenue, study: Study) -> Text {
+  // Whatever comes between the study and the report, the plan that's printed keeps the rules.
+  proved require study.chosen < study.plans.size
+  proved require is_safe(study.plans[study.chosen], road)
+  proved require has_best_bands(study.plans[study.chosen], road)
+
   chosen = study.plans[study.chosen]
   var sections: List<Text> = [
     summary(road, chosen),
