@@ -1,12 +1,14 @@
 // These tests read the printed report as a technician would, and check it with no help from the
 // code.
-import ./avenue { Approach, Distance, Heading, Intersection, Speed, Units, Width }
+import ./avenue { Approach, Distance, Heading, Intersection, Minimum, Pace, Speed, Units, Width }
+import ./model { approach_of, direction, initials, oncoming_phase, through_phase }
 import ./samples { alder }
 
 // A row of a timing sheet.
 data Row {
   ring: Int,
   phase: Int,
+  movement: Text,
   start: Int,
   green: Int,
   yellow: Int,
@@ -15,21 +17,41 @@ data Row {
   crosswalk: List<Int>,
 }
 
-data Sheet { cycle: Int, offset: Int, rows: List<Row> }
+data Sheet { title: Text, cycle: Int, offset: Int, phase_2_start: Int, rows: List<Row> }
 
 fn numbers_in(line: Str) -> List<Int> { line.words().filter_map(word => word.to_int()) }
 
+// A table's columns are at least two spaces apart.
+fn cells_in(line: Str) -> List<Text> {
+  line.split_text("  ").filter(cell => not cell.is_blank()).map(cell => "{cell.trim()}")
+}
+
 fn read_sheet(text: Str) -> Sheet {
   lines = text.lines()
-  [cycle, offset, ..] = numbers_in(lines[1]) else panic("a sheet begins with its cycle and offset")
+  [cycle, offset, 2, phase_2_start] =
+    numbers_in(lines[1]) else panic("a sheet begins with its cycle and offset")
   var rows = List<Row>()
   for line in lines[2..] {
     numbers = numbers_in(line)
     [ring, phase, start, green, yellow, red, split, ..] = numbers else continue
-    rows.push(Row { ring, phase, start, green, yellow, red, split, crosswalk: numbers[7..] })
+    rows.push(Row {
+      ring,
+      phase,
+      movement: cells_in(line)[2],
+      start,
+      green,
+      yellow,
+      red,
+      split,
+      crosswalk: numbers[7..],
+    })
   }
 
-  Sheet { cycle, offset, rows }
+  Sheet { title: lines[0], cycle, offset, phase_2_start, rows }
+}
+
+fn Sheet.row(self, phase: Int) -> Row {
+  @rows.first_where(row => row.phase == phase) else panic("there's no phase {phase}")
 }
 
 fn Sheet.is_green(self, phase: Int, second: Int) -> Bool {
@@ -40,6 +62,7 @@ fn Sheet.is_green(self, phase: Int, second: Int) -> Bool {
 
 fn check_sheet(sheet: Sheet, cycle: Int) {
   expect sheet.cycle == cycle and 0 <= sheet.offset < cycle
+  expect sheet.phase_2_start == (sheet.offset + sheet.row(2).start) % cycle
   for ring in [1, 2] {
     var clock = 0
     for row in sheet.rows.filter(row => row.ring == ring) {
@@ -60,6 +83,51 @@ fn check_sheet(sheet: Sheet, cycle: Int) {
     for b in sheet.rows {
       overlaps = a.start < b.start + b.split and b.start < a.start + a.split
       if a.phase < b.phase and overlaps { expect compatible.has((a.phase, b.phase)) }
+    }
+  }
+}
+
+// Every phase that the file calls for is there once, with the times that its widths and speeds
+// need.
+fn check_times(sheet: Sheet, road: Avenue, index: Int) {
+  site = road.intersections[index]
+  for phase in 1..=8 {
+    is_needed = phase % 2 == 0 or approach_of(road, site, phase)?.left_turn == :protected
+    expect sheet.rows.count(row => row.phase == phase) == if is_needed { 1 } else { 0 }
+  }
+
+  for row in sheet.rows {
+    times = model.times_for(road, index, row.phase)
+    expect (row.yellow, row.red) == (times.yellow, times.red)
+    if row.phase % 2 == 0 {
+      expect row.crosswalk[0] >= site.min_walk and row.crosswalk[1] == times.flashing
+    }
+  }
+}
+
+fn check_no_yellow_trap(sheet: Sheet, road: Avenue, site: Intersection) {
+  for phase in [2, 4, 6, 8] {
+    if approach_of(road, site, phase)?.left_turn != :permitted { continue }
+    own = sheet.row(phase)
+    expect not sheet.is_green(oncoming_phase(phase), sheet.offset + own.start + own.green)
+  }
+}
+
+// A technician wires each phase by its label, so a wrong one would undo every other rule.
+fn check_labels(sheet: Sheet, road: Avenue, index: Int) {
+  site = road.intersections[index]
+  expect sheet.title == "{index + 1}: {site.name}"
+  for row in sheet.rows {
+    heading = initials(road, row.phase)
+    if row.phase % 2 == 1 {
+      lags = row.start > sheet.row(oncoming_phase(row.phase)).start
+      expect row.movement == "{heading} left arrow, {if lags { "lagging" } else { "leading" }}"
+      expect not lags or through_phase(row.phase) is 2 | 6
+    } else {
+      crosswalk = "{direction(road, row.phase % 8 + 2)} crosswalk"
+      has_approach = approach_of(road, site, row.phase) is not none
+      expect row.movement
+        == if has_approach { "{heading} through, {crosswalk}" } else { "{crosswalk} only" }
     }
   }
 }
@@ -87,7 +155,12 @@ fn printed_number(report: Str, label: Str) -> Int {
 fn check_report(road: Avenue, report: Str) {
   sheets = report.split_text("CONTROLLER ").list()[1..].map(text => read_sheet(text))
   expect sheets.size == road.intersections.size
-  for sheet in sheets { check_sheet(sheet, printed_number(report, "Cycle")) }
+  for index, sheet in sheets {
+    check_sheet(sheet, printed_number(report, "Cycle"))
+    check_times(sheet, road, index)
+    check_no_yellow_trap(sheet, road, road.intersections[index])
+    check_labels(sheet, road, index)
+  }
 
   times = road.travel_times()
   expect driven_band(sheets, 2, times)
@@ -105,34 +178,56 @@ test "the example's sheets keep the rules, and give the printed bands" {
 // With these, some cycle of up to ten minutes always fits.
 type Across = Width where it <= 90
 type Driving = Speed where it >= 10
+type Walking = Pace where 0.8 <= it <= 1.22
+type Longer = Minimum where it <= 20
 
 data Crossing {
   block: Distance,
-  speed: Driving,
+  speed: Driving?,
+  cross_speed: Driving,
   widths: [Across; 2],
+  walking_speed: Walking?,
+  minimums: [Longer; 3]?,
   along: [Approach; 2],
   across: [Approach?; 2],
 }
 
-test "so do any avenue's" (crossings: [Crossing; 3], units: Units, is_reversed: Bool, spare: u8) {
-  intersections = List.filled_by(3, index => {
-    crossing = crossings[index]
+data Layout { units: Units, heading: Heading, speed: Driving, crossings: [Crossing; 3] }
+
+fn Layout.avenue(self) -> Avenue {
+  intersections = List.filled_by(@crossings.size, index => {
+    crossing = @crossings[index]
+    minimums = crossing.minimums else [0, 0, 0]
+    along: [Approach?; 2] = [crossing.along[0], crossing.along[1]]
+    (north_south, east_west) = if @heading is :northbound | :southbound {
+      (along, crossing.across)
+    } else {
+      (crossing.across, along)
+    }
+
     Intersection {
-      name: "Street",
+      name: "Street-{index}",
       distance: if index == 0 { none } else { crossing.block },
       speed: if index == 0 { none } else { crossing.speed },
-      cross_speed: crossing.speed,
+      cross_speed: crossing.cross_speed,
       avenue_width: crossing.widths[0],
       cross_width: crossing.widths[1],
-      northbound: crossing.along[0],
-      southbound: crossing.along[1],
-      eastbound: crossing.across[0],
-      westbound: crossing.across[1],
+      walking_speed: crossing.walking_speed,
+      min_walk: minimums[0],
+      min_yellow: minimums[1],
+      min_red: minimums[2],
+      northbound: north_south[0],
+      southbound: north_south[1],
+      eastbound: east_west[0],
+      westbound: east_west[1],
     }
   })
 
-  heading: Heading = if is_reversed { :southbound } else { :northbound }
-  road = Avenue { name: "Avenue", units, heading, speed: 30, intersections }
+  Avenue { name: "Avenue", units: @units, heading: @heading, speed: @speed, intersections }
+}
+
+test "so do any avenue's" (layout: Layout, spare: u8) {
+  road = layout.avenue()
   _ = plan.study(road, 1, 1, 10) catch e {
     cycle = e.needed + spare / 8
     return check_report(road, render(road, plan.study(road, cycle, cycle, 10)))
@@ -173,6 +268,7 @@ test "a flood of traffic takes nothing from the pedestrians" {
   expect read_sheet(report.split_text("CONTROLLER ").list()[1]).rows[1] == Row {
     ring: 1,
     phase: 4,
+    movement: "SB through, west crosswalk",
     start: 69,
     green: 25,
     yellow: 3,

@@ -1,0 +1,77 @@
+// What README.md and NOTES.md say that a report should hold, worked out slowly from the file. It
+// goes by phase numbers and the compass, and calls none of the program's code.
+import ./avenue { Approach, Avenue, Intersection, Width }
+
+const compass: List<Text> = ["north", "east", "south", "west"]
+
+// The through phase of the same approach.
+pub table through_phase(phase: Int) -> Int {
+  5 or 2 => 2
+  7 or 4 => 4
+  1 or 6 => 6
+  else   => 8
+}
+
+pub fn oncoming_phase(phase: Int) -> Int { (through_phase(phase) + 3) % 8 + 1 }
+
+// Phases 2, 4, 6 and 8 go clockwise from the avenue's heading.
+pub fn direction(road: Avenue, phase: Int) -> Str {
+  start = compass.find_where(point => road.heading.name.starts_with(point)) else panic("no heading")
+  compass[(start + through_phase(phase) / 2 - 1) % 4]
+}
+
+pub fn initials(road: Avenue, phase: Int) -> Text { "{direction(road, phase)[..1].upper_ascii()}B" }
+
+pub fn approach_of(road: Avenue, site: Intersection, phase: Int) -> Approach? {
+  match direction(road, phase) {
+    "north" => site.northbound
+    "east" => site.eastbound
+    "south" => site.southbound
+    else => site.westbound
+  }
+}
+
+// The fewest whole seconds that are enough.
+fn first_second(from: Int, is_enough: fn(Int) -> Bool) -> Int {
+  var seconds = from
+  while not is_enough(seconds) { seconds += 1 }
+  seconds
+}
+
+// The hundredths of a foot or a metre that are driven in an hour.
+fn hourly(road: Avenue, speed: Int) -> Int {
+  speed * if road.units == :us { 528_000 } else { 100_000 }
+}
+
+pub data Times { yellow: Int, red: Int, flashing: Int }
+
+pub fn times_for(road: Avenue, index: Int, phase: Int) -> Times {
+  site = road.intersections[index]
+  (usual_pace, braking, car, turning) = match road.units {
+    :us => (350, 1000, 2000, 20)
+    :metric => (106, 300, 610, 30)
+  }
+
+  var speeds: List<Int> = [site.cross_speed], widths: List<Width> = [site.avenue_width]
+  if through_phase(phase) is 2 | 6 {
+    speeds = [site.speed else road.speed, road.intersections.get(index + 1)?.speed else road.speed]
+    widths = [site.cross_width]
+  }
+
+  yellow = first_second(max(3, site.min_yellow), seconds => {
+    speeds.all(speed => (seconds - 1) * 2 * braking * 3600 >= hourly(road, speed))
+  })
+
+  pace = site.walking_speed?.units else usual_pace
+  flashing = first_second(0, seconds => seconds * pace >= widths[0].units)
+  if phase % 2 == 1 {
+    speeds.push(turning)
+    widths = [site.avenue_width, site.cross_width]
+  }
+
+  red = first_second(site.min_red, seconds => speeds.all(speed => {
+    widths.all(width => seconds * hourly(road, speed) >= (width.units + car) * 3600)
+  }))
+
+  Times { yellow, red, flashing }
+}
