@@ -75,3 +75,65 @@ pub fn times_for(road: Avenue, index: Int, phase: Int) -> Times {
 
   Times { yellow, red, flashing }
 }
+
+// The seconds from the first intersection to each.
+pub fn driving_times(road: Avenue) -> List<Int> {
+  List.filled_by(road.intersections.size, index => {
+    microseconds = road.intersections[..index + 1].sum(site => {
+      (site.distance?.units else 0) * 3600 * 1_000_000 / hourly(road, site.speed else road.speed)
+    })
+
+    first_second(microseconds / 1_000_000, seconds => microseconds < seconds * 1_000_000 + 500_000)
+  })
+}
+
+pub fn through_traffic(road: Avenue, phase: Int) -> Int {
+  road.intersections.sum(site => approach_of(road, site, phase)?.through else 0)
+}
+
+// Lanes that share a queue. `cars` and `room` are in hundredths of a car that goes straight on.
+pub data Queue { name: Text, phase: Int, vehicles: Int, cars: Int, room: Int }
+
+// The queues that have any traffic, in the order that they're printed.
+pub fn queues_at(road: Avenue, site: Intersection) -> List<Queue> {
+  var queues = List<Queue>()
+  for (phase, arrow) in [(2, 5), (4, 7), (6, 1), (8, 3)] {
+    own = approach_of(road, site, phase) else continue
+    facing = approach_of(road, site, oncoming_phase(phase))
+    oncoming = (facing?.through else 0) + (facing?.right else 0)
+    has_arrow = own.left_turn == :protected
+    steps = [200, 600, 800, 1000].count(step => oncoming >= step)
+    left_cars = own.left * if has_arrow { 105 } else { [110, 200, 300, 400, 500][steps] }
+
+    var through = Queue {
+      name: "{initials(road, phase)} through lanes",
+      phase,
+      vehicles: own.through + own.right,
+      cars: own.through * 100 + own.right * 118,
+      room: own.lanes * own.lane_capacity * 100,
+    }
+
+    if own.left_lanes == 0 {
+      through.vehicles += own.left
+      through.cars += left_cars
+    }
+
+    queues.push(through)
+    if own.left_lanes > 0 {
+      queues.push(Queue {
+        name: "{initials(road, phase)} left lanes{if has_arrow { "" } else { ", yielding" }}",
+        phase: if has_arrow { arrow } else { phase },
+        vehicles: own.left,
+        cars: left_cars,
+        room: own.left_lanes * own.lane_capacity * 100,
+      })
+    }
+  }
+
+  queues.filter(queue => queue.vehicles > 0)
+}
+
+// The whole vehicles that this green could carry in an hour.
+pub fn Queue.capacity(self, green: Int, cycle: Int) -> Int {
+  @room * green * @vehicles / (cycle * @cars)
+}

@@ -1,6 +1,9 @@
 // These tests read the printed report as a technician would, and check it with no help from the
 // code.
-import ./avenue { Approach, Distance, Heading, Intersection, Minimum, Pace, Speed, Units, Width }
+import random { Rng }
+import ./avenue {
+  Approach, Distance, Heading, Intersection, LeftTurn, Length, Minimum, Pace, Speed, Units, Width,
+}
 import ./model { approach_of, direction, initials, oncoming_phase, through_phase }
 import ./samples { alder }
 
@@ -152,6 +155,52 @@ fn printed_number(report: Str, label: Str) -> Int {
   if line.ends_with("none") { 0 } else { numbers_in(line)[0] }
 }
 
+fn check_bands(road: Avenue, sheets: [Sheet], report: Str) {
+  times = model.driving_times(road)
+  outbound = printed_number(report, "Band {direction(road, 2)}bound")
+  inbound = printed_number(report, "Band {direction(road, 6)}bound")
+  expect driven_band(sheets, 2, times) == outbound
+  expect driven_band(sheets, 6, times.map(time => -time)) == inbound
+
+  // Bands can trade seconds freely, so the busier direction has the narrower one only if one of its
+  // greens is too short for the wider.
+  is_outbound_busier = model.through_traffic(road, 2) >= model.through_traffic(road, 6)
+  (phase, own, other) = if is_outbound_busier {
+    (2, outbound, inbound)
+  } else {
+    (6, inbound, outbound)
+  }
+
+  if own < other { expect sheets.any(sheet => sheet.row(phase).green < other) }
+}
+
+// The rows of the table under this title, without the names of its columns.
+fn table_under(report: Str, title: Str) -> List<List<Text>> {
+  section = report.split_text("\n\n").first_where(text => text.starts_with(title)) else return []
+  section.lines()[2..].map(line => cells_in(line))
+}
+
+fn check_overloads(road: Avenue, sheets: [Sheet], report: Str) {
+  var expected = List<List<Text>>(), total = 0
+  for index, sheet in sheets {
+    site = road.intersections[index]
+    for queue in model.queues_at(road, site) {
+      capacity = queue.capacity(sheet.row(queue.phase).green, sheet.cycle)
+      excess = queue.vehicles - capacity
+      if excess <= 0 { continue }
+      expected.push([site.name, queue.name, "{queue.vehicles}", "{capacity}", "{excess}"])
+      total += excess
+    }
+  }
+
+  expect table_under(report, "OVERLOADED APPROACHES") == expected
+  expect report.contains("No approach is overloaded.") == expected.is_empty()
+  expect table_under(report, "CYCLES COMPARED")
+      .filter(row => row[0].ends_with("chosen"))
+      .map(row => row[3])
+    == ["{total}"]
+}
+
 fn check_report(road: Avenue, report: Str) {
   sheets = report.split_text("CONTROLLER ").list()[1..].map(text => read_sheet(text))
   expect sheets.size == road.intersections.size
@@ -162,11 +211,8 @@ fn check_report(road: Avenue, report: Str) {
     check_labels(sheet, road, index)
   }
 
-  times = road.travel_times()
-  expect driven_band(sheets, 2, times)
-    == printed_number(report, "Band {road.heading_of(:outbound).name}")
-  expect driven_band(sheets, 6, times.map(time => -time))
-    == printed_number(report, "Band {road.heading_of(:inbound).name}")
+  check_bands(road, sheets, report)
+  check_overloads(road, sheets, report)
 }
 
 test "the example's sheets keep the rules, and give the printed bands" {
@@ -192,7 +238,8 @@ data Crossing {
   across: [Approach?; 2],
 }
 
-data Layout { units: Units, heading: Heading, speed: Driving, crossings: [Crossing; 3] }
+type Crossings = List<Crossing> where 1 <= it.size <= 8
+data Layout { units: Units, heading: Heading, speed: Driving, crossings: Crossings }
 
 fn Layout.avenue(self) -> Avenue {
   intersections = List.filled_by(@crossings.size, index => {
@@ -226,14 +273,66 @@ fn Layout.avenue(self) -> Avenue {
   Avenue { name: "Avenue", units: @units, heading: @heading, speed: @speed, intersections }
 }
 
+fn shortest_cycle(road: Avenue) -> Int {
+  _ = plan.study(road, 1, 1, 10) catch e { return e.needed }
+  panic("a cycle of one second can't fit")
+}
+
 test "so do any avenue's" (layout: Layout, spare: u8) {
   road = layout.avenue()
-  _ = plan.study(road, 1, 1, 10) catch e {
-    cycle = e.needed + spare / 8
-    return check_report(road, render(road, plan.study(road, cycle, cycle, 10)))
-  }
+  cycle = shortest_cycle(road) + spare / 8
+  check_report(road, render(road, plan.study(road, cycle, cycle, 10)))
+}
 
-  panic("a cycle of one second can't fit")
+// Generated numbers lean toward their extremes. These are like a town's, where an approach is often
+// near its capacity and the bands are seldom whole greens.
+fn town_approach(edit rng: Rng) -> Approach {
+  left_turn = LeftTurn.all[rng.below(3)]
+  Approach {
+    left: if left_turn == :banned { 0 } else { rng.below(150) },
+    through: rng.below(1100),
+    right: rng.below(150),
+    lanes: 2 + rng.below(2),
+    left_lanes: match left_turn {
+      :banned => 0
+      :permitted => rng.below(2)
+      :protected => 1 + rng.below(2)
+    },
+    lane_capacity: 1500 + rng.below(500),
+    left_turn,
+  }
+}
+
+fn town_avenue(seed: u64) -> Avenue {
+  var rng = random.new(seed)
+  units = Units.all[rng.below(2)]
+  scale = if units == :us { 3 } else { 1 }
+  crossings = List.filled_by(1 + rng.below(8), _ => Crossing {
+    block: Length(scale * (80 + rng.below(600))),
+    speed: if rng.below(3) == 0 { 25 + rng.below(40) } else { none },
+    cross_speed: 20 + rng.below(40),
+    widths: [Length(scale * (12 + rng.below(15))), Length(scale * (6 + rng.below(15)))],
+    walking_speed: none,
+    minimums: none,
+    along: [town_approach(edit rng), town_approach(edit rng)],
+    across: [
+      town_approach(edit rng),
+      if rng.below(4) == 0 { none } else { town_approach(edit rng) },
+    ],
+  })
+
+  Layout {
+    units,
+    heading: Heading.all[rng.below(4)],
+    speed: 25 + rng.below(40),
+    crossings,
+  }.avenue()
+}
+
+test "so do a town's, with a choice of cycles" (seed: u64, spare: u8) {
+  road = town_avenue(seed)
+  shortest = shortest_cycle(road) + spare / 8
+  check_report(road, render(road, plan.study(road, shortest, shortest + 2, 10)))
 }
 
 test "each overloaded approach is listed with its excess" {
