@@ -174,6 +174,43 @@ fn check_bands(road: Avenue, sheets: [Sheet], report: Str) {
   if own < other { expect sheets.any(sheet => sheet.row(phase).green < other) }
 }
 
+// Each direction's row in the diagram shows the sheet's lights, and marks only cars that never
+// stop.
+fn check_diagram(road: Avenue, sheets: [Sheet], report: Str, phase: Int, mark: u8) {
+  step = printed_number(report, "Each column is")
+  width = printed_number(report, "Band {direction(road, phase)}bound")
+  times = model.driving_times(road).map(time => if phase == 2 { time } else { -time })
+  diagram =
+    report.split_text("\n\n").first_where(text => text.starts_with("s  0")) else panic("no diagram")
+  rows = diagram.lines().filter(line => line.starts_with(initials(road, phase)))
+  expect rows.size == sheets.size
+  if width == 0 { expect not diagram.has(mark) and not diagram.has('X') }
+
+  for index, sheet in sheets {
+    row = sheet.row(phase)
+    lights = rows[index].words().get(1) else panic("a row has lights")
+    if width >= step { expect lights.has(mark) }
+    for column, light in lights.bytes {
+      elapsed = (column * step - sheet.offset - row.start).floor_mod(sheet.cycle)
+      expected: u8 = if elapsed < row.green {
+        '.'
+      } else if elapsed < row.green + row.yellow {
+        '='
+      } else {
+        '#'
+      }
+
+      expect (if light == mark { '.' } else { light }) == expected
+
+      // A band that's narrower than a column is drawn wider than it is.
+      if light != mark or width < step { continue }
+      for other in 0..sheets.size {
+        expect sheets[other].is_green(phase, column * step - times[index] + times[other])
+      }
+    }
+  }
+}
+
 // The rows of the table under this title, without the names of its columns.
 fn table_under(report: Str, title: Str) -> List<List<Text>> {
   section = report.split_text("\n\n").first_where(text => text.starts_with(title)) else return []
@@ -213,6 +250,8 @@ fn check_report(road: Avenue, report: Str) {
 
   check_bands(road, sheets, report)
   check_overloads(road, sheets, report)
+  check_diagram(road, sheets, report, 2, '\\')
+  check_diagram(road, sheets, report, 6, '/')
 }
 
 test "the example's sheets keep the rules, and give the printed bands" {
