@@ -99,7 +99,7 @@ type Green = Int where 1 <= it <= 6
 type Arrow = Int where 0 <= it <= 3
 data Crossing { green: Green, outbound_left: Arrow, inbound_left: Arrow, block: u8 }
 
-test "no offsets or turn orders give wider bands" (cycle: SmallCycle, crossings: [Crossing; 3]) {
+fn tiny_signals(cycle: Int, crossings: [Crossing]) -> List<Signal> {
   var signals = List<Signal>(), travel_time = 0
   for crossing in crossings {
     avenue_split = crossing.green + 1 + max(crossing.outbound_left, crossing.inbound_left)
@@ -108,11 +108,20 @@ test "no offsets or turn orders give wider bands" (cycle: SmallCycle, crossings:
     travel_time += crossing.block
   }
 
-  wave = widest_wave(
+  signals
+}
+
+fn wave_through(signals: [Signal]) -> Wave {
+  widest_wave(
     signals.map(signal => signal.timing),
     signals.map(signal => signal.travel_time),
     :outbound,
   )
+}
+
+test "no offsets or turn orders give wider bands" (cycle: SmallCycle, crossings: [Crossing; 3]) {
+  var signals = tiny_signals(cycle, crossings)
+  wave = wave_through(signals)
   (outbound, inbound) = widths(wave)
   expect wave.signals[0].offset == 0
   expect measure(wave.signals) == (min(outbound, inbound), outbound + inbound)
@@ -120,5 +129,45 @@ test "no offsets or turn orders give wider bands" (cycle: SmallCycle, crossings:
   for band in [wave.outbound, wave.inbound] {
     cars = nonstop_cars(wave.signals, band.side)
     for second in band.start..band.start + band.width { expect cars[second % cycle] }
+  }
+}
+
+// How many arrows lag, and how unevenly the spare green lies around the bands, by trying the cars
+// before and after each. It's none if a car in a band would be stopped.
+fn awkwardness(signal: Signal, wave: Wave) -> (Int, Int)? {
+  var unevenness = 0
+  for band in [wave.outbound, wave.inbound].filter(band => band.width > 0) {
+    cars = nonstop_cars([signal], band.side)
+    for second in band.start..band.start + band.width {
+      if not cars[second % cars.size] { return none }
+    }
+
+    var before = 0, after = 0
+    while cars[(band.start - 1 - before).floor_mod(cars.size)] { before += 1 }
+    while cars[(band.start + band.width + after) % cars.size] { after += 1 }
+    unevenness += (before - after).pow(2)
+  }
+
+  (
+    [signal.timing.order.lags_outbound, signal.timing.order.lags_inbound].count(lags => lags),
+    unevenness,
+  )
+}
+
+test "arrows lag only if the bands need it, and the bands are centered" (
+  cycle: SmallCycle,
+  crossings: [Crossing; 3],
+) {
+  wave = wave_through(tiny_signals(cycle, crossings))
+  for signal in wave.signals {
+    chosen = awkwardness(signal, wave) else panic("a band is stopped")
+    for order in TurnOrder.all {
+      timing = signal.timing.with_order(order) else continue
+      for offset in 0..cycle {
+        if awkwardness(Signal { ..signal, timing, offset }, wave) is some(other) {
+          expect chosen <= other
+        }
+      }
+    }
   }
 }
