@@ -40,6 +40,19 @@ test "a mistake in the file is refused, with its place" {
     == `"intersections[1].eastbound": a banned left turn can't have a count or lanes`
 }
 
+// The oncoming arrow may lag, so drivers who did turn there would meet a yellow trap.
+test "a banned left turn is refused with either a count or a lane" {
+  extra = each(`"left": 1`, `"left_lanes": 1`)
+  expect complaint(`"left_turn": "banned"`, "{extra}, " + `"left_turn": "banned"`)
+    == `"intersections[2].eastbound": a banned left turn can't have a count or lanes`
+}
+
+test "a name can't hold anything that would disturb a sheet" {
+  escape = each(`\t`, `\r`, `\u001b`, `\u007f`, `\u009b`, `\u202e`)
+  expect complaint("Mill Street", "Mill{escape}Street")
+    == `"intersections[0].name": can't hold control characters`
+}
+
 test "an intersection has to fit its place in the avenue" {
   expect complaint(`, "distance": 900`, "")
     == "School Lane: needs its distance from the intersection before"

@@ -10,3 +10,11 @@ code=0
 "$PROGRAM" missing 2> err || code=$?
 test "$code" = 2
 grep -q 'no such file or folder' err
+
+# Sheets that were cut short mustn't pass for a plan.
+if test -w /dev/full; then
+  code=0
+  "$PROGRAM" "$examples/alder.json" > /dev/full 2> err || code=$?
+  test "$code" = 3
+  grep -q 'the output is incomplete' err
+fi
