@@ -41,6 +41,7 @@ pub proof fn a_safe_plan_has_no_yellow_trap(plan: Plan, road: Avenue, index: Int
   spec oncoming = timing.slot(Phase { side: side.opposite(), turn: :through })
   claim oncoming.start + oncoming.green <= own.start + own.green
 
+  // A safe plan gives both directions the same yellow and red, which is what this needs.
   there_is_no_yellow_trap(timing, side)
 }
 

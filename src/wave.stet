@@ -121,6 +121,8 @@ fn widest_bands(timings: [Timing], travel_times: [Int], busier: Side) -> (Band, 
   var best = (0, 0, 0), best_rank = (0, 0, 0)
   for start in 0..cycle {
     invariant best.0 >= 0 and best.1 >= 0 and best_rank == rank_of(best.0, best.1, busier)
+
+    // Nothing that has room, with a gap that's been tried, is better than `best`.
     invariant every tried in 0..start { is_unbeaten(best, gates, tried, widest + 1, cycle, busier) }
 
     for outbound in 0..widest + 1 {

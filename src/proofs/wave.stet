@@ -87,24 +87,23 @@ proof fn green_bands_have_room(
   spec out_slot = signal.timing.slot(Phase { side: :outbound, turn: :through })
   spec in_slot = signal.timing.slot(Phase { side: :inbound, turn: :through })
   spec ideal = ideal_start(signal.timing, signal.travel_time)
-  prove timing.with_order(signal.timing.order) == signal.timing
   prove gate.ideal_starts.has(ideal)
   prove gate.outbound_green == out_slot.green and gate.inbound_green == in_slot.green
   if outbound.width > 0 and inbound.width > 0 {
-    spec a = outbound.start + signal.travel_time - signal.offset
-    spec b = inbound.start - signal.travel_time - signal.offset
+    spec out_clock = outbound.start + signal.travel_time - signal.offset
+    spec in_clock = inbound.start - signal.travel_time - signal.offset
     spec stagger = in_slot.start - out_slot.start
     difference_of_remainders(
       inbound.start - outbound.start,
       2 * signal.travel_time + stagger,
       cycle,
     )
-    shifted_difference(b, a, stagger, cycle)
-    spec lead = b.floor_mod(cycle) - a.floor_mod(cycle) - stagger
-    prove (gap - ideal).floor_mod(cycle) == lead.floor_mod(cycle)
-    prove -cycle < lead < cycle
-    prove lead.floor_mod(cycle) == if lead < 0 { lead + cycle } else { lead }
-    prove fits_when_late(gate, (gap - ideal).floor_mod(cycle), outbound.width, inbound.width, cycle)
+    shifted_difference(in_clock, out_clock, stagger, cycle)
+
+    // The inbound band is late by how far it is into its green, less how far the outbound one is.
+    // The offset cancels out, which is why the search needn't try offsets.
+    prove (gap - ideal).floor_mod(cycle)
+      == (in_clock.floor_mod(cycle) - out_clock.floor_mod(cycle) - stagger).floor_mod(cycle)
   }
 }
 
@@ -146,8 +145,5 @@ proof fn search_covers_every_wave(
     }
 
     prove all_have_room(gates, gap, rival.outbound.width, rival.inbound.width, cycle)
-    prove rival.outbound.width <= widest
-    prove rival.inbound.width <= gates[0].inbound_green <= cycle
-    prove is_unbeaten(best, gates, gap, widest + 1, cycle, busier)
   }
 }
