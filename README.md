@@ -54,13 +54,21 @@ It's JSON, and [examples/alder.json](examples/alder.json) is one to copy. A miss
 Phases have their usual eight-phase numbers, with 2 for through traffic along `heading`. `Start` counts from the start of the controller's own cycle, which is `offset` seconds into the master cycle. `Split` is green, yellow and red clearance together. `Walk` and `Flashing` fill the green. `Load` is volume over capacity, and `Excess` is the vehicles an hour that can't be carried.
 
 ## What's proved
-For every avenue, in the plan that's chosen:
+For every avenue, in the plan that's handed to the report:
 - Every controller runs the common cycle. In each ring, the phases follow one another in whole seconds that add up to it exactly.
 - Conflicting phases never overlap, counting their yellows and red clearances. No phase runs while a crosswalk in its path is open. Right turns and permitted left turns aren't protected, and have to yield.
-- Every walk, flashing don't-walk, arrow, yellow and red clearance is at least as long as step 1 says. The constants there, and finding each block's speed and each approach in the file, are only tested.
+- Every walk, flashing don't-walk, arrow, yellow and red clearance is at least as long as step 1 says, for the avenue's widths and speeds and the default walking speeds above. A file with a walking speed above the limit is never accepted. That the yellows, reds and flashing times are no longer than needed is only tested.
 - A driver who is waiting for a gap to turn left never gets a yellow while oncoming traffic keeps its green.
-- A lane group has an excess exactly when its demand is above its capacity. Working out those two from the counts, and listing the group, are only tested.
+- With the plan's cycle and green times, no other offsets or allowed turn orders make the narrower band wider, or keep it and widen the other. If the two bands could be swapped, the direction with more through traffic has the wider.
+- The driving time to each signal is the one that the distances and speeds give, with each block timed to the microsecond and the total rounded to the nearest second. The bands go by those rounded times, so a car at the very edge of one can be half a second outside a green.
+- The list of overloads has every lane group whose traffic is above its capacity, and no other, each with its exact excess. Traffic and capacity are worked out from the counts and lanes, with the turn weights in NOTES.md.
 
-**Checked on every run:** both bands pass every signal within its green.
+It's also proved that an avenue is refused for lack of room only if some intersection's times don't fit in `--max-cycle`.
 
-**Only tested:** that no division has less delay and no offsets or turn orders give wider bands (both against brute force, on small cases), the delay estimates, the choice of cycle, reading the file, and all printing. One test reads the printed sheets of generated avenues back, checks their sums and conflicts, and drives cars through them to measure the bands.
+The claims have their own copies of the numbers, in src/safety.stet, src/demand.stet and src/bands.stet, so a rule has to be changed there as well as in the code. The proofs begin once the JSON is decoded, and stop before anything is turned into text. They don't rule out a panic, which would print no plan.
+
+**Checked on every run:** each signal has a setting that passes both bands within its greens. It's proved that no plan is printed without that check, and that every car in a band then meets green.
+
+**Only tested:** that no division has less delay (against brute force, on small cases), that arrows lag only where needed and bands are centered, the delay estimates, the choice of cycle, reading the file, and all printing.
+
+Two tests read back the printed reports of generated avenues, and compare them with a model that calls none of the program's code (src/model.tests). They check each sheet's sums, conflicts, labels, safe times and yellow traps, the overload list and the diagram's lights, and drive cars through the sheets to measure the bands. The printed loads and delays, and the diagram's lines between signals, are only compared with the example's saved output.
