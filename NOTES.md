@@ -6,6 +6,7 @@ SPEC.md is a short brief, so these were decided without the owner.
 - **Which standard sets the pedestrian and clearance times?** It names none. The program uses the common North American formulas on level ground (README.md lists them), and lets a file ask for longer times. An agency should compare them with its own policy.
 - **How is delay balanced against the wave?** Green times are set for delay alone. The balance is in the cycle: of those whose delay is within 10% of the baseline (see README.md), the one with the best band wins.
 - **What is "the widest band in both directions"?** The narrower of the two bands is made as wide as it can be, and then the other. So a direction is never given up for the sake of the other, even a busier one.
+- **Should a band allow for rounding?** Driving times are rounded to the second, like the intervals, and rule 5 holds for those times. At the exact speed, a car at a band's very edge can be half a second early for a green, or that far into a yellow. Allowing for it would take about a second from each band.
 - **Which controllers?** Fixed-time controllers with two rings and eight phases, where traffic keeps to the right.
 
 ## Rules that must always hold
