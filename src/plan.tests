@@ -47,6 +47,12 @@ test "one intersection alone gets its whole greens as bands" {
   expect plan.wave.inbound.width == plan.wave.outbound.width
 }
 
+test "one intersection alone has no reason to lag an arrow" {
+  market = Intersection { ..alder().intersections[1], distance: none }
+  road = Avenue { ..alder(), intersections: [market] }
+  expect plan_for(road, 127).wave.signals[0].timing.order == :both_lead
+}
+
 // Two of Mill Street, 15 s apart, with so much through traffic each way.
 fn two_mills(eastbound: [Count; 2], westbound: [Count; 2]) -> Avenue {
   intersections = List.filled_by(2, index => Intersection {

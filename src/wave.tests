@@ -43,6 +43,14 @@ test "a lagging arrow makes up for awkward spacing" {
   expect wave.signals.map(signal => signal.timing.order) == [:both_lead, :inbound_lags]
 }
 
+test "a band that's free to move is centered in the greens that have room" {
+  // Each band is 20 s wide, and has 10 s to spare at one signal.
+  wave = widest_wave([tiny_timing(60, 31, 0, 10), tiny_timing(60, 31, 10, 0)], [0, 25], :outbound)
+  expect widths(wave) == (20, 20)
+  expect wave.signals[0].since_green(:inbound, wave.inbound.arrival(0)) == 5
+  expect wave.signals[1].since_green(:outbound, wave.outbound.arrival(25)) == 5
+}
+
 test "where no two-way band exists, the busier side gets one" {
   expect widths(widest_wave([tiny_timing(60, 11, 0, 0); 2], [0, 15], :inbound)) == (0, 10)
 }
