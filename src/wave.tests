@@ -142,9 +142,9 @@ test "no offsets or turn orders give wider bands" (cycle: SmallCycle, crossings:
 
 // How many arrows lag, and how unevenly the spare green lies around the bands, by trying the cars
 // before and after each. It's none if a car in a band would be stopped.
-fn awkwardness(signal: Signal, wave: Wave) -> (Int, Int)? {
+fn awkwardness(signal: Signal, bands: [Band]) -> (Int, Int)? {
   var unevenness = 0
-  for band in [wave.outbound, wave.inbound].filter(band => band.width > 0) {
+  for band in bands.filter(band => band.width > 0) {
     cars = nonstop_cars([signal], band.side)
     for second in band.start..band.start + band.width {
       if not cars[second % cars.size] { return none }
@@ -162,20 +162,43 @@ fn awkwardness(signal: Signal, wave: Wave) -> (Int, Int)? {
   )
 }
 
-test "arrows lag only if the bands need it, and the bands are centered" (
-  cycle: SmallCycle,
-  crossings: [Crossing; 3],
-) {
-  wave = wave_through(tiny_signals(cycle, crossings))
-  for signal in wave.signals {
-    chosen = awkwardness(signal, wave) else panic("a band is stopped")
-    for order in TurnOrder.all {
-      timing = signal.timing.with_order(order) else continue
-      for offset in 0..cycle {
-        if awkwardness(Signal { ..signal, timing, offset }, wave) is some(other) {
-          expect chosen <= other
-        }
+// The least that any setting of this signal could have, with these bands.
+fn least_awkwardness(signal: Signal, bands: [Band]) -> (Int, Int)? {
+  var found = List<(Int, Int)>()
+  for order in TurnOrder.all {
+    timing = signal.timing.with_order(order) else continue
+    for offset in 0..timing.cycle() {
+      if awkwardness(Signal { ..signal, timing, offset }, bands) is some(rating) {
+        found.push(rating)
       }
     }
   }
+
+  found.min()
+}
+
+fn along_avenue(signals: [Signal], rate: fn(Signal) -> (Int, Int)?) -> (Int, Int)? {
+  var total = (0, 0)
+  for signal in signals {
+    (lagging, unevenness) = try rate(signal)
+    total = (total.0 + lagging, total.1 + unevenness)
+  }
+
+  total
+}
+
+// Only the widths are taken from the wave. Moving both bands together would change nothing but the
+// master clock, so moving one of them tries every plan that has those widths.
+test "no plan with the same bands lags fewer arrows, or as few and centers the bands better" (
+  cycle: SmallCycle,
+  crossings: [Crossing; 3],
+) {
+  wave = wave_through(tiny_signals(cycle, crossings[..each(1..=3)]))
+  chosen = along_avenue(wave.signals, signal => awkwardness(signal, [wave.outbound, wave.inbound]))
+  rivals = List.filled_by(cycle, start => start).filter_map(start => {
+    bands = [wave.outbound, Band { ..wave.inbound, start }]
+    along_avenue(wave.signals, signal => least_awkwardness(signal, bands))
+  })
+
+  expect chosen is not none and chosen == rivals.min()
 }
