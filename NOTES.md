@@ -21,8 +21,8 @@ SPEC.md is a short brief, so these were decided without the owner.
 - Both directions of a street share one yellow and one red clearance. Where the speed changes at an intersection, the faster block sets the yellow and the slower one the red. Beyond the avenue's ends, the speed is its usual one.
 - Every intersection has four crosswalks, which are served in every cycle. Each opens with the through phase that has it on its right. A cross-street phase with no approach still runs, for its crosswalk.
 - The walk stretches to fill any green that the flashing don't-walk doesn't need.
-- The cross street's arrows always lead. One on the avenue may lag only if the oncoming left turn is protected or banned, and does so only if the bands need it.
-- The first controller's offset is 0. Where a signal has green to spare, the bands are centered in it.
+- The cross street's arrows always lead. One on the avenue may lag only if the oncoming left turn is protected or banned.
+- Of the plans with the widest bands, the one with the fewest lagging arrows along the whole avenue is used, and then the one that best centers the bands in any spare green. The first controller's offset is 0.
 - If the two bands could be swapped, the direction with more through traffic gets the wider, or on a tie, the `heading`. If there's no two-way band, one direction gets a band and the other's is printed as "none".
 - Time that would save no delay goes to the avenue's through traffic.
 - Against a car that goes straight on, a right turn counts as 1.18 cars, a protected left as 1.05, and a permitted left as 1.1, 2, 3, 4 or 5, stepping up at 200, 600, 800 and 1,000 oncoming vehicles an hour. Only the green counts toward capacity.

@@ -47,7 +47,7 @@ It's JSON, and [examples/alder.json](examples/alder.json) is one to copy. A miss
 ## How it chooses
 1. **Safe times** come first, each rounded up to a whole second. The walk is at least 7 s, and the flashing don't-walk covers the whole width before the yellow starts. The yellow is 1 s to react, plus the speed over twice a braking rate of 10 ft/s² (3 m/s²), and at least 3 s. The red clearance covers the width and a car of 20 ft (6.1 m). An arrow is green for at least 5 s, and clears the wider street at no more than 20 mph (30 km/h).
 2. **Green times.** For each cycle, each intersection gets the division with the least delay, among those that overload nothing if there are any. Delay is the Highway Capacity Manual's estimate for an hour of random arrivals, so it takes no credit for the wave.
-3. **Offsets and turn orders** make the narrower of the two bands as wide as it can be, and then the other. Driving times are rounded to the nearest second.
+3. **Offsets and turn orders** make the narrower of the two bands as wide as it can be, and then the other. Arrows lag only where those widths need it. Driving times are rounded to the nearest second.
 4. **The cycle.** The *baseline* is the cycle with the least delay, among those that overload nothing if there are any. Of the cycles with no more excess traffic than that, and at most `--extra-delay` more delay, the one whose narrower band is the largest share of it wins.
 
 ## Reading a sheet

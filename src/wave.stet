@@ -43,8 +43,21 @@ pub fn widest_wave(timings: [Timing], travel_times: [Int], busier: Side) -> Wave
   claim is_wave_for(result, timings, travel_times)
   claim is_widest(result, busier)
 
+  // Every gap gives the same widths, but not the same lagging arrows or the same spare green.
+  bands = widest_bands(timings, travel_times, busier)
+  waves = bands.gaps.map(gap => wave_for(timings, travel_times, bands.widths, gap))
+  waves.min_by(wave => wave.cost()) else panic("the widest bands have room with some gap")
+}
+
+// Sets every signal for bands of these widths, with the inbound one starting `gap` seconds later.
+fn wave_for(timings: [Timing], travel_times: [Int], widths: (Int, Int), gap: Int) -> Wave {
+  proved require timings.size == travel_times.size, widths.0 >= 0, widths.1 >= 0
+  claim is_wave_for(result, timings, travel_times)
+  claim result.outbound.width == widths.0 and result.inbound.width == widths.1
+
   cycle = timings[0].cycle()
-  var (outbound, inbound) = widest_bands(timings, travel_times, busier)
+  var outbound = Band { side: :outbound, start: 0, width: widths.0 }
+  var inbound = Band { side: :inbound, start: gap, width: widths.1 }
 
   // The master clock is set by the first controller, so that its offset is zero.
   shift = place(timings[0], travel_times[0], outbound, inbound).offset
@@ -104,21 +117,23 @@ fn Gate.inbound_room(self, start: Int, outbound_width: Int, cycle: Int) -> Int {
   room
 }
 
+// The outbound and inbound widths, and each gap between the bands' starts that has room for them.
+type WidestBands { widths: (Int, Int), gaps: List<Int> }
+
 // Once the bands are fixed, each intersection can be fitted to them without regard to the others.
 // So trying every outbound width and every gap between the bands covers all offsets and turn
 // orders.
-fn widest_bands(timings: [Timing], travel_times: [Int], busier: Side) -> (Band, Band) {
+fn widest_bands(timings: [Timing], travel_times: [Int], busier: Side) -> WidestBands {
   proved require timings.size == travel_times.size
   proved require every timing in timings { timing.division.cycle == timings[0].division.cycle }
-  claim none_is_better((result.0.width, result.1.width), timings, travel_times, busier)
-  claim result.0.side == :outbound and result.0.width >= 0
-  claim result.1.side == :inbound and result.1.width >= 0
+  claim none_is_better(result.widths, timings, travel_times, busier)
+  claim result.widths.0 >= 0 and result.widths.1 >= 0
 
   cycle = timings[0].cycle()
   gates = List.filled_by(timings.size, i => Gate(timings[i], travel_times[i]))
   widest = gates.map(gate => gate.outbound_green).min() else panic("there's an intersection")
 
-  var best = (0, 0, 0), best_rank = (0, 0, 0)
+  var best = (0, 0), best_rank = (0, 0, 0), gaps = List<Int>()
   for start in 0..cycle {
     invariant best.0 >= 0 and best.1 >= 0 and best_rank == rank_of(best.0, best.1, busier)
 
@@ -148,22 +163,20 @@ fn widest_bands(timings: [Timing], travel_times: [Int], busier: Side) -> (Band, 
         if busier == :outbound { outbound } else { inbound },
       )
       if rank > best_rank {
-        best = (outbound, inbound, start)
+        best = (outbound, inbound)
         best_rank = rank
+        gaps = [start]
+      } else if rank == best_rank and outbound > 0 and inbound > 0 {
+        gaps.push(start)  // A band on its own has no gap to choose.
       }
     }
   }
 
   proof search_covers_every_wave(best, gates, widest, timings, travel_times, busier)
-  (
-    Band { side: :outbound, start: 0, width: best.0 },
-    Band { side: :inbound, start: best.2, width: best.1 },
-  )
+  WidestBands { widths: best, gaps }
 }
 
-// Of the settings that pass both bands, picks the one with the fewest lagging arrows, and then the
-// one that best centers the bands in their greens, which forgives drivers who are a little fast or
-// slow.
+// Of the settings that pass both bands, picks the one that costs least.
 fn place(timing: Timing, travel_time: Int, outbound: Band, inbound: Band) -> Signal {
   proved require outbound.width >= 0 and inbound.width >= 0
   claim stays_green(result, outbound) and stays_green(result, inbound)
@@ -173,15 +186,17 @@ fn place(timing: Timing, travel_time: Int, outbound: Band, inbound: Band) -> Sig
   var best: Signal? = none, least_cost = (Int.max_value(), 0)
   for order in TurnOrder.all {
     ordered = timing.with_order(order) else continue
-    lagging = Side.all.count(side => order.lags(side))
 
+    // `lead` is the controller's own clock as the outbound band arrives, which has to be on green.
     // Counting from the band makes a tie fall the same way wherever the master clock starts.
-    for lead in 0..timing.cycle() {
+    slot = through(ordered, :outbound)
+    leads = if outbound.width == 0 { timing.cycle() } else { slot.green - outbound.width + 1 }
+    for lead in slot.start..slot.start + leads {
       offset = (outbound.arrival(travel_time) - lead).floor_mod(timing.cycle())
       signal = Signal { timing: ordered, offset, travel_time }
       if not (signal.passes(outbound) and signal.passes(inbound)) { continue }
 
-      cost = (lagging, signal.off_center(outbound) + signal.off_center(inbound))
+      cost = signal.cost(outbound, inbound)
       if cost < least_cost {
         best = signal
         least_cost = cost
@@ -190,6 +205,17 @@ fn place(timing: Timing, travel_time: Int, outbound: Band, inbound: Band) -> Sig
   }
 
   best else panic("the search found room for both bands at every signal")
+}
+
+// Among settings with equal bands, the fewest lagging arrows come first. Next comes centering the
+// bands in their greens, which forgives drivers who are a little fast or slow.
+fn Signal.cost(self, outbound: Band, inbound: Band) -> (Int, Int) {
+  (Side.all.count(side => @timing.order.lags(side)), @off_center(outbound) + @off_center(inbound))
+}
+
+fn Wave.cost(self) -> (Int, Int) {
+  costs = @signals.map(signal => signal.cost(@outbound, @inbound))
+  (costs.sum(cost => cost.0), costs.sum(cost => cost.1))
 }
 
 // The square of the difference between the spare green before the band and after it.

@@ -47,7 +47,7 @@ spec fn rank_of(outbound: Int, inbound: Int, busier: Side) -> (Int, Int, Int) {
 // No bands with this gap, and an outbound width below `tried`, have room and are better than
 // `best`.
 spec fn is_unbeaten(
-  best: (Int, Int, Int),
+  best: (Int, Int),
   gates: [Gate],
   gap: Int,
   tried: Int,
@@ -57,7 +57,7 @@ spec fn is_unbeaten(
   every outbound in 0..tried {
     every inbound in 0..=cycle {
       if all_have_room(gates, gap, outbound, inbound, cycle) {
-        not is_better((outbound, inbound), (best.0, best.1), busier)
+        not is_better((outbound, inbound), best, busier)
       }
     }
   }
@@ -114,7 +114,7 @@ proof fn shifted_difference(a: Int, b: Int, shift: Int, cycle: Int) {
 }
 
 proof fn search_covers_every_wave(
-  best: (Int, Int, Int),
+  best: (Int, Int),
   gates: [Gate],
   widest: Int,
   timings: [Timing],
@@ -130,11 +130,11 @@ proof fn search_covers_every_wave(
   require any gate in gates { gate.outbound_green == widest }
   require every gap in 0..cycle { is_unbeaten(best, gates, gap, widest + 1, cycle, busier) }
 
-  claim none_is_better((best.0, best.1), timings, travel_times, busier)
+  claim none_is_better(best, timings, travel_times, busier)
 
   prove every rival: Wave {
     if is_wave_for(rival, timings, travel_times) {
-      not is_better((rival.outbound.width, rival.inbound.width), (best.0, best.1), busier)
+      not is_better((rival.outbound.width, rival.inbound.width), best, busier)
     }
   } by {
     spec gap = (rival.inbound.start - rival.outbound.start).floor_mod(cycle)
