@@ -6,6 +6,10 @@ import ./traffic { LaneGroup }
 
 // The shortest cycle that has room for every pedestrian and clearance time.
 pub fn shortest_cycle(needs: [Needs; 4]) -> Int {
+  claim every division: Division {
+    if fits(needs, division) { division.cycle >= result }
+  }
+
   shortest_street(needs, :outbound) + shortest_street(needs, :rightward)
 }
 

@@ -25,12 +25,15 @@ pub fn Division.street_split(self, side: Side) -> Int {
   if side.is_avenue { @avenue_split } else { @cycle - @avenue_split }
 }
 
-// Whether this side's through phase, and the left turn that crosses it, get all that they need.
+// Whether this side's through phase, and the left turn that crosses it, get all that they need. It
+// adds up their times itself, since a refusal for lack of room is judged by it.
 pub spec fn fits_pair(needs: [Needs; 4], side: Side, street_split: Int, left_split: Int) -> Bool {
+  own = needs[Int(side)]
   turning = needs[Int(side.opposite())]
-  left_split >= turning.left_split()
+  left_split >= turning.arrow + turning.arrow_change.yellow + turning.arrow_change.red
     and (turning.left_turn == :protected or left_split == 0)
-    and street_split - left_split >= needs[Int(side)].through_split()
+    and street_split - left_split
+      >= own.walk + own.flashing + own.through_change.yellow + own.through_change.red
 }
 
 pub spec fn fits(needs: [Needs; 4], division: Division) -> Bool {
@@ -51,8 +54,14 @@ pub type Timing {
   pub readonly order: TurnOrder,
 }
   claim fits(@needs, @division)
-  claim if @order.lags_outbound { may_lag(@needs, :outbound) }
-  claim if @order.lags_inbound { may_lag(@needs, :inbound) }
+
+  // The bands are proved best among all that this allows, so it mustn't share the code's `may_lag`.
+  claim every side: Side {
+    if @order.lags(side) {
+      @needs[Int(side)].left_turn == :protected
+        and @needs[Int(side.opposite())].left_turn is :protected | :banned
+    }
+  }
 
 pub fn Timing.new(needs: [Needs; 4], division: Division) -> Timing {
   proved require fits(needs, division)
