@@ -137,3 +137,17 @@ pub fn queues_at(road: Avenue, site: Intersection) -> List<Queue> {
 pub fn Queue.capacity(self, green: Int, cycle: Int) -> Int {
   @room * green * @vehicles / (cycle * @cars)
 }
+
+pub fn Queue.load(self, green: Int, cycle: Int) -> F64 {
+  F64(@cars) / (F64(@room) * F64(green) / F64(cycle))
+}
+
+// The Highway Capacity Manual's d1 + d2, in seconds, for a fixed-time signal on its own.
+pub fn Queue.delay(self, green: Int, cycle: Int) -> F64 {
+  (hours, k) = (1.0, 0.5)
+  x = @load(green, cycle)
+  capacity = F64(@vehicles) / x
+  uniform = F64(cycle - green).powi(2) / (2.0 * (F64(cycle) - min(x, 1.0) * F64(green)))
+  uniform
+    + 900.0 * hours * (x - 1.0 + ((x - 1.0).powi(2) + 8.0 * k * x / (capacity * hours)).sqrt())
+}

@@ -238,6 +238,31 @@ fn check_overloads(road: Avenue, sheets: [Sheet], report: Str) {
     == ["{total}"]
 }
 
+// Whether the cell is this number, rounded to so many places.
+fn is_rounded(cell: Str, number: F64, places: Int) -> Bool {
+  printed = cell.to_float() else return false
+  (printed - number).abs() <= 0.5 / 10.0.powi(places) + number * 1e-12
+}
+
+fn check_delays(road: Avenue, sheets: [Sheet], report: Str) {
+  var seconds = 0.0
+  for index, text in report.split_text("CONTROLLER ").list()[1..] {
+    rows = text.lines().filter(line => line.contains(" lanes")).map(line => cells_in(line))
+    queues = model.queues_at(road, road.intersections[index])
+    expect rows.map(row => (row[0], row[1]))
+      == queues.map(queue => (queue.name, "{queue.vehicles}"))
+    for at, queue in queues {
+      (green, cycle) = (sheets[index].row(queue.phase).green, sheets[index].cycle)
+      expect is_rounded(rows[at][2], queue.load(green, cycle), 2)
+      expect is_rounded(rows[at][3], queue.delay(green, cycle), 1)
+      seconds += F64(queue.vehicles) * queue.delay(green, cycle)
+    }
+  }
+
+  total = report.lines().first_where(line => line.starts_with("Estimated")) else panic("no delay")
+  expect is_rounded(total.words().list()[2], seconds / 3600.0, 1)
+}
+
 fn check_report(road: Avenue, report: Str) {
   sheets = report.split_text("CONTROLLER ").list()[1..].map(text => read_sheet(text))
   expect sheets.size == road.intersections.size
@@ -250,6 +275,7 @@ fn check_report(road: Avenue, report: Str) {
 
   check_bands(road, sheets, report)
   check_overloads(road, sheets, report)
+  check_delays(road, sheets, report)
   check_diagram(road, sheets, report, 2, '\\')
   check_diagram(road, sheets, report, 6, '/')
 }
