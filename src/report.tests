@@ -209,6 +209,35 @@ fn check_diagram(road: Avenue, sheets: [Sheet], report: Str, phase: Int, mark: u
       }
     }
   }
+
+  if width < step { return }
+  for index, text in diagram.split_text("\n{initials(road, 2)}").list()[1..sheets.size] {
+    marks = "{text}\n".lines()[2..].map(line => marked_seconds(line, mark, step))
+    check_block(sheets, phase, times, index + 1, marks)
+  }
+}
+
+// The columns begin after a margin of three.
+fn marked_seconds(line: Str, mark: u8, step: Int) -> List<Int> {
+  var seconds = List<Int>()
+  for at, drawn in line.bytes {
+    if drawn == mark or drawn == 'X' { seconds.push((at - 3) * step) }
+  }
+
+  seconds
+}
+
+// The lines between two signals are evenly spaced along the block. Each shows the band, and marks
+// only cars that never stop.
+fn check_block(sheets: [Sheet], phase: Int, times: [Int], index: Int, marks: [List<Int>]) {
+  expect not marks.is_empty()
+  for line, seconds in marks {
+    driven = times[index - 1] + (times[index] - times[index - 1]) * (line + 1) / (marks.size + 1)
+    expect not seconds.is_empty()
+    for other, sheet in sheets {
+      expect seconds.all(second => sheet.is_green(phase, second - driven + times[other]))
+    }
+  }
 }
 
 // The rows of the table under this title, without the names of its columns.
