@@ -1,8 +1,14 @@
 import ./clearance { needs_at }
 import ./samples { alder }
 
+fn division_with(left_splits: [Int; 4]) -> Division {
+  Division { cycle: 100, avenue_split: 55, left_splits }
+}
+
 fn timing_at(index: Int, left_splits: [Int; 4]) -> Timing {
-  Timing.new(needs_at(alder(), index), Division { cycle: 100, avenue_split: 55, left_splits })
+  proved require fits(needs_at(alder(), index), division_with(left_splits))
+
+  Timing.new(needs_at(alder(), index), division_with(left_splits))
 }
 
 // Each phase's number, start and green.

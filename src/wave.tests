@@ -17,6 +17,9 @@ fn tiny_needs(left_split: Int) -> Needs {
 
 // A left split of zero means that those turns wait for a gap.
 fn tiny_timing(cycle: Int, avenue_split: Int, outbound_left: Int, inbound_left: Int) -> Timing {
+  require outbound_left >= 0, inbound_left >= 0
+  require max(outbound_left, inbound_left) + 2 <= avenue_split <= cycle - 2
+
   left_splits = [outbound_left, 0, inbound_left, 0]
   needs = [tiny_needs(outbound_left), tiny_needs(0), tiny_needs(inbound_left), tiny_needs(0)]
   Timing.new(needs, Division { cycle, avenue_split, left_splits })
@@ -120,6 +123,8 @@ fn tiny_signals(cycle: Int, crossings: [Crossing]) -> List<Signal> {
 }
 
 fn wave_through(signals: [Signal]) -> Wave {
+  require signals.all(signal => signal.timing.cycle() == signals[0].timing.cycle())
+
   widest_wave(
     signals.map(signal => signal.timing),
     signals.map(signal => signal.travel_time),
