@@ -59,8 +59,8 @@ For every avenue, in the plan that's handed to the report:
 - Conflicting phases never overlap, counting their yellows and red clearances. No phase runs while a crosswalk in its path is open. Right turns and permitted left turns aren't protected, and have to yield.
 - Every walk, flashing don't-walk, arrow, yellow and red clearance is at least as long as step 1 says, for the avenue's widths and speeds and the default walking speeds above. A file with a walking speed above the limit is never accepted. That the yellows, reds and flashing times are no longer than needed is only tested.
 - A driver who is waiting for a gap to turn left never gets a yellow while oncoming traffic keeps its green.
-- With the plan's cycle and green times, no other offsets or allowed turn orders make the narrower band wider, or keep it and widen the other. If the two bands could be swapped, the direction with more through traffic has the wider.
-- The driving time to each signal is the one that the distances and speeds give, with each block timed to the microsecond and the total rounded to the nearest second. The bands go by those rounded times, so a car at the very edge of one can be half a second outside a green.
+- With the plan's cycle and green times, no other offsets or turn orders make the narrower band wider, or keep it and widen the other, short of giving a driver that yellow. If the two bands could be swapped, the direction with more through traffic has the wider.
+- The driving time to each signal is the one that the distances and speeds give, with each block timed to the microsecond and the total rounded to the nearest second. The bands go by those rounded times. At the exact speed, a car that enters the avenue at the very edge of a band can be outside a green by half a second along `heading`, and by up to a second the other way.
 - The list of overloads has every lane group whose traffic is above its capacity, and no other, each with its exact excess. Traffic and capacity are worked out from the counts and lanes, with the turn weights in NOTES.md.
 
 It's also proved that an avenue is refused for lack of room only if some intersection's times don't fit in `--max-cycle`.
@@ -69,6 +69,6 @@ The claims have their own copies of the numbers, in src/safety.stet, src/demand.
 
 **Checked on every run:** each signal has a setting that passes both bands within its greens. It's proved that no plan is printed without that check, and that every car in a band then meets green.
 
-**Only tested:** that no division has less delay (against brute force, on small cases), that arrows lag only where needed and bands are centered, the delay estimates, the choice of cycle, reading the file, and all printing.
+**Only tested:** that no division has less delay, and that no plan with the same bands has fewer lagging arrows or better centering (each against brute force, on small cases), the delay estimates, the choice of cycle, reading the file, and all printing.
 
-Two tests read back the printed reports of generated avenues, and compare them with a model that calls none of the program's code (src/model.tests). They check each sheet's sums, conflicts, labels, safe times and yellow traps, the overload list and the diagram's lights, and drive cars through the sheets to measure the bands. The printed loads and delays, and the diagram's lines between signals, are only compared with the example's saved output.
+Two tests read back the printed reports of generated avenues, and compare them with a model that calls none of the program's code (src/model.tests). They check each sheet's sums, conflicts, labels, safe times, yellow traps, loads and delays, the overload list, and the diagram's lights and bands, and drive cars through the sheets to measure the bands. In the table of cycles, only the chosen one's excess is read back, and the rest is compared with the example's saved output.
