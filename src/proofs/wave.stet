@@ -63,11 +63,6 @@ spec fn is_unbeaten(
   }
 }
 
-proof fn difference_of_remainders(a: Int, b: Int, cycle: Int) {
-  require cycle > 0
-  claim (a.floor_mod(cycle) - b.floor_mod(cycle)).floor_mod(cycle) == (a - b).floor_mod(cycle)
-}
-
 proof fn green_bands_have_room(
   gate: Gate,
   timing: Timing,
@@ -93,11 +88,6 @@ proof fn green_bands_have_room(
     spec out_clock = outbound.start + signal.travel_time - signal.offset
     spec in_clock = inbound.start - signal.travel_time - signal.offset
     spec stagger = in_slot.start - out_slot.start
-    difference_of_remainders(
-      inbound.start - outbound.start,
-      2 * signal.travel_time + stagger,
-      cycle,
-    )
     shifted_difference(in_clock, out_clock, stagger, cycle)
 
     // The inbound band is late by how far it is into its green, less how far the outbound one is.
@@ -143,7 +133,5 @@ proof fn search_covers_every_wave(
     } by {
       green_bands_have_room(gates[i], timings[i], rival.signals[i], rival.outbound, rival.inbound)
     }
-
-    prove all_have_room(gates, gap, rival.outbound.width, rival.inbound.width, cycle)
   }
 }
