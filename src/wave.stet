@@ -43,7 +43,7 @@ pub fn widest_wave(timings: [Timing], travel_times: [Int], busier: Side) -> Wave
   claim is_wave_for(result, timings, travel_times)
   claim is_widest(result, busier)
 
-  // Every gap gives the same widths, but not the same lagging arrows or the same spare green.
+  // Gaps that tie on widths can still differ in lagging arrows, and in how the bands are centered.
   bands = widest_bands(timings, travel_times, busier)
   waves = bands.gaps.map(gap => wave_for(timings, travel_times, bands.widths, gap))
   waves.min_by(wave => wave.cost()) else panic("the widest bands have room with some gap")
