@@ -72,7 +72,8 @@ pub data Avenue {
   name: Name,
   units: Units,
   heading: Heading,  // The way that one drives to meet the intersections in the order listed.
-  speed: Speed,
+  speed: Speed,      // What drivers really approach at, which sets the yellows and red clearances.
+  wave_speed: Speed? = none,
   intersections: Intersections,
 }
 
@@ -93,6 +94,11 @@ pub fn read(source: [u8]) -> Avenue {
   }
 
   avenue = json.decode_strict<Avenue>(source) catch e { fail Invalid { message: "{e}" } }
+  if avenue.wave_speed is some(wave) and wave > avenue.speed {
+    limit = "{avenue.speed} {avenue.units.speed}"
+    fail Invalid { message: "wave_speed can't be above the avenue's speed of {limit}" }
+  }
+
   for index, intersection in avenue.intersections {
     if avenue.mistake(intersection, is_first: index == 0) is some(mistake) {
       fail Invalid { message: "{intersection.name}: {mistake}" }
@@ -156,6 +162,12 @@ pub fn Avenue.block_speed(self, index: Int) -> Speed {
   @intersections.get(index)?.speed else @speed
 }
 
+// The wave's speed on the block that ends at this intersection, in both directions.
+fn Avenue.block_wave_speed(self, index: Int) -> Speed {
+  speed = @block_speed(index)
+  min(speed, @wave_speed else speed)
+}
+
 // The distance of each intersection from the first.
 pub fn Avenue.positions(self) -> List<Length> {
   var positions = List<Length>(), position: Length = 0
@@ -167,8 +179,8 @@ pub fn Avenue.positions(self) -> List<Length> {
   positions
 }
 
-// The driving time from the first intersection to each, to the nearest second. Only the totals are
-// rounded, so that the errors don't add up along the avenue.
+// The driving time from the first intersection to each at the wave's speeds, to the nearest second.
+// Only the totals are rounded, so that the errors don't add up along the avenue.
 pub fn Avenue.travel_times(self) -> List<Int> {
   claim result.size == @intersections.size
   claim every index, seconds in result { is_driving_time(seconds, self, index) }
@@ -178,7 +190,7 @@ pub fn Avenue.travel_times(self) -> List<Int> {
     invariant microseconds == @intersections[..index].sum(site => block_time(self, site))
 
     if intersection.distance is some(distance) {
-      hundredths_an_hour = @block_speed(index) * @units.per_speed_unit * 100
+      hundredths_an_hour = @block_wave_speed(index) * @units.per_speed_unit * 100
       microseconds += distance.units * 3_600_000_000 / hundredths_an_hour
     }
 

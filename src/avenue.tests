@@ -24,6 +24,29 @@ test "distances and driving times add up along the avenue" {
   expect Avenue { ..alder(), units: :metric, speed: 36 }.travel_times() == [0, 125, 215, 365, 532]
 }
 
+test "the avenue's wave_speed slows every block that's faster, and speeds up none" {
+  var road = Avenue { ..alder(), wave_speed: 30 }
+  road.intersections[2].speed = 20
+
+  // The blocks take 28.41, 30.68 at 20 mph, 34.09 and 42.05 seconds.
+  expect road.travel_times() == [0, 28, 59, 93, 135]
+
+  // Even the avenue's own speed is lower than the last block's 40 mph, which then takes 36.04.
+  expect Avenue { ..alder(), wave_speed: 35 }.travel_times() == [0, 24, 42, 71, 107]
+}
+
+test "the avenue's wave_speed is a whole speed, up to the avenue's own" {
+  (wave, expected) = each(
+    ("1", "accepted"),
+    ("35", "accepted"),
+    ("36", "wave_speed can't be above the avenue's speed of 35 mph"),
+    ("0", `"wave_speed": must be 1 to 200`),
+    ("201", `"wave_speed": must be 1 to 200`),
+    ("25.5", `"wave_speed": must be a whole number`),
+  )
+  expect complaint(`"heading"`, "\"wave_speed\": {wave}, \"heading\"") == expected
+}
+
 test "a mistake in the file is refused, with its place" {
   expect complaint(`"through": 880`, `"through": -1`)
     == `"intersections[0].eastbound.through": must be 0 to 100000`

@@ -5,10 +5,16 @@ import ./safety { lengths_per_speed_unit }
 import ./timing { Timing }
 import ./wave { Band, Signal, Wave }
 
-// The time to drive the block that ends at this intersection, in whole microseconds.
+// The wave's speed on the block that ends at this intersection.
+pub spec fn wave_speed_at(road: Avenue, site: Intersection) -> Int {
+  driven = site.speed else road.speed
+  if road.wave_speed is some(usual) and usual < driven { usual } else { driven }
+}
+
+// The time that the wave takes along that block, in whole microseconds.
 pub spec fn block_time(road: Avenue, site: Intersection) -> Int {
   distance = site.distance else return 0
-  hundredths_an_hour = 100 * (site.speed else road.speed) * lengths_per_speed_unit(road.units)
+  hundredths_an_hour = 100 * wave_speed_at(road, site) * lengths_per_speed_unit(road.units)
   distance.units * 3600 * 1_000_000 / hundredths_an_hour
 }
 

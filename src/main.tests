@@ -50,3 +50,41 @@ test "a reader that goes away, as head does, ends the tool with 141" with scenar
     expect process.wait_for_exit(1m) == 141
   })
 }
+
+// Two like signals. Each parameter holds more fields, for the avenue or for one intersection.
+fn birch(avenue: Str, mill: Str = "", quarry: Str = `"distance": 1100,`) -> Text {
+  crossing = """
+    "cross_speed": 25, "avenue_width": 48, "cross_width": 40,
+    "eastbound": \{"through": 800, "lanes": 2}, "westbound": \{"through": 600, "lanes": 2},
+    "southbound": \{"through": 200, "lanes": 1}
+    """
+
+  """
+    \{"name": "Birch Avenue", "units": "us", "heading": "eastbound", {avenue} "intersections": [
+      \{"name": "Mill Street", {mill} {crossing}}, \{"name": "Quarry Road", {quarry} {crossing}}
+    ]}
+    """
+}
+
+const birch_slow_wave: Str = embed "golden/birch-slow-wave.txt"
+
+test "a wave of 25 mph keeps the yellows for drivers at 45" with scenarios {
+  with_tool(() => {
+    input = birch(`"speed": 45, "wave_speed": 25,`)
+    expect run_command("- --min-cycle 60 --max-cycle 60", input: input)
+      == CommandResult { stdout: birch_slow_wave }
+  })
+}
+
+fn refusal(message: Str) -> CommandResult {
+  CommandResult { exit_code: 2, stderr: "greenwave: {message}\n" }
+}
+
+test "a wrong wave_speed on the avenue ends with 2, and prints no plan" with scenarios {
+  with_tool(() => {
+    expect run_command("-", input: birch(`"speed": 45, "wave_speed": 46,`))
+      == refusal("wave_speed can't be above the avenue's speed of 45 mph")
+    expect run_command("-", input: birch(`"speed": 45, "wave_speed": 0,`))
+      == refusal(`"wave_speed": must be 1 to 200`)
+  })
+}

@@ -45,7 +45,7 @@ pub proof fn a_safe_plan_has_no_yellow_trap(plan: Plan, road: Avenue, index: Int
   there_is_no_yellow_trap(timing, side)
 }
 
-// The bands are green at every signal, for a car that drives each block at the file's speed, and no
+// The bands are green at every signal, for a car that drives each block at the wave's speed, and no
 // others are better.
 pub spec fn has_best_bands(plan: Plan, road: Avenue) -> Bool {
   is_green_wave(plan.wave)
