@@ -55,6 +55,7 @@ pub data Intersection {
   name: Name,
   distance: Distance? = none,  // From the intersection before.
   speed: Speed? = none,        // Along that distance, if it isn't the avenue's usual speed.
+  wave_speed: Speed? = none,   // Along that distance too, whatever the avenue's wave_speed is.
   cross_speed: Speed,
   avenue_width: Width,
   cross_width: Width,
@@ -100,7 +101,7 @@ pub fn read(source: [u8]) -> Avenue {
   }
 
   for index, intersection in avenue.intersections {
-    if avenue.mistake(intersection, is_first: index == 0) is some(mistake) {
+    if avenue.mistake(index) is some(mistake) {
       fail Invalid { message: "{intersection.name}: {mistake}" }
     }
   }
@@ -109,13 +110,23 @@ pub fn read(source: [u8]) -> Avenue {
 }
 
 // Checks what depends on the intersection's place in the avenue.
-fn Avenue.mistake(self, intersection: Intersection, is_first: Bool) -> Text? {
+fn Avenue.mistake(self, index: Int) -> Text? {
+  intersection = @intersections[index]
+  is_first = index == 0
+  if is_first and intersection.wave_speed is not none {
+    return "the first intersection takes no wave_speed, since none comes before it"
+  }
+
   if is_first and (intersection.distance is not none or intersection.speed is not none) {
     return "the first intersection takes no distance or speed, since none comes before it"
   }
 
   if not is_first and intersection.distance is none {
     return "needs its distance from the intersection before"
+  }
+
+  if intersection.wave_speed is some(wave) and wave > @block_speed(index) {
+    return "wave_speed can't be above its block's speed of {@block_speed(index)} {@units.speed}"
   }
 
   for side in Side.all {
@@ -165,7 +176,7 @@ pub fn Avenue.block_speed(self, index: Int) -> Speed {
 // The wave's speed on the block that ends at this intersection, in both directions.
 fn Avenue.block_wave_speed(self, index: Int) -> Speed {
   speed = @block_speed(index)
-  min(speed, @wave_speed else speed)
+  @intersections[index].wave_speed else min(speed, @wave_speed else speed)
 }
 
 // The distance of each intersection from the first.

@@ -47,6 +47,36 @@ test "the avenue's wave_speed is a whole speed, up to the avenue's own" {
   expect complaint(`"heading"`, "\"wave_speed\": {wave}, \"heading\"") == expected
 }
 
+test "a block's own wave_speed sets that block alone, even above the avenue's" {
+  var road = alder()
+  road.intersections[2].wave_speed = 20
+  road.intersections[4].wave_speed = 38
+
+  // Those two blocks take 30.68 and 33.19 seconds.
+  expect road.travel_times() == [0, 24, 55, 84, 117]
+  expect Avenue { ..road, wave_speed: 30 }.travel_times() == [0, 28, 59, 93, 126]
+}
+
+// Orchard Road's block is driven at 40 mph, and the others at the avenue's 35.
+test "an intersection's wave_speed is a whole speed, up to that of the block that ends there" {
+  (name, wave, expected) = each(
+    ("Station Road", "35", "accepted"),
+    ("Station Road", "36", "Station Road: wave_speed can't be above its block's speed of 35 mph"),
+    ("Orchard Road", "1", "accepted"),
+    ("Orchard Road", "40", "accepted"),
+    ("Orchard Road", "41", "Orchard Road: wave_speed can't be above its block's speed of 40 mph"),
+    ("Orchard Road", "0", `"intersections[4].wave_speed": must be 1 to 200`),
+    ("Orchard Road", "25.5", `"intersections[4].wave_speed": must be a whole number`),
+  )
+  expect complaint("\"{name}\"", "\"{name}\", \"wave_speed\": {wave}") == expected
+}
+
+test "a wave_speed on the first intersection is named, even beside a distance or a speed" {
+  others = each("", `, "distance": 5`, `, "speed": 30`)
+  expect complaint(`"Mill Street"`, `"Mill Street", "wave_speed": 25` + others)
+    == "Mill Street: the first intersection takes no wave_speed, since none comes before it"
+}
+
 test "a mistake in the file is refused, with its place" {
   expect complaint(`"through": 880`, `"through": -1`)
     == `"intersections[0].eastbound.through": must be 0 to 100000`

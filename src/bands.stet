@@ -7,6 +7,7 @@ import ./wave { Band, Signal, Wave }
 
 // The wave's speed on the block that ends at this intersection.
 pub spec fn wave_speed_at(road: Avenue, site: Intersection) -> Int {
+  if site.wave_speed is some(own) { return own }
   driven = site.speed else road.speed
   if road.wave_speed is some(usual) and usual < driven { usual } else { driven }
 }

@@ -67,12 +67,42 @@ fn birch(avenue: Str, mill: Str = "", quarry: Str = `"distance": 1100,`) -> Text
 }
 
 const birch_slow_wave: Str = embed "golden/birch-slow-wave.txt"
+const birch_fast_block: Str = embed "golden/birch-fast-block.txt"
+const birch_equal_speeds: Str = embed "golden/birch-equal-speeds.txt"
+const canal_json: Str = embed "golden/canal.json"
+const canal_report: Str = embed "golden/canal.txt"
 
 test "a wave of 25 mph keeps the yellows for drivers at 45" with scenarios {
   with_tool(() => {
     input = birch(`"speed": 45, "wave_speed": 25,`)
     expect run_command("- --min-cycle 60 --max-cycle 60", input: input)
       == CommandResult { stdout: birch_slow_wave }
+  })
+}
+
+test "a block's wave takes its own wave_speed, or the lower of its speed and the avenue's wave"
+    with scenarios {
+  with_tool(() => {
+    expect run_command("- --min-cycle 60 --max-cycle 70", input: canal_json)
+      == CommandResult { stdout: canal_report }
+  })
+}
+
+test "a fast block's wave may run above the avenue's speed" with scenarios {
+  with_tool(() => {
+    input = birch(`"speed": 35,`, quarry: `"distance": 1600, "speed": 50, "wave_speed": 40,`)
+    expect run_command("- --min-cycle 55 --max-cycle 65", input: input)
+      == CommandResult { stdout: birch_fast_block }
+  })
+}
+
+test "a wave_speed that equals the speed gives the same report as none" with scenarios {
+  with_tool(() => {
+    equal = birch(`"speed": 45, "wave_speed": 45,`, quarry: `"distance": 1100, "wave_speed": 45,`)
+    for input in [equal, birch(`"speed": 45,`)] {
+      expect run_command("- --min-cycle 60 --max-cycle 60", input: input)
+        == CommandResult { stdout: birch_equal_speeds }
+    }
   })
 }
 
@@ -86,5 +116,17 @@ test "a wrong wave_speed on the avenue ends with 2, and prints no plan" with sce
       == refusal("wave_speed can't be above the avenue's speed of 45 mph")
     expect run_command("-", input: birch(`"speed": 45, "wave_speed": 0,`))
       == refusal(`"wave_speed": must be 1 to 200`)
+  })
+}
+
+test "so does a wrong wave_speed on an intersection" with scenarios {
+  with_tool(() => {
+    speeds = `"speed": 45, "wave_speed": 25,`
+    too_fast = `"distance": 1100, "speed": 30, "wave_speed": 31,`
+    expect run_command("-", input: birch(speeds, quarry: too_fast))
+      == refusal("Quarry Road: wave_speed can't be above its block's speed of 30 mph")
+    expect run_command("-", input: birch(speeds, mill: `"wave_speed": 25,`)) == refusal(
+      "Mill Street: the first intersection takes no wave_speed, since none comes before it"
+    )
   })
 }
