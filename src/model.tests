@@ -76,11 +76,19 @@ pub fn times_for(road: Avenue, index: Int, phase: Int) -> Times {
   Times { yellow, red, flashing }
 }
 
-// The seconds from the first intersection to each.
+fn wave_speed(road: Avenue, site: Intersection) -> Int {
+  match (site.wave_speed, road.wave_speed) {
+    (some(own), _) => own
+    (none, some(usual)) => min(usual, site.speed else road.speed)
+    (none, none) => site.speed else road.speed
+  }
+}
+
+// The seconds from the first intersection to each, at the wave's speeds.
 pub fn driving_times(road: Avenue) -> List<Int> {
   List.filled_by(road.intersections.size, index => {
     microseconds = road.intersections[..index + 1].sum(site => {
-      (site.distance?.units else 0) * 3600 * 1_000_000 / hourly(road, site.speed else road.speed)
+      (site.distance?.units else 0) * 3600 * 1_000_000 / hourly(road, wave_speed(road, site))
     })
 
     first_second(microseconds / 1_000_000, seconds => microseconds < seconds * 1_000_000 + 500_000)

@@ -429,6 +429,56 @@ test "so do a town's, with a choice of cycles" (seed: u64, spare: u8) {
   check_report(road, render(road, plan.study(road, shortest, shortest + 2, 10)))
 }
 
+// Gives the avenue, and some of its blocks, any wave_speed that a file could.
+fn with_wave_speeds(take road: Avenue, seed: u64) -> Avenue {
+  var rng = random.new(seed)
+  if rng.below(3) > 0 { road.wave_speed = 1 + rng.below(road.speed) }
+  for index in 1..road.intersections.size {
+    speed = road.intersections[index].speed else road.speed
+    if rng.below(2) == 0 { road.intersections[index].wave_speed = 1 + rng.below(speed) }
+  }
+
+  road
+}
+
+// A sheet's rows by phase, without what a turn order can change.
+fn intervals_in(report: Str) -> List<List<Row>> {
+  report.split_text("CONTROLLER ").list()[1..].map(text => {
+    read_sheet(text).rows
+      .map(row => Row { ..row, movement: "", start: 0 })
+      .sorted_by(row => row.phase)
+  })
+}
+
+// The loads, the delays and the overloads.
+fn traffic_in(report: Str) -> List<Str> {
+  report.lines().filter(line => line.contains(" lanes") or line.starts_with("Estimated delay"))
+}
+
+fn check_wave_speeds(road: Avenue, seed: u64, spare: u8) {
+  slowed = with_wave_speeds(road, seed)
+  expect shortest_cycle(slowed) == shortest_cycle(road)
+
+  cycle = shortest_cycle(road) + spare / 8
+  usual = render(road, plan.study(road, cycle, cycle, 10))
+  report = render(slowed, plan.study(slowed, cycle, cycle, 10))
+  check_report(slowed, report)
+  expect intervals_in(report) == intervals_in(usual)
+  expect traffic_in(report) == traffic_in(usual)
+}
+
+test "wave speeds move any avenue's bands, and change no interval, load or delay" (
+  layout: Layout,
+  seed: u64,
+  spare: u8,
+) {
+  check_wave_speeds(layout.avenue(), seed, spare)
+}
+
+test "the same goes for a town's wave speeds" (town: u64, seed: u64, spare: u8) {
+  check_wave_speeds(town_avenue(town), seed, spare)
+}
+
 test "each overloaded approach is listed with its excess" {
   // Market Street's arrows get 5 s of 87, which carry 1800 × 5 / 87 / 1.05 = 98.5 cars an hour.
   expect overload_table(alder(), plan.plan_for(alder(), 87)) == """

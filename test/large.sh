@@ -28,6 +28,10 @@ avenue 500 150 2 1800 400 | "$PROGRAM" - > out
 expect_sheets 500
 grep -q '^No approach is overloaded' out
 
+# The slowest wave along the longest blocks has the longest driving times.
+avenue 500 150 2 1800 100000 | sed 's/"intersections"/"wave_speed": 1, &/' | "$PROGRAM" - > out
+expect_sheets 500
+
 avenue 5 100000 1 1 100000 | "$PROGRAM" - --max-cycle 600 > out
 expect_sheets 5
 test "$(grep -cE '^Street . .* lanes +[12]00000 +0 +[12]00000$' out)" = 40
