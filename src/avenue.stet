@@ -2,6 +2,7 @@
 import json { Json }
 import ./bands { block_time, is_driving_time }
 import ./phases { Side }
+import ./safety { invites_no_speeding }
 
 // These ranges are far wider than any real street needs. They keep the arithmetic exact.
 pub type Length = Decimal(2)
@@ -93,6 +94,8 @@ pub fn read(source: [u8]) -> Avenue {
       }
     }
   }
+
+  claim if succeeds { invites_no_speeding(result) }
 
   avenue = json.decode_strict<Avenue>(source) catch e { fail Invalid { message: "{e}" } }
   if avenue.wave_speed is some(wave) and wave > avenue.speed {

@@ -1,12 +1,12 @@
 // What the claims mean by a band of green, from a driver's side. It knows nothing of the search.
-import ./avenue { Avenue, Intersection }
+import ./avenue { Avenue, Intersection, Speed }
 import ./phases { Phase, Side }
 import ./safety { lengths_per_speed_unit }
 import ./timing { Timing }
 import ./wave { Band, Signal, Wave }
 
 // The wave's speed on the block that ends at this intersection.
-pub spec fn wave_speed_at(road: Avenue, site: Intersection) -> Int {
+pub spec fn wave_speed_at(road: Avenue, site: Intersection) -> Speed {
   if site.wave_speed is some(own) { return own }
   driven = site.speed else road.speed
   if road.wave_speed is some(usual) and usual < driven { usual } else { driven }

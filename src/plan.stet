@@ -1,9 +1,9 @@
 // Times the whole avenue at each cycle length, and chooses one.
 import ./avenue { Avenue }
-import ./bands { busier_side, is_driving_time, is_green_wave, is_widest }
+import ./bands { busier_side, is_driving_time, is_green_wave, is_widest, wave_speed_at }
 import ./clearance { needs_at }
 import ./phases { Phase, Side }
-import ./safety { are_enough }
+import ./safety { are_enough, differ_only_in_wave_speeds, invites_no_speeding, lets_driver_stop }
 import ./splits
 import ./timing { Cycle, Timing, there_is_no_yellow_trap }
 import ./traffic { lane_groups }
@@ -27,7 +27,9 @@ pub data NoRoom { intersection: Text, needed: Int }
 // Every intersection runs the common cycle, with the times that its own widths and speeds call for.
 pub spec fn is_safe(plan: Plan, road: Avenue) -> Bool {
   plan.wave.signals.size == road.intersections.size and every i, signal in plan.wave.signals {
-    signal.timing.division.cycle == plan.cycle and are_enough(signal.timing.needs, road, i)
+    signal.timing.division.cycle == plan.cycle
+      and signal.timing.needs == needs_at(road, i)
+      and are_enough(signal.timing.needs, road, i)
   }
 }
 
@@ -43,6 +45,36 @@ pub proof fn a_safe_plan_has_no_yellow_trap(plan: Plan, road: Avenue, index: Int
 
   // A safe plan gives both directions the same yellow and red, which is what this needs.
   there_is_no_yellow_trap(timing, side)
+}
+
+// This holds even if the two plans have different cycles and turn orders.
+pub proof fn no_wave_speed_changes_a_safe_time(
+  plan: Plan,
+  road: Avenue,
+  other_plan: Plan,
+  other_road: Avenue,
+  index: Int,
+  phase: Phase,
+) {
+  require is_safe(plan, road), is_safe(other_plan, other_road)
+  require differ_only_in_wave_speeds(road, other_road), 0 <= index < road.intersections.size
+
+  spec timing = plan.wave.signals[index].timing
+  spec other = other_plan.wave.signals[index].timing
+  claim timing.slot(phase).yellow == other.slot(phase).yellow
+  claim timing.slot(phase).red == other.slot(phase).red
+  claim timing.slot(phase).flashing == other.slot(phase).flashing
+  claim timing.needs[Int(phase.side)].walk == other.needs[Int(phase.side)].walk
+}
+
+// A driver who keeps to a block's wave has enough yellow at the signal ahead, going either way.
+pub proof fn a_driver_on_the_wave_can_stop(plan: Plan, road: Avenue, block: Int, side: Side) {
+  require is_safe(plan, road), invites_no_speeding(road)
+  require 0 < block < road.intersections.size, side.is_avenue
+
+  spec ahead = plan.wave.signals[if side == :outbound { block } else { block - 1 }]
+  spec yellow = ahead.timing.slot(Phase { side, turn: :through }).yellow
+  claim lets_driver_stop(yellow, wave_speed_at(road, road.intersections[block]), road.units)
 }
 
 // The bands are green at every signal, for a car that drives each block at the wave's speed, and no

@@ -3,6 +3,7 @@ import ./avenue { Avenue }
 import ./diagram
 import ./overloads { Overload, find_overloads }
 import ./plan { Plan, Study, has_best_bands, is_safe }
+import ./safety { invites_no_speeding }
 import ./sheet { lanes_name, table_of, timing_sheet }
 import ./wave { Band }
 
@@ -11,6 +12,7 @@ pub fn render(road: Avenue, study: Study) -> Text {
   proved require study.chosen < study.plans.size
   proved require is_safe(study.plans[study.chosen], road)
   proved require has_best_bands(study.plans[study.chosen], road)
+  proved require invites_no_speeding(road)
 
   chosen = study.plans[study.chosen]
   var sections: List<Text> = [

@@ -2,6 +2,7 @@
 // repeated here on purpose. If this file shared a constant with the code, one slip would change
 // both.
 import ./avenue { Avenue, Intersection, Speed, Units, Width }
+import ./bands { wave_speed_at }
 import ./clearance { Change, Needs }
 import ./phases { Side }
 
@@ -69,4 +70,17 @@ pub spec fn are_enough(needs: [Needs; 4], road: Avenue, index: Int) -> Bool {
     is_enough(needs[Int(side)], road, index, side)
       and needs[Int(side)].through_change == needs[Int(side.opposite())].through_change
   }
+}
+
+// No block's wave is faster than the drivers that its yellows are timed for.
+pub spec fn invites_no_speeding(road: Avenue) -> Bool {
+  every site in road.intersections { wave_speed_at(road, site) <= (site.speed else road.speed) }
+}
+
+pub spec fn differ_only_in_wave_speeds(road: Avenue, other: Avenue) -> Bool {
+  other == Avenue { ..road, wave_speed: other.wave_speed, intersections: other.intersections }
+    and other.intersections.size == road.intersections.size
+    and every i, site in other.intersections {
+      site == Intersection { ..road.intersections[i], wave_speed: site.wave_speed }
+    }
 }
