@@ -22,14 +22,16 @@ It's JSON, and [examples/alder.json](examples/alder.json) is one to copy. A miss
 | `name` | |
 | `units` | `us` for feet and mph, or `metric` for metres and km/h. Lengths take two decimals, and speeds are whole. |
 | `heading` | `northbound`, `eastbound`, `southbound` or `westbound`: the way you drive to meet the intersections in the order listed |
-| `speed` | The speed of the wave, which also sets the avenue's yellows and reds |
+| `speed` | The speed that drivers really approach at, which sets the avenue's yellows and reds |
+| `wave_speed` | Optional: the speed of the wave, at most `speed` |
 | `intersections` | One or more |
 
 | An intersection | |
 |-|-|
 | `name` | |
 | `distance` | From the intersection before. The first has none. |
-| `speed` | Optional: the speed along that distance |
+| `speed` | Optional: the speed that drivers really approach at along that block, if it isn't the avenue's |
+| `wave_speed` | Optional: the speed of the wave along that block, at most the block's speed. The first has none. |
 | `cross_speed` | The cross street's speed |
 | `avenue_width`, `cross_width` | The distance across the avenue, and across the cross street |
 | `walking_speed` | Optional: 3.5 ft/s or 1.06 m/s by default, and at most 4 ft/s or 1.22 m/s |
@@ -44,10 +46,15 @@ It's JSON, and [examples/alder.json](examples/alder.json) is one to copy. A miss
 | `lane_capacity` | 1800 | The cars that one lane carries in an hour of green |
 | `left_turn` | `permitted` | `permitted` turns wait for a gap, `protected` ones go only on an arrow and need `left_lanes`, and `banned` ones aren't made. |
 
+## Trying other waves
+**Try other waves by changing `wave_speed`, and never by changing `speed`.** A lower `speed` shortens the yellows, though drivers come as fast as ever. At any one cycle, a `wave_speed` changes only the bands, offsets and turn orders, but those can lead to another choice of cycle.
+
+In both directions, a block's wave runs at the block's own `wave_speed`, if it has one. Otherwise it runs at the block's speed (its own `speed`, or else the avenue's), or at the avenue's `wave_speed` if that's lower.
+
 ## How it chooses
-1. **Safe times** come first, each rounded up to a whole second. The walk is at least 7 s, and the flashing don't-walk covers the whole width before the yellow starts. The yellow is 1 s to react, plus the speed over twice a braking rate of 10 ft/s² (3 m/s²), and at least 3 s. The red clearance covers the width and a car of 20 ft (6.1 m). An arrow is green for at least 5 s, and clears the wider street at no more than 20 mph (30 km/h).
+1. **Safe times** come first, each rounded up to a whole second. The walk is at least 7 s, and the flashing don't-walk covers the whole width before the yellow starts. The yellow is 1 s to react, plus the speed over twice a braking rate of 10 ft/s² (3 m/s²), and at least 3 s. The red clearance covers the width and a car of 20 ft (6.1 m). An arrow is green for at least 5 s, and clears the wider street at no more than 20 mph (30 km/h). An agency should compare these with its own policy.
 2. **Green times.** For each cycle, each intersection gets the division with the least delay, among those that overload nothing if there are any. Delay is the Highway Capacity Manual's estimate for an hour of random arrivals, so it takes no credit for the wave.
-3. **Offsets and turn orders** make the narrower of the two bands as wide as it can be, and then the other. Arrows lag only where those widths need it. Driving times are rounded to the nearest second.
+3. **Offsets and turn orders** make the narrower of the two bands as wide as it can be, and then the other. Arrows lag only where those widths need it. Driving times go by the wave's speeds, and are rounded to the nearest second.
 4. **The cycle.** The *baseline* is the cycle with the least delay, among those that overload nothing if there are any. Of the cycles with no more excess traffic than that, and at most `--extra-delay` more delay, the one whose narrower band is the largest share of it wins.
 
 ## Reading a sheet
@@ -58,9 +65,11 @@ For every avenue, in the plan that's handed to the report:
 - Every controller runs the common cycle. In each ring, the phases follow one another in whole seconds that add up to it exactly.
 - Conflicting phases never overlap, counting their yellows and red clearances. No phase runs while a crosswalk in its path is open. Right turns and permitted left turns aren't protected, and have to yield.
 - Every walk, flashing don't-walk, arrow, yellow and red clearance is at least as long as step 1 says, for the avenue's widths and speeds and the default walking speeds above. A file with a walking speed above the limit is never accepted. That the yellows, reds and flashing times are no longer than needed is only tested.
+- No `wave_speed` changes any yellow, red clearance, flashing don't-walk or shortest walk.
+- No block's wave is faster than that block's speed, so the through yellows at both its ends are long enough for a driver who keeps to the wave.
 - A driver who is waiting for a gap to turn left never gets a yellow while oncoming traffic keeps its green.
 - With the plan's cycle and green times, no other offsets or turn orders make the narrower band wider, or keep it and widen the other, short of giving a driver that yellow. If the two bands could be swapped, the direction with more through traffic has the wider.
-- The driving time to each signal is the one that the distances and speeds give, with each block timed to the microsecond and the total rounded to the nearest second. The bands go by those rounded times. At the exact speed, a car that enters the avenue at the very edge of a band can be outside a green by half a second along `heading`, and by up to a second the other way.
+- The driving time to each signal is the one that the distances and the wave's speeds give, with each block timed to the microsecond and the total rounded to the nearest second. The bands go by those rounded times. At the exact speed, a car that enters the avenue at the very edge of a band can be outside a green by half a second along `heading`, and by up to a second the other way.
 - The list of overloads has every lane group whose traffic is above its capacity, and no other, each with its exact excess. Traffic and capacity are worked out from the counts and lanes, with the turn weights in NOTES.md.
 
 It's also proved that an avenue is refused for lack of room only if some intersection's times don't fit in `--max-cycle`.
@@ -69,6 +78,6 @@ The claims have their own copies of the numbers, in src/safety.stet, src/demand.
 
 **Checked on every run:** each signal has a setting that passes both bands within its greens. It's proved that no plan is printed without that check, and that every car in a band then meets green.
 
-**Only tested:** that no division has less delay, and that no plan with the same bands has fewer lagging arrows or better centering (each against brute force, on small cases), the delay estimates, the choice of cycle, reading the file, and all printing.
+**Only tested:** that no division has less delay, and that no plan with the same bands has fewer lagging arrows or better centering (each against brute force, on small cases), that a `wave_speed` leaves a cycle's splits, loads, delays and overloads as they were, the delay estimates, the choice of cycle, reading the file (including which `wave_speed`s are accepted), and all printing.
 
-Two tests read back the printed reports of generated avenues, and compare them with a model that calls none of the program's code (src/model.tests). They check each sheet's sums, conflicts, labels, safe times, yellow traps, loads and delays, the overload list, and the diagram's lights and bands, and drive cars through the sheets to measure the bands. In the table of cycles, only the chosen one's excess is read back, and the rest is compared with the example's saved output.
+Four tests read back the printed reports of generated avenues, and compare them with a model that calls none of the program's code (src/model.tests). They check each sheet's sums, conflicts, labels, safe times, yellow traps, loads and delays, the overload list, and the diagram's lights and bands, and drive cars through the sheets to measure the bands. Two of them add wave speeds, and also compare the report with the one for the same avenue without them. In the table of cycles, only the chosen one's excess is read back, and the rest is compared with the example's saved output.
