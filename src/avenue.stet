@@ -2,6 +2,7 @@
 import json { Json }
 import ./bands { block_time, is_driving_time }
 import ./phases { Side }
+import ./present { Present }
 import ./safety { invites_no_speeding }
 
 // These ranges are far wider than any real street needs. They keep the arithmetic exact.
@@ -68,6 +69,7 @@ pub data Intersection {
   eastbound: Approach? = none,
   southbound: Approach? = none,
   westbound: Approach? = none,
+  present: Present? = none,
 }
 
 pub data Avenue {
@@ -142,6 +144,7 @@ fn Avenue.mistake(self, index: Int) -> Text? {
     return "walking_speed can't be above {@units.top_pace} {@units.length} a second"
   }
 
+  if intersection.present is some(present) { return present.mistake(self, intersection) }
   none
 }
 

@@ -1,6 +1,6 @@
 // These tests run the real main on a simulated machine.
 import server/scenarios { CommandResult, run_command, start_command }
-import ./samples { alder_json }
+import ./samples { alder_json, cedar_json, present_json }
 
 const alder_report: Str = embed "../examples/alder.txt"
 
@@ -128,5 +128,13 @@ test "so does a wrong wave_speed on an intersection" with scenarios {
     expect run_command("-", input: birch(speeds, mill: `"wave_speed": 25,`)) == refusal(
       "Mill Street: the first intersection takes no wave_speed, since none comes before it"
     )
+  })
+}
+
+test "a mistake in a present timing ends with 2, and names the intersection" with scenarios {
+  with_tool(() => {
+    mill = present_json(0, "1 8 4 3, 2 30 4 2 11, 6 44 4 2 11, 4 24 3 2 14, 8 25 3 2 14")
+    expect run_command("-", input: cedar_json(mill))
+      == refusal("Mill Street: present gives the avenue 51 s in ring 1, but 50 s in ring 2")
   })
 }

@@ -39,6 +39,10 @@ table phase_number(side: Side, turn: Turn) -> Int {
   :leftward  | :through => 8
 }
 
+pub const in_number_order: List<Phase> = Side.all
+  .flat_map(side => Turn.all.map(turn => Phase { side, turn }))
+  .sorted_by(phase => phase.number())
+
 // A ring runs one phase at a time: on each street, a through phase and the left turn that crosses
 // it.
 pub table Ring | number: Int | avenue: Side | cross: Side {

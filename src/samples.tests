@@ -6,3 +6,60 @@ pub const alder_json: Str = embed "../examples/alder.json"
 pub fn alder() -> Avenue {
   avenue.read(alder_json) catch e { panic("{e.message}") }
 }
+
+// Three signals. Each parameter holds more fields for one of them.
+pub fn cedar_json(mill: Str = "", quarry: Str = "", tanner: Str = "") -> Text {
+  """
+    \{"name": "Cedar Avenue", "units": "us", "heading": "eastbound", "speed": 35, "intersections": [
+      \{
+        "name": "Mill Street", {mill}
+        "cross_speed": 25, "avenue_width": 48, "cross_width": 36,
+        "eastbound": \{"through": 900, "lanes": 2, "left": 43, "left_lanes": 1},
+        "westbound":
+          \{"through": 620, "lanes": 2, "left": 83, "left_lanes": 1, "left_turn": "protected"},
+        "southbound": \{"through": 210, "lanes": 1}
+      },
+      \{
+        "name": "Quarry Road", "distance": 1300, {quarry}
+        "cross_speed": 40, "avenue_width": 48, "cross_width": 56,
+        "eastbound":
+          \{"through": 880, "lanes": 2, "left": 121, "left_lanes": 1, "left_turn": "protected"},
+        "westbound":
+          \{"through": 640, "lanes": 2, "left": 91, "left_lanes": 1, "left_turn": "protected"},
+        "northbound": \{"through": 560, "lanes": 2, "left_turn": "banned"},
+        "southbound": \{"through": 610, "lanes": 2, "left_turn": "banned"}
+      },
+      \{
+        "name": "Tanner Lane", "distance": 950, {tanner}
+        "cross_speed": 25, "avenue_width": 48, "cross_width": 30, "min_walk": 10,
+        "eastbound": \{"through": 860, "lanes": 2},
+        "westbound": \{"through": 660, "lanes": 2},
+        "northbound": \{"through": 170, "lanes": 1}
+      }
+    ]}
+    """
+}
+
+// The field `present`. `rows` has a phase, green, yellow and red between each pair of commas, and
+// then any flashing, or the word "lagging".
+pub fn present_json(offset: Int, rows: Str) -> Text {
+  names = ["phase", "green", "yellow", "red", "flashing"]
+  entries = rows.split(',').map(row => {
+    var fields = List<Text>()
+    for at, word in row.words().list() {
+      fields.push(if word == "lagging" { `"lagging": true` } else { "\"{names[at]}\": {word}" })
+    }
+
+    "\{{fields.join(", ")}}"
+  })
+
+  "\"present\": \{\"offset\": {offset}, \"phases\": [{entries.join(", ")}]},"
+}
+
+// Timings for Cedar Avenue with a cycle of 80 s, and no shortfall.
+pub const mill_rows = "1 8 4 3, 2 30 4 2 11, 6 45 4 2 11, 4 24 3 2 14, 8 24 3 2 14"
+
+pub const quarry_rows =
+  "2 28 5 2 16, 1 7 4 3 lagging, 5 9 4 3, 6 27 4 2 18, 4 24 5 2 15, 8 24 5 2 15"
+
+pub const tanner_rows = "2 44 4 1 9, 6 44 4 1 9, 4 26 3 2 14, 8 26 3 2 14"
