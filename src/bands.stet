@@ -2,7 +2,7 @@
 import ./avenue { Avenue, Intersection, Speed }
 import ./phases { Phase, Side }
 import ./safety { lengths_per_speed_unit }
-import ./timing { Timing }
+import ./timing { Timing, lags_safely }
 import ./wave { Band, Signal, Wave }
 
 // The wave's speed on the block that ends at this intersection.
@@ -61,8 +61,8 @@ pub proof fn no_car_in_a_band_has_to_stop(signal: Signal, band: Band, second: In
   claim slot.start <= clock_at(signal, band.side, second) < slot.start + slot.green
 }
 
-// Whether the wave has these green times and driving times, with any offsets and turn orders. A
-// Timing can't hold an order that would set a yellow trap.
+// Whether the wave has these green times and driving times, with any offsets, and any turn orders
+// that set no yellow trap.
 pub spec fn is_wave_for(wave: Wave, timings: [Timing], travel_times: [Int]) -> Bool {
   wave.signals.size == timings.size == travel_times.size
     and is_green_wave(wave)
@@ -71,6 +71,7 @@ pub spec fn is_wave_for(wave: Wave, timings: [Timing], travel_times: [Int]) -> B
     and every i, signal in wave.signals {
       signal.timing.needs == timings[i].needs
         and signal.timing.division == timings[i].division
+        and lags_safely(signal.timing)
         and signal.travel_time == travel_times[i]
     }
 }

@@ -5,7 +5,7 @@ import ./clearance { needs_at }
 import ./phases { Phase, Side }
 import ./safety { are_enough, differ_only_in_wave_speeds, invites_no_speeding, lets_driver_stop }
 import ./splits
-import ./timing { Cycle, Timing, there_is_no_yellow_trap }
+import ./timing { Cycle, Timing, lags_safely, there_is_no_yellow_trap }
 import ./traffic { lane_groups }
 import ./wave { Wave }
 
@@ -30,6 +30,7 @@ pub spec fn is_safe(plan: Plan, road: Avenue) -> Bool {
     signal.timing.division.cycle == plan.cycle
       and signal.timing.needs == needs_at(road, i)
       and are_enough(signal.timing.needs, road, i)
+      and lags_safely(signal.timing)
   }
 }
 

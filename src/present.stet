@@ -1,8 +1,12 @@
 // The timing that a controller runs now, as a technician enters it from its sheet.
+import arrays
 import ./avenue { Avenue, Intersection }
+import ./clearance { Change, Needs }
 import ./phases { Phase, Side, in_number_order }
+import ./timing { Division, Timing, TurnOrder }
 
 const longest_cycle = 600
+const sides: [Side; 4] = [:outbound, :rightward, :inbound, :leftward]
 
 // Whole seconds. The other limits are left to `mistake`, whose messages name the intersection.
 pub type Time = Int where it >= 0
@@ -86,4 +90,42 @@ fn Entry.mistake(self) -> Text? {
   }
 
   none
+}
+
+pub fn Present.timing(self, road: Avenue, site: Intersection) -> Timing {
+  require @mistake(road, site) is none
+
+  division = Division {
+    cycle: @cycle(),
+    avenue_split: @street_split(:outbound),
+    left_splits: arrays.map(sides, side => @split(Phase { side, turn: :left })),
+  }
+
+  order: TurnOrder = match (@lags(:outbound), @lags(:inbound)) {
+    (false, false) => :both_lead
+    (true, false) => :outbound_lags
+    (false, true) => :inbound_lags
+    (true, true) => :both_lag
+  }
+
+  Timing.new(arrays.map(sides, side => @times(road, site, side)), division, order)
+}
+
+fn Present.lags(self, side: Side) -> Bool {
+  @entry(Phase { side, turn: :left })?.lagging else false
+}
+
+// What the approach is given now.
+fn Present.times(self, road: Avenue, site: Intersection, side: Side) -> Needs {
+  through = @entry(Phase { side, turn: :through }) else panic("every through phase is listed")
+  flashing = through.flashing else panic("a through phase has its flashing")
+  arrow = @entry(Phase { side, turn: :left })
+  Needs {
+    walk: through.green - flashing,
+    flashing,
+    through_change: Change { yellow: through.yellow, red: through.red },
+    left_turn: road.approach(site, side)?.left_turn else :banned,
+    arrow: arrow?.green else 0,
+    arrow_change: Change { yellow: arrow?.yellow else 0, red: arrow?.red else 0 },
+  }
 }

@@ -1,4 +1,5 @@
 import ./avenue
+import ./timing { Slot }
 import ./samples { cedar_json, mill_rows, present_json, quarry_rows, tanner_rows }
 
 fn complaint(source: Str) -> Text {
@@ -105,4 +106,20 @@ test "no time is negative" {
     == "\"intersections[0].present.phases[1].{field}\": must be at least 0"
   expect complaint(cedar_json(mill: present_json(-1, mill_rows)))
     == `"intersections[0].present.offset": must be at least 0`
+}
+
+test "a present timing runs each phase as it was entered" {
+  road = avenue.read(cedar_json(quarry: present_json(33, quarry_rows)))
+  quarry = road.intersections[1]
+  present = quarry.present else panic("it has a present timing")
+  expect in_number_order.map(phase => present.timing(road, quarry).slot(phase)) == [
+    Slot { start: 35, green: 7, yellow: 4, red: 3, walk: 0, flashing: 0 },
+    Slot { start: 0, green: 28, yellow: 5, red: 2, walk: 12, flashing: 16 },
+    Slot { start: 49, green: 0, yellow: 0, red: 0, walk: 0, flashing: 0 },
+    Slot { start: 49, green: 24, yellow: 5, red: 2, walk: 9, flashing: 15 },
+    Slot { start: 0, green: 9, yellow: 4, red: 3, walk: 0, flashing: 0 },
+    Slot { start: 16, green: 27, yellow: 4, red: 2, walk: 9, flashing: 18 },
+    Slot { start: 49, green: 0, yellow: 0, red: 0, walk: 0, flashing: 0 },
+    Slot { start: 49, green: 24, yellow: 5, red: 2, walk: 9, flashing: 15 },
+  ]
 }

@@ -4,6 +4,7 @@ import ./diagram
 import ./overloads { Overload, find_overloads }
 import ./plan { Plan, Study, has_best_bands, is_safe }
 import ./safety { invites_no_speeding }
+import ./scores { Before, score, score_present }
 import ./sheet { lanes_name, table_of, timing_sheet }
 import ./wave { Band }
 
@@ -15,12 +16,10 @@ pub fn render(road: Avenue, study: Study) -> Text {
   proved require invites_no_speeding(road)
 
   chosen = study.plans[study.chosen]
-  var sections: List<Text> = [
-    summary(road, chosen),
-    overload_table(road, chosen),
-    comparison(road, study),
-    diagram.draw(road, chosen),
-  ]
+  present = score_present(road)
+  var sections: List<Text> = [summary(road, chosen), overload_table(road, chosen)]
+  if not present.is_empty() { sections.push(before_and_after(road, present, chosen)) }
+  sections.append([comparison(road, study), diagram.draw(road, chosen)])
   for index, signal in chosen.wave.signals { sections.push(timing_sheet(road, index, signal)) }
   sections.join("\n")
 }
@@ -31,7 +30,7 @@ fn summary(road: Avenue, chosen: Plan) -> Text {
     rows.push(["Band {road.heading_of(band.side).name}", band_text(band, chosen.cycle)])
   }
 
-  rows.push(["Estimated delay", "{delay_text(chosen)} vehicle-hours an hour"])
+  rows.push(["Estimated delay", "{delay_text(chosen.delay)} vehicle-hours an hour"])
   "{road.name}\n\n{table_of(rows, word_columns: 2)}"
 }
 
@@ -40,7 +39,7 @@ fn band_text(band: Band, cycle: Int) -> Text {
   "{band.width} s ({(100.0 * F64(band.width) / F64(cycle)).to_fixed(0)}%)"
 }
 
-fn delay_text(plan: Plan) -> Text { (plan.delay / 3600.0).to_fixed(1) }
+fn delay_text(vehicle_seconds: F64) -> Text { (vehicle_seconds / 3600.0).to_fixed(1) }
 
 fn overload_table(road: Avenue, chosen: Plan) -> Text {
   overloads = find_overloads(road, chosen)
@@ -61,6 +60,28 @@ fn overload_row(road: Avenue, overload: Overload) -> List<Text> {
   ]
 }
 
+fn before_and_after(road: Avenue, present: [Before], chosen: Plan) -> Text {
+  var rows: List<List<Text>> = [
+    [
+      "Intersection", "Cycle before", "Delay before", "Delay after", "Excess before",
+      "Excess after",
+    ],
+  ]
+  for before in present {
+    after = score(road, before.index, chosen.wave.signals[before.index].timing)
+    rows.push([
+      road.intersections[before.index].name,
+      "{before.timing.cycle()}",
+      delay_text(before.score.delay),
+      delay_text(after.delay),
+      "{before.score.excess}",
+      "{after.excess}",
+    ])
+  }
+
+  "BEFORE AND AFTER\n{table_of(rows, word_columns: 1)}"
+}
+
 // Shows enough of the other cycles to judge what the choice cost.
 fn comparison(road: Avenue, study: Study) -> Text {
   (outbound, inbound) = (road.heading_of(:outbound).short, road.heading_of(:inbound).short)
@@ -77,7 +98,7 @@ fn comparison(road: Avenue, study: Study) -> Text {
     rows.push([
       notes.join(", "),
       "{plan.cycle}",
-      delay_text(plan),
+      delay_text(plan.delay),
       "{plan.excess}",
       band_text(plan.wave.outbound, plan.cycle),
       band_text(plan.wave.inbound, plan.cycle),

@@ -522,3 +522,15 @@ test "a flood of traffic takes nothing from the pedestrians" {
 
   expect report.contains("Mill Street   EB through lanes      100000     22680   77320")
 }
+
+test "each present timing is scored at its own cycle, beside the plan" {
+  road = avenue.read(samples.short_cedar_json())
+  expect before_and_after(road, score_present(road), plan.plan_for(road, 80)) == """
+    BEFORE AND AFTER
+    Intersection  Cycle before  Delay before  Delay after  Excess before  Excess after
+    Mill Street             70          10.9          9.2              0             0
+    Quarry Road             70          35.6         20.7             24             0
+    Tanner Lane             70           5.1          5.2              0             0
+
+    """
+}

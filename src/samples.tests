@@ -63,3 +63,12 @@ pub const quarry_rows =
   "2 28 5 2 16, 1 7 4 3 lagging, 5 9 4 3, 6 27 4 2 18, 4 24 5 2 15, 8 24 5 2 15"
 
 pub const tanner_rows = "2 44 4 1 9, 6 44 4 1 9, 4 26 3 2 14, 8 26 3 2 14"
+
+// Cedar Avenue with a cycle of 70 s, and a shortfall of every kind.
+pub fn short_cedar_json() -> Text {
+  cedar_json(
+    present_json(0, "1 8 4 3 lagging, 2 22 3 2 11, 6 37 3 2 11, 4 23 3 2 14, 8 23 3 2 14"),
+    present_json(20, "1 7 4 3, 2 23 4 2 16, 5 4 4 3, 6 26 4 2 16, 4 22 4 1 12, 8 21 4 2 14"),
+    present_json(51, "2 38 4 1 9, 6 38 4 1 9, 4 22 3 2 14, 8 22 3 2 12"),
+  )
+}

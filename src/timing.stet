@@ -48,6 +48,18 @@ fn may_lag(needs: [Needs; 4], side: Side) -> Bool {
   needs[Int(side)].left_turn == :protected and needs[Int(side.opposite())].left_turn != :permitted
 }
 
+// The bands are proved best among all that this allows, so it mustn't share the code's `may_lag`.
+pub spec fn lags_safely(timing: Timing) -> Bool {
+  every side: Side {
+    if timing.order.lags(side) {
+      timing.needs[Int(side)].left_turn == :protected
+        and timing.needs[Int(side.opposite())].left_turn is :protected | :banned
+    }
+  }
+}
+
+// A planned timing is given its intersection's needs, and an order that lags safely. A present one
+// has its own times for `needs`, and its own order, so it may be unsafe.
 pub type Timing {
   pub readonly needs: [Needs; 4],
   pub readonly division: Division,
@@ -55,24 +67,17 @@ pub type Timing {
 }
   claim fits(@needs, @division)
 
-  // The bands are proved best among all that this allows, so it mustn't share the code's `may_lag`.
-  claim every side: Side {
-    if @order.lags(side) {
-      @needs[Int(side)].left_turn == :protected
-        and @needs[Int(side.opposite())].left_turn is :protected | :banned
-    }
-  }
-
-pub fn Timing.new(needs: [Needs; 4], division: Division) -> Timing {
+pub fn Timing.new(needs: [Needs; 4], division: Division, order: TurnOrder = :both_lead) -> Timing {
   proved require fits(needs, division)
-  claim result.needs == needs and result.division == division
+  claim result.needs == needs and result.division == division and result.order == order
 
-  Timing { needs, division, order: :both_lead }
+  Timing { needs, division, order }
 }
 
 // Returns none if the order lags an arrow that isn't there, or would set a yellow trap.
 pub fn Timing.with_order(self, order: TurnOrder) -> Timing? {
   claim if result is some(other) { other.needs == @needs and other.division == @division }
+  claim if result is some(other) { lags_safely(other) }
 
   if order.lags_outbound and not may_lag(@needs, :outbound) { return none }
   if order.lags_inbound and not may_lag(@needs, :inbound) { return none }
@@ -199,7 +204,7 @@ pub proof fn no_phase_runs_over_an_open_crosswalk(
 
 // Where left turns wait for a gap, the oncoming green ends no later than their own.
 pub proof fn there_is_no_yellow_trap(timing: Timing, side: Side) {
-  require timing.needs[Int(side)].left_turn == :permitted
+  require lags_safely(timing), timing.needs[Int(side)].left_turn == :permitted
   require timing.needs[Int(side)].through_change
     == timing.needs[Int(side.opposite())].through_change
 

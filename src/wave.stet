@@ -3,7 +3,7 @@ part proofs/wave
 
 import ./bands { is_better, is_wave_for, is_widest, none_is_better, stays_green }
 import ./phases { Phase, Side }
-import ./timing { Slot, Timing, TurnOrder }
+import ./timing { Slot, Timing, TurnOrder, lags_safely }
 
 // The controller's own cycle starts `offset` seconds into the master cycle.
 pub data Signal { timing: Timing, offset: Int, travel_time: Int }
@@ -180,7 +180,7 @@ fn widest_bands(timings: [Timing], travel_times: [Int], busier: Side) -> WidestB
 fn place(timing: Timing, travel_time: Int, outbound: Band, inbound: Band) -> Signal {
   proved require outbound.width >= 0 and inbound.width >= 0
   claim stays_green(result, outbound) and stays_green(result, inbound)
-  claim result.travel_time == travel_time
+  claim result.travel_time == travel_time and lags_safely(result.timing)
   claim result.timing.needs == timing.needs and result.timing.division == timing.division
 
   var best: Signal? = none, least_cost = (Int.max_value(), 0)
