@@ -6,6 +6,7 @@ import ./plan { Plan, Study, has_best_bands, is_safe }
 import ./safety { invites_no_speeding }
 import ./scores { Before, score, score_present }
 import ./sheet { lanes_name, table_of, timing_sheet }
+import ./shortfalls { find_shortfalls }
 import ./wave { Band }
 
 pub fn render(road: Avenue, study: Study) -> Text {
@@ -18,7 +19,10 @@ pub fn render(road: Avenue, study: Study) -> Text {
   chosen = study.plans[study.chosen]
   present = score_present(road)
   var sections: List<Text> = [summary(road, chosen), overload_table(road, chosen)]
-  if not present.is_empty() { sections.push(before_and_after(road, present, chosen)) }
+  if not present.is_empty() {
+    sections.append([before_and_after(road, present, chosen), shortfall_table(road, present)])
+  }
+
   sections.append([comparison(road, study), diagram.draw(road, chosen)])
   for index, signal in chosen.wave.signals { sections.push(timing_sheet(road, index, signal)) }
   sections.join("\n")
@@ -80,6 +84,23 @@ fn before_and_after(road: Avenue, present: [Before], chosen: Plan) -> Text {
   }
 
   "BEFORE AND AFTER\n{table_of(rows, word_columns: 1)}"
+}
+
+fn shortfall_table(road: Avenue, present: [Before]) -> Text {
+  var rows: List<List<Text>> = [["Intersection", "Shortfall", "Phase", "Present", "Needed"]]
+  for before in present {
+    name = road.intersections[before.index].name
+    for found in find_shortfalls(before.timing, road, before.index) {
+      phase = "{found.phase.number()}"
+      rows.push(match found.fault {
+        :too_short(interval, given, needed) => [name, interval.name, phase, "{given}", "{needed}"]
+        :yellow_trap => [name, "yellow trap", phase]
+      })
+    }
+  }
+
+  if rows.size == 1 { return "The present timing has no shortfall.\n" }
+  "SHORTFALLS IN THE PRESENT TIMING\n{table_of(rows, word_columns: 2)}"
 }
 
 // Shows enough of the other cycles to judge what the choice cost.

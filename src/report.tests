@@ -534,3 +534,20 @@ test "each present timing is scored at its own cycle, beside the plan" {
 
     """
 }
+
+test "shortfalls are listed by intersection, and a yellow trap has no times" {
+  road = avenue.read(samples.short_cedar_json())
+  expect shortfall_table(road, score_present(road)) == """
+    SHORTFALLS IN THE PRESENT TIMING
+    Intersection  Shortfall    Phase  Present  Needed
+    Mill Street   yellow           2        3       4
+    Mill Street   yellow trap      2
+    Mill Street   yellow           6        3       4
+    Quarry Road   flashing         4       12      14
+    Quarry Road   red              4        1       2
+    Quarry Road   green            5        4       5
+    Tanner Lane   walk             4        8      10
+    Tanner Lane   flashing         8       12      14
+
+    """
+}
