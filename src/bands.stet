@@ -2,7 +2,7 @@
 import ./avenue { Avenue, Intersection, Speed }
 import ./phases { Phase, Side }
 import ./safety { lengths_per_speed_unit }
-import ./timing { Timing, lags_safely }
+import ./timing { lags_safely }
 import ./wave { Band, Signal, Wave }
 
 // The wave's speed on the block that ends at this intersection.
@@ -61,19 +61,27 @@ pub proof fn no_car_in_a_band_has_to_stop(signal: Signal, band: Band, second: In
   claim slot.start <= clock_at(signal, band.side, second) < slot.start + slot.green
 }
 
-// Whether the wave has these green times and driving times, with any offsets, and any turn orders
-// that set no yellow trap.
-pub spec fn is_wave_for(wave: Wave, timings: [Timing], travel_times: [Int]) -> Bool {
-  wave.signals.size == timings.size == travel_times.size
+pub spec fn share_a_cycle(signals: [Signal]) -> Bool {
+  every signal in signals {
+    signal.timing.division.cycle == signals[0].timing.division.cycle
+  }
+}
+
+// Whether the signal has the given one's green times and driving time, with any offset, and any
+// turn order that sets no yellow trap.
+pub spec fn is_setting_of(signal: Signal, given: Signal) -> Bool {
+  signal.timing.needs == given.timing.needs
+    and signal.timing.division == given.timing.division
+    and lags_safely(signal.timing)
+    and signal.travel_time == given.travel_time
+}
+
+pub spec fn is_wave_for(wave: Wave, given: [Signal]) -> Bool {
+  wave.signals.size == given.size
     and is_green_wave(wave)
     and wave.outbound.width >= 0
     and wave.inbound.width >= 0
-    and every i, signal in wave.signals {
-      signal.timing.needs == timings[i].needs
-        and signal.timing.division == timings[i].division
-        and lags_safely(signal.timing)
-        and signal.travel_time == travel_times[i]
-    }
+    and every i, signal in wave.signals { is_setting_of(signal, given[i]) }
 }
 
 // Compares the widths of two pairs of bands, each outbound and then inbound. The narrower band
@@ -87,14 +95,9 @@ pub spec fn is_better(widths: (Int, Int), other: (Int, Int), busier: Side) -> Bo
   if busier == :outbound { widths.0 > other.0 } else { widths.1 > other.1 }
 }
 
-pub spec fn none_is_better(
-  widths: (Int, Int),
-  timings: [Timing],
-  travel_times: [Int],
-  busier: Side,
-) -> Bool {
+pub spec fn none_is_better(widths: (Int, Int), signals: [Signal], busier: Side) -> Bool {
   every rival: Wave {
-    if is_wave_for(rival, timings, travel_times) {
+    if is_wave_for(rival, signals) {
       not is_better((rival.outbound.width, rival.inbound.width), widths, busier)
     }
   }
@@ -109,7 +112,5 @@ pub spec fn busier_side(road: Avenue) -> Side {
 
 // No wave with the same green times and driving times has better bands.
 pub spec fn is_widest(wave: Wave, busier: Side) -> Bool {
-  timings = wave.signals.map(signal => signal.timing)
-  travel_times = wave.signals.map(signal => signal.travel_time)
-  none_is_better((wave.outbound.width, wave.inbound.width), timings, travel_times, busier)
+  none_is_better((wave.outbound.width, wave.inbound.width), wave.signals, busier)
 }

@@ -5,9 +5,9 @@ import ./clearance { needs_at }
 import ./phases { Phase, Side }
 import ./safety { are_enough, differ_only_in_wave_speeds, invites_no_speeding, lets_driver_stop }
 import ./splits
-import ./timing { Cycle, Timing, lags_safely, there_is_no_yellow_trap }
+import ./timing { Cycle, lags_safely, there_is_no_yellow_trap }
 import ./traffic { lane_groups }
-import ./wave { Wave }
+import ./wave { Signal, Wave }
 
 pub type Percent = Int where it >= 0
 
@@ -121,16 +121,17 @@ pub fn plan_for(road: Avenue, cycle: Cycle) -> Plan {
   claim result.cycle == cycle and is_safe(result, road)
   claim has_best_bands(result, road)
 
-  var timings = List<Timing>(), delay = 0.0, excess = 0
+  travel_times = road.travel_times()
+  var signals = List<Signal>(), delay = 0.0, excess = 0
   for index, site in road.intersections {
-    invariant timings.size == index
+    invariant signals.size == index
 
     groups = lane_groups(road, site)
     divided =
       splits.divide(needs_at(road, index), groups, cycle) else panic("the cycle is long enough")
     delay += splits.total_delay(divided, groups)
     excess += splits.total_excess(divided, groups)
-    timings.push(divided)
+    signals.push(Signal { timing: divided, offset: 0, travel_time: travel_times[index] })
   }
 
   busier = if through_count(road, :inbound) > through_count(road, :outbound) {
@@ -139,7 +140,7 @@ pub fn plan_for(road: Avenue, cycle: Cycle) -> Plan {
     Side.outbound
   }
 
-  Plan { cycle, wave: wave.widest_wave(timings, road.travel_times(), busier), delay, excess }
+  Plan { cycle, wave: wave.widest_wave(signals, busier), delay, excess }
 }
 
 fn through_count(road: Avenue, side: Side) -> Int {

@@ -1,7 +1,9 @@
 // Finds the offsets and turn orders that give the widest bands of green. It changes no split.
 part proofs/wave
 
-import ./bands { is_better, is_wave_for, is_widest, none_is_better, stays_green }
+import ./bands {
+  is_better, is_setting_of, is_wave_for, is_widest, none_is_better, share_a_cycle, stays_green,
+}
 import ./phases { Phase, Side }
 import ./timing { Slot, Timing, TurnOrder, lags_safely }
 
@@ -35,41 +37,36 @@ pub fn Signal.passes(self, band: Band) -> Bool {
       <= through(@timing, band.side).green
 }
 
-// All the timings share one cycle. If two answers are otherwise as good, the `busier` side gets the
-// wider band.
-pub fn widest_wave(timings: [Timing], travel_times: [Int], busier: Side) -> Wave {
-  require timings.size > 0, travel_times.size == timings.size
-  proved require every timing in timings { timing.division.cycle == timings[0].division.cycle }
-  claim is_wave_for(result, timings, travel_times)
+// Sets the signals' offsets and turn orders. They all share one cycle. If two answers are otherwise
+// as good, the `busier` side gets the wider band.
+pub fn widest_wave(signals: [Signal], busier: Side) -> Wave {
+  require signals.size > 0
+  proved require share_a_cycle(signals)
+  claim is_wave_for(result, signals)
   claim is_widest(result, busier)
 
   // Gaps that tie on widths can still differ in lagging arrows, and in how the bands are centered.
-  bands = widest_bands(timings, travel_times, busier)
-  waves = bands.gaps.map(gap => wave_for(timings, travel_times, bands.widths, gap))
+  bands = widest_bands(signals, busier)
+  waves = bands.gaps.map(gap => wave_for(signals, bands.widths, gap))
   waves.min_by(wave => wave.cost()) else panic("the widest bands have room with some gap")
 }
 
 // Sets every signal for bands of these widths, with the inbound one starting `gap` seconds later.
-fn wave_for(timings: [Timing], travel_times: [Int], widths: (Int, Int), gap: Int) -> Wave {
-  proved require timings.size == travel_times.size, widths.0 >= 0, widths.1 >= 0
-  claim is_wave_for(result, timings, travel_times)
+fn wave_for(signals: [Signal], widths: (Int, Int), gap: Int) -> Wave {
+  proved require widths.0 >= 0, widths.1 >= 0
+  claim is_wave_for(result, signals)
   claim result.outbound.width == widths.0 and result.inbound.width == widths.1
 
-  cycle = timings[0].cycle()
+  cycle = signals[0].timing.cycle()
   var outbound = Band { side: :outbound, start: 0, width: widths.0 }
   var inbound = Band { side: :inbound, start: gap, width: widths.1 }
 
   // The master clock is set by the first controller, so that its offset is zero.
-  shift = place(timings[0], travel_times[0], outbound, inbound).offset
+  shift = place(signals[0], outbound, inbound).offset
   outbound.start = (outbound.start - shift).floor_mod(cycle)
   inbound.start = (inbound.start - shift).floor_mod(cycle)
 
-  var signals = List<Signal>()
-  for i, timing in timings {
-    signals.push(place(timing, travel_times[i], outbound, inbound))
-  }
-
-  Wave { signals, outbound, inbound }
+  Wave { signals: signals.map(signal => place(signal, outbound, inbound)), outbound, inbound }
 }
 
 // What the search needs to know of an intersection.
@@ -123,14 +120,13 @@ type WidestBands { widths: (Int, Int), gaps: List<Int> }
 // Once the bands are fixed, each intersection can be fitted to them without regard to the others.
 // So trying every outbound width and every gap between the bands covers all offsets and turn
 // orders.
-fn widest_bands(timings: [Timing], travel_times: [Int], busier: Side) -> WidestBands {
-  proved require timings.size == travel_times.size
-  proved require every timing in timings { timing.division.cycle == timings[0].division.cycle }
-  claim none_is_better(result.widths, timings, travel_times, busier)
+fn widest_bands(signals: [Signal], busier: Side) -> WidestBands {
+  proved require share_a_cycle(signals)
+  claim none_is_better(result.widths, signals, busier)
   claim result.widths.0 >= 0 and result.widths.1 >= 0
 
-  cycle = timings[0].cycle()
-  gates = List.filled_by(timings.size, i => Gate(timings[i], travel_times[i]))
+  cycle = signals[0].timing.cycle()
+  gates = signals.map(signal => Gate(signal.timing, signal.travel_time))
   widest = gates.map(gate => gate.outbound_green).min() else panic("there's an intersection")
 
   var best = (0, 0), best_rank = (0, 0, 0), gaps = List<Int>()
@@ -172,17 +168,17 @@ fn widest_bands(timings: [Timing], travel_times: [Int], busier: Side) -> WidestB
     }
   }
 
-  proof search_covers_every_wave(best, gates, widest, timings, travel_times, busier)
+  proof search_covers_every_wave(best, gates, widest, signals, busier)
   WidestBands { widths: best, gaps }
 }
 
 // Of the settings that pass both bands, picks the one that costs least.
-fn place(timing: Timing, travel_time: Int, outbound: Band, inbound: Band) -> Signal {
+fn place(given: Signal, outbound: Band, inbound: Band) -> Signal {
   proved require outbound.width >= 0 and inbound.width >= 0
   claim stays_green(result, outbound) and stays_green(result, inbound)
-  claim result.travel_time == travel_time and lags_safely(result.timing)
-  claim result.timing.needs == timing.needs and result.timing.division == timing.division
+  claim is_setting_of(result, given)
 
+  (timing, travel_time) = (given.timing, given.travel_time)
   var best: Signal? = none, least_cost = (Int.max_value(), 0)
   for order in TurnOrder.all {
     ordered = timing.with_order(order) else continue

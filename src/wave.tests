@@ -25,37 +25,53 @@ fn tiny_timing(cycle: Int, avenue_split: Int, outbound_left: Int, inbound_left: 
   Timing.new(needs, Division { cycle, avenue_split, left_splits })
 }
 
+fn wave_through(signals: [Signal], busier: Side = :outbound) -> Wave {
+  require signals.all(signal => signal.timing.cycle() == signals[0].timing.cycle())
+
+  widest_wave(signals, busier)
+}
+
+fn wave_along(timings: [Timing], travel_times: [Int], busier: Side) -> Wave {
+  signals = List.filled_by(timings.size, i => Signal {
+    timing: timings[i],
+    offset: 0,
+    travel_time: travel_times[i],
+  })
+
+  wave_through(signals, busier)
+}
+
 fn widths(wave: Wave) -> (Int, Int) { (wave.outbound.width, wave.inbound.width) }
 
 test "signals half a cycle apart alternate, and both bands get the whole green" {
   timing = tiny_timing(60, 31, 0, 0)
-  wave = widest_wave([timing, timing, timing], [0, 30, 60], :outbound)
+  wave = wave_along([timing, timing, timing], [0, 30, 60], :outbound)
   expect widths(wave) == (30, 30)
   expect wave.signals.map(signal => signal.offset) == [0, 30, 0]
 }
 
 test "signals a quarter cycle apart share the loss, and the busier side gets the odd second" {
-  expect widths(widest_wave([tiny_timing(60, 31, 0, 0); 2], [0, 15], :outbound)) == (15, 15)
-  expect widths(widest_wave([tiny_timing(61, 31, 0, 0); 2], [0, 16], :outbound)) == (16, 15)
-  expect widths(widest_wave([tiny_timing(61, 31, 0, 0); 2], [0, 16], :inbound)) == (15, 16)
+  expect widths(wave_along([tiny_timing(60, 31, 0, 0); 2], [0, 15], :outbound)) == (15, 15)
+  expect widths(wave_along([tiny_timing(61, 31, 0, 0); 2], [0, 16], :outbound)) == (16, 15)
+  expect widths(wave_along([tiny_timing(61, 31, 0, 0); 2], [0, 16], :inbound)) == (15, 16)
 }
 
 test "a lagging arrow makes up for awkward spacing" {
-  wave = widest_wave([tiny_timing(60, 31, 0, 0), tiny_timing(60, 41, 10, 10)], [0, 25], :outbound)
+  wave = wave_along([tiny_timing(60, 31, 0, 0), tiny_timing(60, 41, 10, 10)], [0, 25], :outbound)
   expect widths(wave) == (30, 30)
   expect wave.signals.map(signal => signal.timing.order) == [:both_lead, :inbound_lags]
 }
 
 test "a band that's free to move is centered in the greens that have room" {
   // Each band is 20 s wide, and has 10 s to spare at one signal.
-  wave = widest_wave([tiny_timing(60, 31, 0, 10), tiny_timing(60, 31, 10, 0)], [0, 25], :outbound)
+  wave = wave_along([tiny_timing(60, 31, 0, 10), tiny_timing(60, 31, 10, 0)], [0, 25], :outbound)
   expect widths(wave) == (20, 20)
   expect wave.signals[0].since_green(:inbound, wave.inbound.arrival(0)) == 5
   expect wave.signals[1].since_green(:outbound, wave.outbound.arrival(25)) == 5
 }
 
 test "where no two-way band exists, the busier side gets one" {
-  expect widths(widest_wave([tiny_timing(60, 11, 0, 0); 2], [0, 15], :inbound)) == (0, 10)
+  expect widths(wave_along([tiny_timing(60, 11, 0, 0); 2], [0, 15], :inbound)) == (0, 10)
 }
 
 // Sends a car off each second, and returns whether each meets only green.
@@ -120,16 +136,6 @@ fn tiny_signals(cycle: Int, crossings: [Crossing]) -> List<Signal> {
   }
 
   signals
-}
-
-fn wave_through(signals: [Signal]) -> Wave {
-  require signals.all(signal => signal.timing.cycle() == signals[0].timing.cycle())
-
-  widest_wave(
-    signals.map(signal => signal.timing),
-    signals.map(signal => signal.travel_time),
-    :outbound,
-  )
 }
 
 test "no offsets or turn orders give wider bands" (cycle: SmallCycle, crossings: [Crossing; 3]) {

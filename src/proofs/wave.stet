@@ -108,23 +108,22 @@ proof fn search_covers_every_wave(
   best: (Int, Int),
   gates: [Gate],
   widest: Int,
-  timings: [Timing],
-  travel_times: [Int],
+  signals: [Signal],
   busier: Side,
 ) {
-  require gates.size == timings.size == travel_times.size, gates.size > 0
+  require gates.size == signals.size, gates.size > 0
 
-  spec cycle = timings[0].division.cycle
+  spec cycle = signals[0].timing.division.cycle
 
-  require every timing in timings { timing.division.cycle == cycle }
-  require every i, gate in gates { is_gate_for(gate, timings[i], travel_times[i]) }
+  require share_a_cycle(signals)
+  require every i, gate in gates { is_gate_for(gate, signals[i].timing, signals[i].travel_time) }
   require any gate in gates { gate.outbound_green == widest }
   require every gap in 0..cycle { is_unbeaten(best, gates, gap, widest + 1, cycle, busier) }
 
-  claim none_is_better(best, timings, travel_times, busier)
+  claim none_is_better(best, signals, busier)
 
   prove every rival: Wave {
-    if is_wave_for(rival, timings, travel_times) {
+    if is_wave_for(rival, signals) {
       not is_better((rival.outbound.width, rival.inbound.width), best, busier)
     }
   } by {
@@ -132,7 +131,13 @@ proof fn search_covers_every_wave(
     prove every i in 0..gates.size {
       has_room(gates[i], gap, rival.outbound.width, rival.inbound.width, cycle)
     } by {
-      green_bands_have_room(gates[i], timings[i], rival.signals[i], rival.outbound, rival.inbound)
+      green_bands_have_room(
+        gates[i],
+        signals[i].timing,
+        rival.signals[i],
+        rival.outbound,
+        rival.inbound,
+      )
     }
   }
 }
