@@ -67,10 +67,12 @@ pub spec fn share_a_cycle(signals: [Signal]) -> Bool {
   }
 }
 
-// Whether the signal has the given one's green times and driving time, with any offset, and any
-// turn order that sets no yellow trap.
+// Whether the signal has the given one's green times and driving time. Unless it's kept, it may
+// have any offset, and any turn order that sets no yellow trap.
 pub spec fn is_setting_of(signal: Signal, given: Signal) -> Bool {
-  signal.timing.needs == given.timing.needs
+  if given.is_kept { return signal == given }
+  not signal.is_kept
+    and signal.timing.needs == given.timing.needs
     and signal.timing.division == given.timing.division
     and lags_safely(signal.timing)
     and signal.travel_time == given.travel_time
@@ -110,7 +112,7 @@ pub spec fn busier_side(road: Avenue) -> Side {
   if outbound >= inbound { :outbound } else { :inbound }
 }
 
-// No wave with the same green times and driving times has better bands.
+// No wave with the same green times, driving times and kept signals has better bands.
 pub spec fn is_widest(wave: Wave, busier: Side) -> Bool {
   none_is_better((wave.outbound.width, wave.inbound.width), wave.signals, busier)
 }

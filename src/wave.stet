@@ -4,11 +4,13 @@ part proofs/wave
 import ./bands {
   is_better, is_setting_of, is_wave_for, is_widest, none_is_better, share_a_cycle, stays_green,
 }
+import ./openings { Openings }
 import ./phases { Phase, Side }
 import ./timing { Slot, Timing, TurnOrder, lags_safely }
 
-// The controller's own cycle starts `offset` seconds into the master cycle.
-pub data Signal { timing: Timing, offset: Int, travel_time: Int }
+// The controller's own cycle starts `offset` seconds into the master cycle. If it's kept, the
+// search leaves its offset and turn order as they are.
+pub data Signal { timing: Timing, offset: Int, travel_time: Int, is_kept: Bool = false }
 
 // The cars that pass the first intersection in the `width` seconds from `start`, on the master
 // clock. An outbound band begins there, and an inbound band ends there.
@@ -21,6 +23,10 @@ pub fn Band.arrival(self, travel_time: Int) -> Int {
   if @side == :outbound { @start + travel_time } else { @start - travel_time }
 }
 
+fn Band.later(self, seconds: Int, cycle: Int) -> Band {
+  Band { ..self, start: (@start + seconds).floor_mod(cycle) }
+}
+
 fn through(timing: Timing, side: Side) -> Slot { timing.slot(Phase { side, turn: :through }) }
 
 // How long before this second of the master clock the side's through green last began.
@@ -28,31 +34,55 @@ pub fn Signal.since_green(self, side: Side, second: Int) -> Int {
   (second - @offset - through(@timing, side).start).floor_mod(@timing.cycle())
 }
 
+// The green that remains here for a car that passes the first intersection at this second.
+pub fn Signal.green_left(self, side: Side, second: Int) -> Int {
+  arrival = Band { side, start: second, width: 0 }.arrival(@travel_time)
+  max(through(@timing, side).green - @since_green(side, arrival), 0)
+}
+
 // Whether the whole band passes within one green.
 pub fn Signal.passes(self, band: Band) -> Bool {
   claim if band.width >= 0 { result == stays_green(self, band) }
 
-  band.width == 0
-    or @since_green(band.side, band.arrival(@travel_time)) + band.width
-      <= through(@timing, band.side).green
+  band.width <= @green_left(band.side, band.start)
 }
 
-// Sets the signals' offsets and turn orders. They all share one cycle. If two answers are otherwise
-// as good, the `busier` side gets the wider band.
+// Sets the offsets and turn orders of the signals that aren't kept. They all share one cycle. If
+// two answers are otherwise as good, the `busier` side gets the wider band.
 pub fn widest_wave(signals: [Signal], busier: Side) -> Wave {
   require signals.size > 0
   proved require share_a_cycle(signals)
   claim is_wave_for(result, signals)
   claim is_widest(result, busier)
 
+  kept = signals.filter(signal => signal.is_kept)
+  bands = widest_bands(signals, kept, busier)
+  if bands.widths == (0, 0) { return wave_without_bands(signals) }
+
   // Gaps that tie on widths can still differ in lagging arrows, and in how the bands are centered.
-  bands = widest_bands(signals, busier)
-  waves = bands.gaps.map(gap => wave_for(signals, bands.widths, gap))
+  waves = bands.gaps.map(gap => wave_for(signals, kept, bands.widths, gap))
   waves.min_by(wave => wave.cost()) else panic("the widest bands have room with some gap")
 }
 
+// Only kept signals can leave no room for a band in either direction.
+fn wave_without_bands(signals: [Signal]) -> Wave {
+  Wave {
+    signals: signals.map(signal => if signal.is_kept {
+      signal
+    } else {
+      Signal {
+        ..signal,
+        timing: Timing.new(signal.timing.needs, signal.timing.division),
+        offset: 0,
+      }
+    }),
+    outbound: Band { side: :outbound, start: 0, width: 0 },
+    inbound: Band { side: :inbound, start: 0, width: 0 },
+  }
+}
+
 // Sets every signal for bands of these widths, with the inbound one starting `gap` seconds later.
-fn wave_for(signals: [Signal], widths: (Int, Int), gap: Int) -> Wave {
+fn wave_for(signals: [Signal], kept: [Signal], widths: (Int, Int), gap: Int) -> Wave {
   proved require widths.0 >= 0, widths.1 >= 0
   claim is_wave_for(result, signals)
   claim result.outbound.width == widths.0 and result.inbound.width == widths.1
@@ -61,15 +91,42 @@ fn wave_for(signals: [Signal], widths: (Int, Int), gap: Int) -> Wave {
   var outbound = Band { side: :outbound, start: 0, width: widths.0 }
   var inbound = Band { side: :inbound, start: gap, width: widths.1 }
 
-  // The master clock is set by the first controller, so that its offset is zero.
-  shift = place(signals[0], outbound, inbound).offset
-  outbound.start = (outbound.start - shift).floor_mod(cycle)
-  inbound.start = (inbound.start - shift).floor_mod(cycle)
+  // The master clock is set by the kept controllers, or else by the first, so that its offset is
+  // zero.
+  shift = if kept.is_empty() {
+    -place(signals[0], outbound, inbound).offset
+  } else {
+    shift_to_kept(kept, outbound, inbound)
+  }
 
+  outbound = outbound.later(shift, cycle)
+  inbound = inbound.later(shift, cycle)
   Wave { signals: signals.map(signal => place(signal, outbound, inbound)), outbound, inbound }
 }
 
-// What the search needs to know of an intersection.
+// How much later both bands should start, to pass the kept signals and be best centered in them. It
+// makes no difference to the others, whose offsets move with the bands.
+fn shift_to_kept(kept: [Signal], outbound: Band, inbound: Band) -> Int {
+  // Counting from the start of a green makes a tie fall as it does in `place`.
+  cycle = kept[0].timing.cycle()
+  earliest = -kept[0].since_green(:outbound, outbound.arrival(kept[0].travel_time))
+
+  var best: Int? = none, least_cost = Int.max_value()
+  for shift in earliest..earliest + cycle {
+    bands = [outbound.later(shift, cycle), inbound.later(shift, cycle)]
+    if not kept.all(signal => bands.all(band => signal.passes(band))) { continue }
+
+    cost = kept.sum(signal => bands.sum(band => signal.off_center(band)))
+    if cost < least_cost {
+      best = shift
+      least_cost = cost
+    }
+  }
+
+  best else panic("the search found room for both bands at the kept signals")
+}
+
+// What the search needs to know of a signal that it's free to set.
 type Gate {
   outbound_green: Int,
   inbound_green: Int,
@@ -117,17 +174,21 @@ fn Gate.inbound_room(self, start: Int, outbound_width: Int, cycle: Int) -> Int {
 // The outbound and inbound widths, and each gap between the bands' starts that has room for them.
 type WidestBands { widths: (Int, Int), gaps: List<Int> }
 
-// Once the bands are fixed, each intersection can be fitted to them without regard to the others.
-// So trying every outbound width and every gap between the bands covers all offsets and turn
-// orders.
-fn widest_bands(signals: [Signal], busier: Side) -> WidestBands {
+// Once the bands are fixed, each free signal can be fitted to them without regard to the others,
+// and the kept ones only decide when the pair starts. So trying every outbound width and every gap
+// between the bands covers all offsets and turn orders.
+fn widest_bands(signals: [Signal], kept: [Signal], busier: Side) -> WidestBands {
   proved require share_a_cycle(signals)
   claim none_is_better(result.widths, signals, busier)
   claim result.widths.0 >= 0 and result.widths.1 >= 0
 
   cycle = signals[0].timing.cycle()
-  gates = signals.map(signal => Gate(signal.timing, signal.travel_time))
-  widest = gates.map(gate => gate.outbound_green).min() else panic("there's an intersection")
+  gates = signals
+    .filter(signal => not signal.is_kept)
+    .map(signal => Gate(signal.timing, signal.travel_time))
+  openings = Openings(kept, cycle)
+  greens = signals.map(signal => through(signal.timing, :outbound).green)
+  widest = greens.min() else panic("there's an intersection")
 
   var best = (0, 0), best_rank = (0, 0, 0), gaps = List<Int>()
   for start in 0..cycle {
@@ -145,6 +206,10 @@ fn widest_bands(signals: [Signal], busier: Side) -> WidestBands {
       invariant is_unbeaten(best, gates, start, outbound, cycle, busier)
 
       var inbound = cycle
+      if not kept.is_empty() {
+        inbound = openings.inbound_room(start, outbound) else continue
+      }
+
       for gate in gates {
         invariant every width in 0..=cycle {
           if all_have_room(gates, start, outbound, width, cycle) { inbound >= width }
@@ -177,6 +242,11 @@ fn place(given: Signal, outbound: Band, inbound: Band) -> Signal {
   proved require outbound.width >= 0 and inbound.width >= 0
   claim stays_green(result, outbound) and stays_green(result, inbound)
   claim is_setting_of(result, given)
+
+  if given.is_kept {
+    if given.passes(outbound) and given.passes(inbound) { return given }
+    panic("the bands were shifted to pass every kept signal")
+  }
 
   (timing, travel_time) = (given.timing, given.travel_time)
   var best: Signal? = none, least_cost = (Int.max_value(), 0)

@@ -108,11 +108,14 @@ fn measure(signals: [Signal]) -> (Int, Int) {
 
 fn best_by_brute_force(edit signals: List<Signal>, next: Int) -> (Int, Int) {
   if next == signals.size { return measure(signals) }
+  if signals[next].is_kept { return best_by_brute_force(edit signals, next + 1) }
 
+  // With nothing kept, moving every offset together would only move the master clock.
+  sets_clock = next == 0 and not signals.any(signal => signal.is_kept)
   var best = (0, 0)
   for order in TurnOrder.all {
     signals[next].timing = signals[next].timing.with_order(order) else continue
-    for offset in 0..if next == 0 { 1 } else { signals[0].timing.cycle() } {
+    for offset in 0..if sets_clock { 1 } else { signals[0].timing.cycle() } {
       signals[next].offset = offset
       best = max(best, best_by_brute_force(edit signals, next + 1))
     }
@@ -175,6 +178,8 @@ fn awkwardness(signal: Signal, bands: [Band]) -> (Int, Int)? {
 
 // The least that any setting of this signal could have, with these bands.
 fn least_awkwardness(signal: Signal, bands: [Band]) -> (Int, Int)? {
+  if signal.is_kept { return awkwardness(signal, bands) }
+
   var found = List<(Int, Int)>()
   for order in TurnOrder.all {
     timing = signal.timing.with_order(order) else continue
@@ -212,4 +217,103 @@ test "no plan with the same bands lags fewer arrows, or as few and centers the b
   })
 
   expect chosen is not none and chosen == rivals.min()
+}
+
+// Keeps the signals whose bits are set in `which`, with any offset and even an unsafe turn order.
+data Keeping { which: KeptBits, offsets: [u8; 3], orders: [TurnOrder; 3] }
+type KeptBits = Int where 1 <= it <= 7
+
+fn Keeping.applied_to(self, take signals: List<Signal>) -> List<Signal> {
+  for i in 0..3 {
+    if ((@which >> i) & 1) == 0 { continue }
+    timing = signals[i].timing
+    signals[i] = Signal {
+      timing: Timing.new(timing.needs, timing.division, @orders[i]),
+      offset: Int(@offsets[i]) % timing.cycle(),
+      travel_time: signals[i].travel_time,
+      is_kept: true,
+    }
+  }
+
+  signals
+}
+
+test "kept signals stay as they are, and no setting of the others gives wider bands" (
+  cycle: SmallCycle,
+  crossings: [Crossing; 3],
+  keeping: Keeping,
+) {
+  var signals = keeping.applied_to(tiny_signals(cycle, crossings))
+  wave = wave_through(signals, each(Side.outbound, Side.inbound))
+  expect wave.signals.filter(signal => signal.is_kept) == signals.filter(signal => signal.is_kept)
+  for band in [wave.outbound, wave.inbound] {
+    expect band.width == longest_run(nonstop_cars(wave.signals, band.side))
+  }
+
+  expect measure(wave.signals) == best_by_brute_force(edit signals, 0)
+}
+
+// The master clock is fixed now, so both bands have to be moved.
+test "around kept signals too, no plan with the same bands lags fewer arrows or centers better" (
+  cycle: SmallCycle,
+  crossings: [Crossing; 3],
+  keeping: Keeping,
+) {
+  wave = wave_through(keeping.applied_to(tiny_signals(cycle, crossings)))
+  chosen = along_avenue(wave.signals, signal => awkwardness(signal, [wave.outbound, wave.inbound]))
+  rivals = List.filled_by(cycle * cycle, starts => starts).filter_map(starts => {
+    bands = [
+      Band { ..wave.outbound, start: starts / cycle },
+      Band { ..wave.inbound, start: starts % cycle },
+    ]
+    if wave.signals.any(signal => signal.is_kept and awkwardness(signal, bands) is none) {
+      return none
+    }
+
+    along_avenue(wave.signals, signal => least_awkwardness(signal, bands))
+  })
+
+  expect chosen is not none and chosen == rivals.min()
+}
+
+// This is so only if every tie falls the same way with kept signals as without them.
+test "keeping some of a wave's own signals gives that wave again" (
+  cycle: SmallCycle,
+  crossings: [Crossing; 3],
+  which: KeptBits,
+) {
+  busier = each(Side.outbound, Side.inbound)
+  var signals = tiny_signals(cycle, crossings)
+  wave = wave_through(signals, busier)
+  for i in 0..3 {
+    if ((which >> i) & 1) == 1 { signals[i] = Signal { ..wave.signals[i], is_kept: true } }
+  }
+
+  again = wave_through(signals, busier)
+  expect again.signals.map(signal => Signal { ..signal, is_kept: false }) == wave.signals
+  expect widths(again) == widths(wave)
+}
+
+fn kept_at(timing: Timing, offset: Int, travel_time: Int) -> Signal {
+  Signal { timing, offset, travel_time, is_kept: true }
+}
+
+test "a band is one unbroken run, where two kept greens overlap at both ends" {
+  // The greens run from 0 to 40, and from 30 round to 15.
+  signals = [kept_at(tiny_timing(60, 41, 0, 0), 0, 0), kept_at(tiny_timing(60, 46, 0, 0), 30, 60)]
+  expect widths(wave_through(signals)) == (15, 15)
+}
+
+test "where kept signals allow no band, the others get offset 0 and leading arrows" {
+  timing = tiny_timing(60, 21, 5, 5)
+  free = Signal {
+    timing: Timing.new(timing.needs, timing.division, :both_lag),
+    offset: 7,
+    travel_time: 20,
+  }
+
+  wave = wave_through([kept_at(timing, 10, 0), free, kept_at(timing, 40, 60)])
+  expect widths(wave) == (0, 0)
+  expect wave.signals.map(signal => (signal.offset, signal.timing.order))
+    == [(10, :both_lead), (0, :both_lead), (40, :both_lead)]
 }
