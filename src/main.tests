@@ -1,6 +1,6 @@
 // These tests run the real main on a simulated machine.
 import server/scenarios { CommandResult, run_command, start_command }
-import ./samples { alder_json, cedar_json, present_json }
+import ./samples { alder_json, cedar_json, mill_rows, present_json, quarry_rows, short_cedar_json }
 
 const alder_report: Str = embed "../examples/alder.txt"
 
@@ -136,5 +136,30 @@ test "a mistake in a present timing ends with 2, and names the intersection" wit
     mill = present_json(0, "1 8 4 3, 2 30 4 2 11, 6 44 4 2 11, 4 24 3 2 14, 8 25 3 2 14")
     expect run_command("-", input: cedar_json(mill))
       == refusal("Mill Street: present gives the avenue 51 s in ring 1, but 50 s in ring 2")
+  })
+}
+
+const cedar_shortfalls: Str = embed "golden/cedar-shortfalls.txt"
+const cedar_mixed_cycles: Str = embed "golden/cedar-mixed-cycles.txt"
+
+// Tanner Lane with a cycle of 60 s, and no shortfall.
+const quick_tanner_rows = "2 26 4 1 9, 6 26 4 1 9, 4 24 3 2 14, 8 24 3 2 14"
+
+test "a present timing is scored, with its shortfalls and its bands" with scenarios {
+  with_tool(() => {
+    expect run_command("- --min-cycle 70 --max-cycle 80", input: short_cedar_json())
+      == CommandResult { stdout: cedar_shortfalls }
+  })
+}
+
+test "present cycles that differ have no bands" with scenarios {
+  with_tool(() => {
+    input = cedar_json(
+      present_json(0, mill_rows),
+      present_json(33, quarry_rows),
+      present_json(10, quick_tanner_rows),
+    )
+    expect run_command("- --min-cycle 80 --max-cycle 80", input: input)
+      == CommandResult { stdout: cedar_mixed_cycles }
   })
 }

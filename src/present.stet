@@ -4,6 +4,7 @@ import ./avenue { Avenue, Intersection }
 import ./clearance { Change, Needs }
 import ./phases { Phase, Side, in_number_order }
 import ./timing { Division, Timing, TurnOrder }
+import ./wave { Signal }
 
 const longest_cycle = 600
 const sides: [Side; 4] = [:outbound, :rightward, :inbound, :leftward]
@@ -90,6 +91,11 @@ fn Entry.mistake(self) -> Text? {
   }
 
   none
+}
+
+// The controller just as it runs now, so it's kept from the wave's search.
+pub fn Present.signal(self, road: Avenue, site: Intersection, travel_time: Int) -> Signal {
+  Signal { timing: @timing(road, site), offset: @offset, travel_time, is_kept: true }
 }
 
 pub fn Present.timing(self, road: Avenue, site: Intersection) -> Timing {

@@ -4,7 +4,7 @@ import ./diagram
 import ./overloads { Overload, find_overloads }
 import ./plan { Plan, Study, has_best_bands, is_safe }
 import ./safety { invites_no_speeding }
-import ./scores { Before, score, score_present }
+import ./scores { Before, present_wave, score, score_present }
 import ./sheet { lanes_name, table_of, timing_sheet }
 import ./shortfalls { find_shortfalls }
 import ./wave { Band }
@@ -23,7 +23,7 @@ pub fn render(road: Avenue, study: Study) -> Text {
     sections.append([before_and_after(road, present, chosen), shortfall_table(road, present)])
   }
 
-  sections.append([comparison(road, study), diagram.draw(road, chosen)])
+  sections.append([comparison(road, study, present), diagram.draw(road, chosen)])
   for index, signal in chosen.wave.signals { sections.push(timing_sheet(road, index, signal)) }
   sections.join("\n")
 }
@@ -75,7 +75,7 @@ fn before_and_after(road: Avenue, present: [Before], chosen: Plan) -> Text {
     after = score(road, before.index, chosen.wave.signals[before.index].timing)
     rows.push([
       road.intersections[before.index].name,
-      "{before.timing.cycle()}",
+      "{before.signal.timing.cycle()}",
       delay_text(before.score.delay),
       delay_text(after.delay),
       "{before.score.excess}",
@@ -90,7 +90,7 @@ fn shortfall_table(road: Avenue, present: [Before]) -> Text {
   var rows: List<List<Text>> = [["Intersection", "Shortfall", "Phase", "Present", "Needed"]]
   for before in present {
     name = road.intersections[before.index].name
-    for found in find_shortfalls(before.timing, road, before.index) {
+    for found in find_shortfalls(before.signal.timing, road, before.index) {
       phase = "{found.phase.number()}"
       rows.push(match found.fault {
         :too_short(interval, given, needed) => [name, interval.name, phase, "{given}", "{needed}"]
@@ -104,11 +104,12 @@ fn shortfall_table(road: Avenue, present: [Before]) -> Text {
 }
 
 // Shows enough of the other cycles to judge what the choice cost.
-fn comparison(road: Avenue, study: Study) -> Text {
+fn comparison(road: Avenue, study: Study, present: [Before]) -> Text {
   (outbound, inbound) = (road.heading_of(:outbound).short, road.heading_of(:inbound).short)
   var rows: List<List<Text>> = [
     ["", "Cycle", "Delay", "Excess", "{outbound} band", "{inbound} band"],
   ]
+  if present.size == road.intersections.size { rows.push(present_row(present)) }
   for index, plan in study.plans {
     var notes = List<Str>()
     if index == 0 { notes.push("shortest") }
@@ -127,4 +128,19 @@ fn comparison(road: Avenue, study: Study) -> Text {
   }
 
   "CYCLES COMPARED\n{table_of(rows, word_columns: 1)}"
+}
+
+fn present_row(present: [Before]) -> List<Text> {
+  delay = delay_text(present.sum(before => before.score.delay))
+  excess = "{present.sum(before => before.score.excess)}"
+  bands = present_wave(present) else return ["present", "mixed", delay, excess, "none", "none"]
+  cycle = bands.signals[0].timing.cycle()
+  [
+    "present",
+    "{cycle}",
+    delay,
+    excess,
+    band_text(bands.outbound, cycle),
+    band_text(bands.inbound, cycle),
+  ]
 }

@@ -3,6 +3,7 @@ import ./avenue { Avenue }
 import ./splits
 import ./timing { Timing }
 import ./traffic { lane_groups }
+import ./wave { Signal, Wave }
 
 // One intersection's part of a plan's delay and excess, in the same units.
 pub data Score { delay: F64, excess: Int }
@@ -13,16 +14,26 @@ pub fn score(road: Avenue, index: Int, timing: Timing) -> Score {
 }
 
 // `index` is the intersection's place along the avenue.
-pub data Before { index: Size, timing: Timing, score: Score }
+pub data Before { index: Size, signal: Signal, score: Score }
 
 // Intersections with no present timing are left out.
 pub fn score_present(road: Avenue) -> List<Before> {
+  travel_times = road.travel_times()
   var scored = List<Before>()
   for index, site in road.intersections {
     present = site.present else continue
-    timing = present.timing(road, site)
-    scored.push(Before { index, timing, score: score(road, index, timing) })
+    signal = present.signal(road, site, travel_times[index])
+    scored.push(Before { index, signal, score: score(road, index, signal.timing) })
   }
 
   scored
+}
+
+// The bands that the signals give as they are. Returns none if their cycles differ.
+pub fn present_wave(present: [Before]) -> Wave? {
+  signals = present.map(before => before.signal)
+  if signals.any(signal => signal.timing.cycle() != signals[0].timing.cycle()) { return none }
+
+  // With every signal kept, the two bands don't compete, so it doesn't matter which side is busier.
+  wave.widest_wave(signals, :outbound)
 }
