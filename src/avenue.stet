@@ -70,6 +70,13 @@ pub data Intersection {
   southbound: Approach? = none,
   westbound: Approach? = none,
   present: Present? = none,
+  keep: Bool = false,
+}
+
+// Returns none unless the controller is to be kept as it is.
+pub fn Intersection.kept_timing(self) -> Present? {
+  if not @keep { return none }
+  @present else panic("a file can't have keep without present")
 }
 
 pub data Avenue {
@@ -145,6 +152,7 @@ fn Avenue.mistake(self, index: Int) -> Text? {
   }
 
   if intersection.present is some(present) { return present.mistake(self, intersection) }
+  if intersection.keep { return "keep needs present, the timing to keep" }
   none
 }
 

@@ -1,6 +1,8 @@
 // These tests run the real main on a simulated machine.
 import server/scenarios { CommandResult, run_command, start_command }
-import ./samples { alder_json, cedar_json, mill_rows, present_json, quarry_rows, short_cedar_json }
+import ./samples {
+  alder_json, cedar_json, mill_rows, present_json, quarry_rows, short_cedar_json, tanner_rows,
+}
 
 const alder_report: Str = embed "../examples/alder.txt"
 
@@ -161,5 +163,85 @@ test "present cycles that differ have no bands" with scenarios {
     )
     expect run_command("- --min-cycle 80 --max-cycle 80", input: input)
       == CommandResult { stdout: cedar_mixed_cycles }
+  })
+}
+
+const cedar_one_kept: Str = embed "golden/cedar-one-kept.txt"
+const cedar_two_kept: Str = embed "golden/cedar-two-kept.txt"
+const cedar_no_bands: Str = embed "golden/cedar-no-bands.txt"
+
+fn kept(offset: Int, rows: Str) -> Text { present_json(offset, rows) + `"keep": true,` }
+
+test "a kept controller keeps its times, even those that overload an approach" with scenarios {
+  with_tool(() => {
+    quarry = kept(33, quarry_rows.replace("5 9 4 3, 6 27", "5 5 4 3, 6 31"))
+    expect run_command("-", input: cedar_json(quarry: quarry))
+      == CommandResult { stdout: cedar_one_kept }
+  })
+}
+
+test "a controller between two kept ones gets the widest bands that they allow" with scenarios {
+  with_tool(() => {
+    input = cedar_json(kept(12, mill_rows), present_json(33, quarry_rows), kept(39, tanner_rows))
+    options = each("", "--min-cycle 80 --max-cycle 80")
+    expect run_command("- {options}", input: input) == CommandResult { stdout: cedar_two_kept }
+  })
+}
+
+test "kept controllers may leave no band at all" with scenarios {
+  with_tool(() => {
+    tanner = kept(0, "2 30 4 1 9, 6 30 4 1 9, 4 40 3 2 14, 8 40 3 2 14")
+    expect run_command("-", input: cedar_json("", kept(33, quarry_rows), tanner))
+      == CommandResult { stdout: cedar_no_bands }
+  })
+}
+
+fn no_plan(message: Str) -> CommandResult { CommandResult { ..refusal(message), exit_code: 1 } }
+
+test "a timing with a shortfall can't be kept" with scenarios {
+  with_tool(() => {
+    tanner = kept(39, tanner_rows.replace("4 26 3 2 14", "4 26 3 2 17"))
+    expect run_command("-", input: cedar_json(present_json(12, mill_rows), "", tanner)) == no_plan(
+      "Tanner Lane can't be kept with a shortfall: phase 4's walk is 9 s, but needs 10 s"
+    )
+
+    mill = kept(12, mill_rows.replace("1 8 4 3", "1 9 4 2 lagging"))
+    expect run_command("-", input: cedar_json(mill)) == no_plan(
+      "Mill Street can't be kept with a shortfall: phase 1's red is 2 s, but needs 3 s; phase 2 has a yellow trap"
+    )
+  })
+}
+
+test "the kept cycles have to agree, and be within the options" with scenarios {
+  with_tool(() => {
+    input = cedar_json(kept(12, mill_rows), kept(33, quarry_rows), kept(10, quick_tanner_rows))
+    expect run_command("-", input: input)
+      == no_plan("the kept cycles differ: Mill Street runs 80 s, and Tanner Lane runs 60 s")
+
+    quarry = cedar_json(quarry: kept(33, quarry_rows))
+    expect run_command("- --min-cycle 81", input: quarry)
+      == no_plan("Quarry Road is kept with a cycle of 80 s, but --min-cycle is 81")
+    expect run_command("- --max-cycle 79", input: quarry)
+      == no_plan("Quarry Road is kept with a cycle of 80 s, but --max-cycle is 79")
+  })
+}
+
+test "the other intersections need room in the kept cycle" with scenarios {
+  with_tool(() => {
+    input = cedar_json(tanner: kept(10, quick_tanner_rows)).replace(
+      `"left": 83, "left_lanes": 1, "left_turn": "protected"`,
+      `"left": 83, "left_lanes": 1`,
+    )
+    expect run_command("-", input: input) == no_plan(
+      "Quarry Road needs a cycle of 68 s for its pedestrian and clearance times, but the kept cycle is 60 s"
+    )
+  })
+}
+
+test "a mistake in the file comes before a timing that can't be kept" with scenarios {
+  with_tool(() => {
+    mill = kept(12, mill_rows.replace("1 8 4 3", "1 9 4 2"))
+    expect run_command("-", input: cedar_json(mill, tanner: `"keep": true,`))
+      == refusal("Tanner Lane: keep needs present, the timing to keep")
   })
 }

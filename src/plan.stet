@@ -2,6 +2,7 @@
 import ./avenue { Avenue }
 import ./bands { busier_side, is_driving_time, is_green_wave, is_widest, wave_speed_at }
 import ./clearance { needs_at }
+import ./keeping { kept_cycle }
 import ./phases { Phase, Side }
 import ./safety { are_enough, differ_only_in_wave_speeds, invites_no_speeding, lets_driver_stop }
 import ./splits
@@ -21,8 +22,8 @@ pub data Plan {
 // A plan for every cycle that fits, shortest first, and two positions in that list.
 pub data Study { plans: List<Plan>, baseline: Size, chosen: Size }
 
-// This intersection needs a longer cycle than any that was allowed.
-pub data NoRoom { intersection: Text, needed: Int }
+// This intersection needs a longer cycle than any that was allowed, or than the kept one.
+pub data NoRoom { intersection: Text, needed: Int, kept_cycle: Cycle? = none }
 
 // Every intersection runs the common cycle, with the times that its own widths and speeds call for.
 pub spec fn is_safe(plan: Plan, road: Avenue) -> Bool {
@@ -102,21 +103,27 @@ pub fn study(road: Avenue, shortest: Cycle, longest: Cycle, extra_delay: Percent
   claim fails
     == any i in 0..road.intersections.size { splits.shortest_cycle(needs_at(road, i)) > longest }
 
+  kept = kept_cycle(road, shortest, longest)
+  (first, last) = (kept else shortest, kept else longest)
   needed = List.filled_by(road.intersections.size, i => splits.shortest_cycle(needs_at(road, i)))
   tightest = needed.find_max_by(seconds => seconds) else panic("there's an intersection")
-  if needed[tightest] > longest {
-    fail NoRoom { intersection: road.intersections[tightest].name, needed: needed[tightest] }
+  if needed[tightest] > last {
+    fail NoRoom {
+      intersection: road.intersections[tightest].name,
+      needed: needed[tightest],
+      kept_cycle: kept,
+    }
   }
 
   var plans = List<Plan>()
-  for cycle in max(shortest, needed[tightest])..=longest { plans.push(plan_for(road, cycle)) }
+  for cycle in max(first, needed[tightest])..=last { plans.push(plan_for(road, cycle)) }
 
   baseline = find_baseline(plans)
   chosen = find_best_wave(plans, plans[baseline], extra_delay)
   Study { plans, baseline, chosen }
 }
 
-// The cycle has to be long enough for every intersection.
+// The cycle has to be long enough for every intersection, and be that of any that's kept.
 pub fn plan_for(road: Avenue, cycle: Cycle) -> Plan {
   claim result.cycle == cycle and is_safe(result, road)
   claim has_best_bands(result, road)
@@ -127,11 +134,17 @@ pub fn plan_for(road: Avenue, cycle: Cycle) -> Plan {
     invariant signals.size == index
 
     groups = lane_groups(road, site)
-    divided =
-      splits.divide(needs_at(road, index), groups, cycle) else panic("the cycle is long enough")
-    delay += splits.total_delay(divided, groups)
-    excess += splits.total_excess(divided, groups)
-    signals.push(Signal { timing: divided, offset: 0, travel_time: travel_times[index] })
+    signal = if site.kept_timing() is some(present) {
+      present.signal(road, site, travel_times[index])
+    } else {
+      divided =
+        splits.divide(needs_at(road, index), groups, cycle) else panic("the cycle is long enough")
+      Signal { timing: divided, offset: 0, travel_time: travel_times[index] }
+    }
+
+    delay += splits.total_delay(signal.timing, groups)
+    excess += splits.total_excess(signal.timing, groups)
+    signals.push(signal)
   }
 
   busier = if through_count(road, :inbound) > through_count(road, :outbound) {

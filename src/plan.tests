@@ -37,7 +37,11 @@ test "neither delay nor the wave is a reason to overload an approach" {
 test "cycles too short for the tightest intersection are left out" {
   expect study(alder(), 1, 89, 10).plans.map(plan => plan.cycle) == [87, 88, 89]
   expect study(alder(), 95, 95, 10).plans.map(plan => plan.cycle) == [95]
-  expect study(alder(), 1, 86, 10) fails NoRoom { intersection: "Market Street", needed: 87 }
+  expect study(alder(), 1, 86, 10) fails NoRoom {
+    intersection: "Market Street",
+    needed: 87,
+    kept_cycle: none,
+  }
 }
 
 test "one intersection alone gets its whole greens as bands" {

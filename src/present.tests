@@ -95,6 +95,12 @@ test "the offset is below the cycle" {
     == "Mill Street: the present offset has to be below its cycle of 80 s"
 }
 
+test "only a present timing can be kept" {
+  expect complaint(cedar_json(quarry: `"keep": true,`))
+    == "Quarry Road: keep needs present, the timing to keep"
+  expect complaint(cedar_json(quarry: `"keep": false,`)) == "accepted"
+}
+
 test "no time is negative" {
   (row, field) = each(
     ("2 -30 4 2 11", "green"),

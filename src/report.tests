@@ -368,7 +368,7 @@ fn Layout.avenue(self) -> Avenue {
 }
 
 fn shortest_cycle(road: Avenue) -> Int {
-  _ = plan.study(road, 1, 1, 10) catch e { return e.needed }
+  _ = plan.study(road, 1, 1, 10) catch plan.NoRoom(lack) { return lack.needed }
   panic("a cycle of one second can't fit")
 }
 

@@ -11,7 +11,7 @@ pub fn timing_sheet(road: Avenue, index: Int, signal: Signal) -> Text {
   cycle = signal.timing.cycle()
   coordinated = signal.timing.slot(Phase { side: :outbound, turn: :through })
 
-  var sheet = "CONTROLLER {index + 1}: {site.name}\n"
+  var sheet = "CONTROLLER {index + 1}: {site.name}{if signal.is_kept { " (kept)" } else { "" }}\n"
   sheet.add("Cycle {cycle} s, offset {signal.offset} s. ")
   sheet.add(
     "Phase 2 turns green at second {(signal.offset + coordinated.start) % cycle} of the master cycle.\n\n"

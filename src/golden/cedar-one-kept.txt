@@ -1,0 +1,98 @@
+Cedar Avenue
+
+Cycle            80 s
+Band eastbound   26 s (33%)
+Band westbound   25 s (31%)
+Estimated delay  46.2 vehicle-hours an hour
+
+OVERLOADED APPROACHES
+Intersection  Approach       Vehicles/h  Capacity  Excess
+Quarry Road   EB left lanes         121       107      14
+
+BEFORE AND AFTER
+Intersection  Cycle before  Delay before  Delay after  Excess before  Excess after
+Quarry Road             80          31.8         31.8             14            14
+
+The present timing has no shortfall.
+
+CYCLES COMPARED
+                            Cycle  Delay  Excess     EB band     WB band
+shortest, baseline, chosen     80   46.2      14  26 s (33%)  25 s (31%)
+
+TIME AND DISTANCE
+Each column is 2 s.  . green  = yellow  # red  \ EB band  / WB band  X both
+
+s  0         20        40        60        80        100       120       140
+   |         |         |         |         |         |         |         |
+EB #...\\\\\\\\\\\\\.==#####################...\\\\\\\\\\\\\.==#################### Mill Street
+WB ///////////.......==##############..../////////////.......==##############....// 0 ft
+   //////XXX\\\\\\\\\\                  /////////XXX\\\\\\\\\\                  ///
+   /////// \\\\\\\\\\\\\              //////////// \\\\\\\\\\\\\              /////
+   //////   \\\\\\\\\\\\\           /////////////   \\\\\\\\\\\\\           ///////
+   ////       \\\\\\\\\\\\\       /////////////       \\\\\\\\\\\\\       /////////
+   //           \\\\\\\\\\\\\    ////////////           \\\\\\\\\\\\\    //////////
+                  \\\\\\\\\\\\\////////////               \\\\\\\\\\\\\////////////
+EB #################\\\\\\\\\\\\\.==########################\\\\\\\\\\\\\.==####### Quarry Road
+WB #######################...////////////==#######################...////////////== 1300 ft
+                     \\\\\\XXXXXXX//////                     \\\\\\XXXXXXX//////
+                       \\XXXXXXXXXXX//                         \\XXXXXXXXXXX//
+                       //XXXXXXXXXXX\\                         //XXXXXXXXXXX\\
+                     //////XXXXXXX\\\\\\                     //////XXXXXXX\\\\\\
+EB =###############..........\\\\\\\\\\\\\==###############..........\\\\\\\\\\\\\= Tanner Lane
+WB =###############/////////////..........==###############/////////////..........= 2250 ft
+
+CONTROLLER 1: Mill Street
+Cycle 80 s, offset 67 s. Phase 2 turns green at second 1 of the master cycle.
+
+Ring  Phase  Movement                     Start  Green  Yellow  Red  Split  Walk  Flashing
+1     1      WB left arrow, leading           0      7       4    3     14
+1     2      EB through, south crosswalk     14     34       4    2     40    23        11
+1     4      SB through, west crosswalk      54     21       3    2     26     7        14
+1            total                                                      80
+2     6      WB through, north crosswalk      0     48       4    2     54    37        11
+2     8      east crosswalk only             54     21       3    2     26     7        14
+2            total                                                      80
+
+Approach                 Vehicles/h  Load  Delay (s)
+EB through lanes                900  0.59       19.3
+EB left lanes, yielding          43  0.17       15.7
+SB through lanes                210  0.44       27.7
+WB through lanes                620  0.29        8.1
+WB left lanes                    83  0.55       49.6
+
+CONTROLLER 2: Quarry Road (kept)
+Cycle 80 s, offset 33 s. Phase 2 turns green at second 33 of the master cycle.
+
+Ring  Phase  Movement                     Start  Green  Yellow  Red  Split  Walk  Flashing
+1     2      EB through, south crosswalk      0     28       5    2     35    12        16
+1     1      WB left arrow, lagging          35      7       4    3     14
+1     4      SB through, west crosswalk      49     24       5    2     31     9        15
+1            total                                                      80
+2     5      EB left arrow, leading           0      5       4    3     12
+2     6      WB through, north crosswalk     12     31       4    2     37    13        18
+2     8      NB through, east crosswalk      49     24       5    2     31     9        15
+2            total                                                      80
+
+Approach          Vehicles/h  Load  Delay (s)
+EB through lanes         880  0.70       25.7
+EB left lanes            121  1.13      372.3
+SB through lanes         610  0.56       25.8
+WB through lanes         640  0.46       19.3
+WB left lanes             91  0.61       53.2
+NB through lanes         560  0.52       25.0
+
+CONTROLLER 3: Tanner Lane
+Cycle 80 s, offset 32 s. Phase 2 turns green at second 32 of the master cycle.
+
+Ring  Phase  Movement                     Start  Green  Yellow  Red  Split  Walk  Flashing
+1     2      EB through, south crosswalk      0     46       4    1     51    37         9
+1     4      west crosswalk only             51     24       3    2     29    10        14
+1            total                                                      80
+2     6      WB through, north crosswalk      0     46       4    1     51    37         9
+2     8      NB through, east crosswalk      51     24       3    2     29    10        14
+2            total                                                      80
+
+Approach          Vehicles/h  Load  Delay (s)
+EB through lanes         860  0.42       10.1
+WB through lanes         660  0.32        9.3
+NB through lanes         170  0.31       23.2

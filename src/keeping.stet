@@ -1,0 +1,48 @@
+// Decides whether the controllers that are to be kept as they are can be.
+import ./avenue { Avenue }
+import ./shortfalls { Shortfall, find_shortfalls }
+import ./timing { Cycle }
+
+pub data CantKeep { message: Text }
+
+// The cycle that the kept controllers share. Returns none if none is kept.
+pub fn kept_cycle(road: Avenue, shortest: Cycle, longest: Cycle) -> Cycle? {
+  for index, site in road.intersections {
+    present = site.kept_timing() else continue
+    found = find_shortfalls(present.timing(road, site), road, index)
+    if not found.is_empty() {
+      reasons = found.map(shortfall => describe(shortfall)).join("; ")
+      fail CantKeep { message: "{site.name} can't be kept with a shortfall: {reasons}" }
+    }
+  }
+
+  first = try road.intersections.first_where(site => site.keep)
+  cycle = (try first.kept_timing()).cycle()
+  for site in road.intersections {
+    present = site.kept_timing() else continue
+    if present.cycle() != cycle {
+      both = "{first.name} runs {cycle} s, and {site.name} runs {present.cycle()} s"
+      fail CantKeep { message: "the kept cycles differ: {both}" }
+    }
+  }
+
+  kept = "{first.name} is kept with a cycle of {cycle} s"
+  if cycle < shortest {
+    fail CantKeep { message: "{kept}, but --min-cycle is {shortest}" }
+  }
+
+  if cycle > longest {
+    fail CantKeep { message: "{kept}, but --max-cycle is {longest}" }
+  }
+
+  cycle
+}
+
+fn describe(shortfall: Shortfall) -> Text {
+  phase = "phase {shortfall.phase.number()}"
+  match shortfall.fault {
+    :too_short(interval, given, needed) =>
+      "{phase}'s {interval.name} is {given} s, but needs {needed} s"
+    :yellow_trap => "{phase} has a yellow trap"
+  }
+}
