@@ -5,6 +5,7 @@ import ./avenue {
   Approach, Distance, Heading, Intersection, LeftTurn, Length, Minimum, Pace, Speed, Units, Width,
 }
 import ./model { approach_of, direction, initials, oncoming_phase, through_phase }
+import ./present { Entry, Present }
 import ./samples { alder }
 
 // A row of a timing sheet.
@@ -51,6 +52,10 @@ fn read_sheet(text: Str) -> Sheet {
   }
 
   Sheet { title: lines[0], cycle, offset, phase_2_start, rows }
+}
+
+fn sheets_in(report: Str) -> List<Sheet> {
+  report.split_text("CONTROLLER ").list()[1..].map(text => read_sheet(text))
 }
 
 fn Sheet.row(self, phase: Int) -> Row {
@@ -293,7 +298,7 @@ fn check_delays(road: Avenue, sheets: [Sheet], report: Str) {
 }
 
 fn check_report(road: Avenue, report: Str) {
-  sheets = report.split_text("CONTROLLER ").list()[1..].map(text => read_sheet(text))
+  sheets = sheets_in(report)
   expect sheets.size == road.intersections.size
   for index, sheet in sheets {
     check_sheet(sheet, printed_number(report, "Cycle"))
@@ -550,4 +555,66 @@ test "shortfalls are listed by intersection, and a yellow trap has no times" {
     Tanner Lane   flashing         8       12      14
 
     """
+}
+
+// What a technician would enter from this sheet.
+fn Sheet.as_present(self) -> Present {
+  phases = @rows.map(row => Entry {
+    phase: row.phase,
+    green: row.green,
+    yellow: row.yellow,
+    red: row.red,
+    flashing: row.crosswalk.get(1),
+    lagging: row.movement.ends_with("lagging"),
+  })
+
+  Present { offset: @offset, phases }
+}
+
+// The sections that only a present timing adds are left out, and so is its row of the cycles.
+fn plan_in(report: Str) -> List<List<List<Text>>> {
+  added = ["BEFORE AND AFTER", "SHORTFALLS IN", "The present timing"]
+  report.split_text("\n\n")
+    .filter(section => not added.any(title => section.starts_with(title)))
+    .map(
+      section => section.lines()
+        .filter(line => not line.starts_with("present "))
+        .map(line => cells_in(line))
+    )
+}
+
+// `keeps` has a bit for each intersection.
+fn check_round_trip(take road: Avenue, spare: u8, keeps: u8) {
+  cycle = shortest_cycle(road) + spare / 8
+  printed = render(road, plan.study(road, cycle, cycle, 10))
+  for index, sheet in sheets_in(printed) {
+    road.intersections[index].present = sheet.as_present()
+    road.intersections[index].keep = ((keeps >> index) & 1) == 1
+  }
+
+  report = render(road, plan.study(road, cycle, cycle, 10))
+  expect plan_in(report.replace(" (kept)", "")) == plan_in(printed)
+  expect report.contains("\nThe present timing has no shortfall.\n")
+
+  scores = table_under(report, "BEFORE AND AFTER")
+  expect scores.map(row => row[0]) == road.intersections.map(site => site.name)
+  for row in scores {
+    expect (row[1], row[2], row[4]) == ("{cycle}", row[3], row[5])
+  }
+
+  [present, chosen] = table_under(report, "CYCLES COMPARED") else panic("there are two rows")
+  expect present[0] == "present" and present[1..] == chosen[1..]
+}
+
+test "any avenue's plan, entered as the present timing, scores the same and can be kept" (
+  layout: Layout,
+  seed: u64,
+  spare: u8,
+  keeps: u8,
+) {
+  check_round_trip(with_wave_speeds(layout.avenue(), seed), spare, keeps)
+}
+
+test "so can a town's" (town: u64, spare: u8, keeps: u8) {
+  check_round_trip(town_avenue(town), spare, keeps)
 }
