@@ -4,6 +4,7 @@ import random { Rng }
 import ./avenue {
   Approach, Distance, Heading, Intersection, LeftTurn, Length, Minimum, Pace, Speed, Units, Width,
 }
+import ./keeping
 import ./model { approach_of, direction, initials, oncoming_phase, through_phase }
 import ./present { Entry, Present }
 import ./samples { alder }
@@ -96,12 +97,18 @@ fn check_sheet(sheet: Sheet, cycle: Int) {
 }
 
 // Every phase that the file calls for is there once, with the times that its widths and speeds
-// need.
+// need. A kept controller's are those that were entered, and may be longer.
 fn check_times(sheet: Sheet, road: Avenue, index: Int) {
   site = road.intersections[index]
   for phase in 1..=8 {
     is_needed = phase % 2 == 0 or approach_of(road, site, phase)?.left_turn == :protected
     expect sheet.rows.count(row => row.phase == phase) == if is_needed { 1 } else { 0 }
+  }
+
+  expect shortfalls_on(sheet, road, index) == []
+  if site.keep {
+    expect some(sheet.as_present()) == site.present
+    return
   }
 
   for row in sheet.rows {
@@ -116,15 +123,47 @@ fn check_times(sheet: Sheet, road: Avenue, index: Int) {
 fn check_no_yellow_trap(sheet: Sheet, road: Avenue, site: Intersection) {
   for phase in [2, 4, 6, 8] {
     if approach_of(road, site, phase)?.left_turn != :permitted { continue }
+    if site.keep and approach_of(road, site, oncoming_phase(phase)) is none { continue }
     own = sheet.row(phase)
     expect not sheet.is_green(oncoming_phase(phase), sheet.offset + own.start + own.green)
   }
 }
 
+// The rows that the table of shortfalls should have for this sheet.
+fn shortfalls_on(sheet: Sheet, road: Avenue, index: Int) -> List<List<Text>> {
+  site = road.intersections[index]
+  var found = List<List<Text>>()
+  for row in sheet.rows.sorted_by(row => row.phase) {
+    needed = model.times_for(road, index, row.phase)
+    var times: List<(Text, Int, Int)> = if row.crosswalk is [walk, flashing] {
+      [("walk", walk, max(7, site.min_walk)), ("flashing", flashing, needed.flashing)]
+    } else {
+      [("green", row.green, 5)]
+    }
+
+    times.append([("yellow", row.yellow, needed.yellow), ("red", row.red, needed.red)])
+    for (name, given, least) in times {
+      if given < least {
+        found.push([site.name, name, "{row.phase}", "{given}", "{least}"])
+      }
+    }
+
+    oncoming = oncoming_phase(row.phase)
+    if row.phase % 2 == 0
+        and approach_of(road, site, row.phase)?.left_turn == :permitted
+        and approach_of(road, site, oncoming) is not none
+        and sheet.is_green(oncoming, sheet.offset + row.start + row.green) {
+      found.push([site.name, "yellow trap", "{row.phase}"])
+    }
+  }
+
+  found
+}
+
 // A technician wires each phase by its label, so a wrong one would undo every other rule.
 fn check_labels(sheet: Sheet, road: Avenue, index: Int) {
   site = road.intersections[index]
-  expect sheet.title == "{index + 1}: {site.name}"
+  expect sheet.title == "{index + 1}: {site.name}{if site.keep { " (kept)" } else { "" }}"
   for row in sheet.rows {
     heading = initials(road, row.phase)
     if row.phase % 2 == 1 {
@@ -166,9 +205,10 @@ fn check_bands(road: Avenue, sheets: [Sheet], report: Str) {
   inbound = printed_number(report, "Band {direction(road, 6)}bound")
   expect driven_band(sheets, 2, times) == outbound
   expect driven_band(sheets, 6, times.map(time => -time)) == inbound
+  if road.intersections.any(site => site.keep) { return }
 
-  // Bands can trade seconds freely, so the busier direction has the narrower one only if one of its
-  // greens is too short for the wider.
+  // With nothing kept, bands can trade seconds freely. So the busier direction has the narrower one
+  // only if one of its greens is too short for the wider.
   is_outbound_busier = model.through_traffic(road, 2) >= model.through_traffic(road, 6)
   (phase, own, other) = if is_outbound_busier {
     (2, outbound, inbound)
@@ -185,8 +225,10 @@ fn check_diagram(road: Avenue, sheets: [Sheet], report: Str, phase: Int, mark: u
   step = printed_number(report, "Each column is")
   width = printed_number(report, "Band {direction(road, phase)}bound")
   times = model.driving_times(road).map(time => if phase == 2 { time } else { -time })
-  diagram =
-    report.split_text("\n\n").first_where(text => text.starts_with("s  0")) else panic("no diagram")
+
+  // With no band in either direction, the lines between the signals are blank.
+  (_, some(rest)) = report.cut_text("X both\n\n") else panic("no diagram")
+  diagram = rest.cut_text("\n\nCONTROLLER 1").0
   rows = diagram.lines().filter(line => line.starts_with(initials(road, phase)))
   expect rows.size == sheets.size
   if width == 0 { expect not diagram.has(mark) and not diagram.has('X') }
@@ -617,4 +659,160 @@ test "any avenue's plan, entered as the present timing, scores the same and can 
 
 test "so can a town's" (town: u64, spare: u8, keeps: u8) {
   check_round_trip(town_avenue(town), spare, keeps)
+}
+
+// A phase whose times are each what's needed or a little more, or with `may_skimp`, a second less.
+fn drawn_row(edit rng: Rng, road: Avenue, index: Int, phase: Int, may_skimp: Bool) -> Row {
+  needed = model.times_for(road, index, phase)
+  least = [
+    max(7, road.intersections[index].min_walk),
+    needed.flashing,
+    needed.yellow,
+    needed.red,
+    5,
+  ]
+  [walk, flashing, yellow, red, arrow] = least.map(seconds => {
+    seconds + [0, 0, 0, 0, 1, 3, -1][rng.below(if may_skimp { 7 } else { 6 })]
+  }) else panic("there are five")
+
+  green = if phase % 2 == 0 { walk + flashing } else { arrow }
+  Row {
+    ring: if phase <= 4 { 1 } else { 2 },
+    phase,
+    movement: if phase is 1 | 5 and rng.below(2) == 0 { "lagging" } else { "" },
+    start: 0,
+    green,
+    yellow,
+    red,
+    split: green + yellow + red,
+    crosswalk: if phase % 2 == 0 { [walk, flashing] } else { [] },
+  }
+}
+
+// A sheet as another agency might have set it. Its cycle is `cycle`, or longer if that has no room.
+fn drawn_sheet(edit rng: Rng, road: Avenue, index: Int, cycle: Int) -> Sheet {
+  may_skimp = rng.below(4) == 0
+  var pairs = [2, 4, 6, 8].map(phase => {
+    var pair: List<Row> = [drawn_row(edit rng, road, index, phase, may_skimp)]
+    if approach_of(road, road.intersections[index], phase - 1)?.left_turn == :protected {
+      arrow = drawn_row(edit rng, road, index, phase - 1, may_skimp)
+      pair.insert(if arrow.movement == "lagging" { 1 } else { 0 }, arrow)
+    }
+
+    pair
+  })
+
+  taken = pairs.map(pair => pair.sum(row => row.split))
+  (least_avenue, least_cross) = (max(taken[0], taken[2]), max(taken[1], taken[3]))
+  total = max(cycle, least_avenue + least_cross)
+  avenue_split = least_avenue + rng.below(total - least_avenue - least_cross + 1)
+
+  // Each through phase takes up what's left of its street's time.
+  var rows = List<Row>(), clock = 0
+  for at in 0..4 {
+    spare = (if at % 2 == 0 { avenue_split } else { total - avenue_split }) - taken[at]
+    for edit row in pairs[at] {
+      if row.phase % 2 == 0 {
+        row.green += spare
+        row.split += spare
+        row.crosswalk[0] += spare
+      }
+
+      rows.push(Row { ..row, start: clock % total })
+      clock += row.split
+    }
+  }
+
+  Sheet { title: "", cycle: total, offset: rng.below(total), phase_2_start: 0, rows }
+}
+
+// The sheet's vehicle-hours of delay and its excess.
+fn score_of(sheet: Sheet, road: Avenue, index: Int) -> (F64, Int) {
+  var hours = 0.0, excess = 0
+  for queue in model.queues_at(road, road.intersections[index]) {
+    green = sheet.row(queue.phase).green
+    hours += F64(queue.vehicles) * queue.delay(green, sheet.cycle) / 3600.0
+    excess += max(queue.vehicles - queue.capacity(green, sheet.cycle), 0)
+  }
+
+  (hours, excess)
+}
+
+// `entered` has a sheet for each intersection, but only those with a `present` count.
+fn check_before_and_after(road: Avenue, entered: [Sheet], report: Str) {
+  listed =
+    List.filled_by(entered.size, i => i).filter(i => road.intersections[i].present is not none)
+  rows = table_under(report, "BEFORE AND AFTER")
+  expect rows.size == listed.size
+  for at, index in listed {
+    (before, after) =
+      (score_of(entered[index], road, index), score_of(sheets_in(report)[index], road, index))
+    expect rows[at][..2] == [road.intersections[index].name, "{entered[index].cycle}"]
+    expect is_rounded(rows[at][2], before.0, 1) and is_rounded(rows[at][3], after.0, 1)
+    expect rows[at][4..] == ["{before.1}", "{after.1}"]
+  }
+
+  shortfalls = listed.flat_map(index => shortfalls_on(entered[index], road, index))
+  expect table_under(report, "SHORTFALLS IN THE PRESENT TIMING") == shortfalls
+  expect report.contains("has no shortfall.") == (listed.size > 0 and shortfalls.is_empty())
+
+  row = table_under(report, "CYCLES COMPARED")[0]
+  expect (row[0] == "present") == (listed.size == entered.size)
+  if row[0] != "present" { return }
+
+  scores = listed.map(index => score_of(entered[index], road, index))
+  expect is_rounded(row[2], scores.sum(score => score.0), 1)
+  expect row[3] == "{scores.sum(score => score.1)}"
+  if entered.any(sheet => sheet.cycle != entered[0].cycle) {
+    expect [row[1], row[4], row[5]] == ["mixed", "none", "none"]
+    return
+  }
+
+  times = model.driving_times(road)
+  expect row[1] == "{entered[0].cycle}"
+  expect printed_number(row[4], "") == driven_band(entered, 2, times)
+  expect printed_number(row[5], "") == driven_band(entered, 6, times.map(time => -time))
+}
+
+fn check_present_timings(take road: Avenue, seed: u64) {
+  var rng = random.new(seed)
+  cycle = shortest_cycle(road) + rng.below(50)
+  untouched = render(road, plan.study(road, cycle, cycle, 10))
+  entered = List.filled_by(road.intersections.size, i => drawn_sheet(edit rng, road, i, cycle))
+  has_all = rng.below(3) > 0
+  for index, sheet in entered {
+    if has_all or rng.below(2) == 0 { road.intersections[index].present = sheet.as_present() }
+  }
+
+  scored = render(road, plan.study(road, cycle, cycle, 10))
+  expect plan_in(scored) == plan_in(untouched)
+  check_before_and_after(road, entered, scored)
+
+  // Some are now kept, one at a time. Just those that have a shortfall or another cycle are
+  // refused.
+  for index, sheet in entered {
+    if road.intersections[index].present is none or rng.below(3) == 0 { continue }
+    road.intersections[index].keep = true
+    if sheet.cycle != cycle or shortfalls_on(sheet, road, index) != [] {
+      expect plan.study(road, cycle, cycle, 10) fails keeping.CantKeep { .. }
+      road.intersections[index].keep = false
+    }
+  }
+
+  if not road.intersections.any(site => site.keep) { return }
+  report = render(road, plan.study(road, 1, 600, 10))
+  expect table_under(report, "CYCLES COMPARED").count(row => row[0] != "present") == 1
+  check_report(road, report)
+  check_before_and_after(road, entered, report)
+}
+
+test "any avenue's present timings are scored, and those with no shortfall can be kept" (
+  layout: Layout,
+  seed: u64,
+) {
+  check_present_timings(with_wave_speeds(layout.avenue(), seed), seed)
+}
+
+test "the same goes for a town's present timings" (town: u64, seed: u64) {
+  check_present_timings(town_avenue(town), seed)
 }
