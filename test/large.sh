@@ -42,3 +42,27 @@ expect_sheets 5
 avenue 5 0 1 1800 201 | "$PROGRAM" - > out
 expect_sheets 5
 grep -q '^Estimated delay  0.0 ' out
+
+# Prints the field `present`, with a cycle of 600 s and an offset of 0. The avenue's through greens
+# are $1 s, and the cross street's take the rest.
+present() {
+  phases=
+  for phase in 1 3 5 7; do
+    phases="$phases{\"phase\": $phase, \"green\": 5, \"yellow\": 4, \"red\": 3}, "
+  done
+  rest='"yellow": 4, "red": 2, "flashing": 17'
+  for phase in 2 6; do phases="$phases{\"phase\": $phase, \"green\": $1, $rest}, "; done
+  for phase in 4 8; do phases="$phases{\"phase\": $phase, \"green\": $((564 - $1)), $rest}, "; done
+  echo "\"present\": {\"offset\": 0, \"phases\": [${phases%, }]},"
+}
+
+# The longest cycle and the longest greens give the search around a kept signal the most to try.
+avenue 500 150 2 1800 400 | sed "s/\"cross_speed\"/$(present 540) &/" > present.json
+sed 's/"Street 250",/& "keep": true,/' present.json | "$PROGRAM" - --max-cycle 600 > out
+expect_sheets 500
+test "$(grep -c ' (kept)$' out)" = 1
+grep -qE '^present +600 ' out
+
+sed 's/"cross_speed"/"keep": true, &/' present.json | "$PROGRAM" - --max-cycle 600 > out
+expect_sheets 500
+test "$(grep -c ' (kept)$' out)" = 500
