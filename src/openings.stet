@@ -1,12 +1,39 @@
 // What the kept signals let through. Their offsets are fixed, so unlike the others, they limit when
 // on the master clock a band can start.
+import ./bands { stays_green }
 import ./phases { Side }
-import ./wave { Signal }
+import ./wave { Band, Signal }
 
 // For each second of the master cycle, the widest band from then that passes all those signals.
 pub data Openings { outbound: List<Int>, inbound: List<Int> }
 
+// Whether no band from this second that passes all the signals is wider than `limit`.
+pub spec fn is_limit(limit: Int, kept: [Signal], side: Side, start: Int, cycle: Int) -> Bool {
+  every width in 0..=cycle {
+    if (every signal in kept { stays_green(signal, Band { side, start, width }) }) {
+      width <= limit
+    }
+  }
+}
+
+pub spec fn are_openings_for(openings: Openings, kept: [Signal], cycle: Int) -> Bool {
+  openings.outbound.size == openings.inbound.size == cycle and every start in 0..cycle {
+    is_limit(openings.outbound[start], kept, :outbound, start, cycle)
+      and is_limit(openings.inbound[start], kept, :inbound, start, cycle)
+  }
+}
+
+// Whether bands of these widths could both pass, if the inbound one starts `gap` seconds later.
+pub spec fn lets_through(openings: Openings, gap: Int, outbound: Int, inbound: Int) -> Bool {
+  cycle = openings.inbound.size
+  cycle > 0 and any start, width in openings.outbound {
+    outbound <= width and inbound <= openings.inbound[(start + gap).floor_mod(cycle)]
+  }
+}
+
 pub fn Openings.new(kept: [Signal], cycle: Int) -> Openings {
+  claim are_openings_for(result, kept, cycle)
+
   Openings {
     outbound: List.filled_by(cycle, start => widest_from(kept, :outbound, start, cycle)),
     inbound: List.filled_by(cycle, start => widest_from(kept, :inbound, start, cycle)),
@@ -14,6 +41,8 @@ pub fn Openings.new(kept: [Signal], cycle: Int) -> Openings {
 }
 
 fn widest_from(kept: [Signal], side: Side, start: Int, cycle: Int) -> Int {
+  claim is_limit(result, kept, side, start, cycle)
+
   var width = cycle
   for signal in kept { width = min(width, signal.green_left(side, start)) }
   width
@@ -22,6 +51,10 @@ fn widest_from(kept: [Signal], side: Side, start: Int, cycle: Int) -> Int {
 // The widest inbound band that can start `gap` seconds after an outbound band of this width.
 // Returns none if no outbound band is that wide.
 pub fn Openings.inbound_room(self, gap: Int, outbound_width: Int) -> Int? {
+  claim every width: Int {
+    if lets_through(self, gap, outbound_width, width) { result is some(room) and room >= width }
+  }
+
   var room: Int? = none
   for start, width in @outbound {
     if width < outbound_width { continue }
@@ -29,4 +62,45 @@ pub fn Openings.inbound_room(self, gap: Int, outbound_width: Int) -> Int? {
   }
 
   room
+}
+
+pub proof fn green_bands_get_through(
+  openings: Openings,
+  kept: [Signal],
+  outbound: Band,
+  inbound: Band,
+  cycle: Int,
+) {
+  require cycle > 0, are_openings_for(openings, kept, cycle)
+  require outbound.side == :outbound, 0 <= outbound.width <= cycle
+  require inbound.side == :inbound, 0 <= inbound.width <= cycle
+  require every signal in kept {
+    signal.timing.division.cycle == cycle
+      and stays_green(signal, outbound)
+      and stays_green(signal, inbound)
+  }
+
+  spec gap = (inbound.start - outbound.start).floor_mod(cycle)
+  claim lets_through(openings, gap, outbound.width, inbound.width)
+
+  spec start = outbound.start.floor_mod(cycle)
+  prove (start + gap).floor_mod(cycle) == inbound.start.floor_mod(cycle)
+  prove every signal in kept {
+    stays_green(signal, Band { ..outbound, start })
+      and stays_green(signal, Band { ..inbound, start: inbound.start.floor_mod(cycle) })
+  } by {
+    a_band_repeats_each_cycle(signal, outbound)
+    a_band_repeats_each_cycle(signal, inbound)
+  }
+
+  prove outbound.width <= openings.outbound[start]
+  prove inbound.width <= openings.inbound[inbound.start.floor_mod(cycle)]
+}
+
+proof fn a_band_repeats_each_cycle(signal: Signal, band: Band) {
+  require stays_green(signal, band)
+  claim stays_green(signal, Band {
+    ..band,
+    start: band.start.floor_mod(signal.timing.division.cycle),
+  })
 }

@@ -2,7 +2,8 @@
 import ./avenue { Avenue }
 import ./bands { busier_side, is_driving_time, is_green_wave, is_widest, wave_speed_at }
 import ./clearance { needs_at }
-import ./keeping { kept_cycle }
+import ./entered { has_no_shortfall, runs_as_entered }
+import ./keeping { can_keep, kept_cycle }
 import ./phases { Phase, Side }
 import ./safety { are_enough, differ_only_in_wave_speeds, invites_no_speeding, lets_driver_stop }
 import ./splits
@@ -25,14 +26,35 @@ pub data Study { plans: List<Plan>, baseline: Size, chosen: Size }
 // This intersection needs a longer cycle than any that was allowed, or than the kept one.
 pub data NoRoom { intersection: Text, needed: Int, kept_cycle: Cycle? = none }
 
-// Every intersection runs the common cycle, with the times that its own widths and speeds call for.
+// Every intersection runs the common cycle, with no less than its own widths and speeds call for. A
+// kept one runs its present timing, and the others' yellows, reds and flashing are just those
+// needs.
 pub spec fn is_safe(plan: Plan, road: Avenue) -> Bool {
-  plan.wave.signals.size == road.intersections.size and every i, signal in plan.wave.signals {
-    signal.timing.division.cycle == plan.cycle
-      and signal.timing.needs == needs_at(road, i)
-      and are_enough(signal.timing.needs, road, i)
-      and lags_safely(signal.timing)
-  }
+  plan.wave.signals.size == road.intersections.size
+    and every i, signal in plan.wave.signals { is_safe_at(signal, road, i, plan.cycle) }
+}
+
+spec fn is_safe_at(signal: Signal, road: Avenue, index: Int, cycle: Int) -> Bool {
+  site = road.intersections.get(index) else return false
+  needs = needs_at(road, index)
+  signal.timing.division.cycle == cycle
+    and are_enough(needs, road, index)
+    and signal.is_kept == site.keep
+    and if site.keep {
+      runs_as_entered(signal, site) and has_no_shortfall(signal.timing, needs, road, site)
+    } else {
+      signal.timing.needs == needs and lags_safely(signal.timing)
+    }
+}
+
+pub proof fn a_safe_plan_has_no_shortfall(plan: Plan, road: Avenue, index: Int) {
+  require is_safe(plan, road), 0 <= index < road.intersections.size
+  claim has_no_shortfall(
+    plan.wave.signals[index].timing,
+    needs_at(road, index),
+    road,
+    road.intersections[index],
+  )
 }
 
 // Where the file has left turns wait for a gap, the oncoming green ends no later than their own.
@@ -40,13 +62,17 @@ pub proof fn a_safe_plan_has_no_yellow_trap(plan: Plan, road: Avenue, index: Int
   require is_safe(plan, road), 0 <= index < road.intersections.size
   require road.approach(road.intersections[index], side)?.left_turn == :permitted
 
+  // A kept controller may run a phase for its crosswalk alone for longer, as nothing is oncoming.
+  require not road.intersections[index].keep
+    or road.approach(road.intersections[index], side.opposite()) is not none
+
   spec timing = plan.wave.signals[index].timing
   spec own = timing.slot(Phase { side, turn: :through })
   spec oncoming = timing.slot(Phase { side: side.opposite(), turn: :through })
   claim oncoming.start + oncoming.green <= own.start + own.green
 
-  // A safe plan gives both directions the same yellow and red, which is what this needs.
-  there_is_no_yellow_trap(timing, side)
+  // Unless it's kept, both directions have the same yellow and red, which is what this needs.
+  if not road.intersections[index].keep { there_is_no_yellow_trap(timing, side) }
 }
 
 // This holds even if the two plans have different cycles and turn orders.
@@ -66,7 +92,13 @@ pub proof fn no_wave_speed_changes_a_safe_time(
   claim timing.slot(phase).yellow == other.slot(phase).yellow
   claim timing.slot(phase).red == other.slot(phase).red
   claim timing.slot(phase).flashing == other.slot(phase).flashing
-  claim timing.needs[Int(phase.side)].walk == other.needs[Int(phase.side)].walk
+  claim needs_at(road, index)[Int(phase.side)].walk
+    == needs_at(other_road, index)[Int(phase.side)].walk
+
+  prove needs_at(road, index) == needs_at(other_road, index)
+  prove is_safe_at(plan.wave.signals[index], road, index, plan.cycle)
+  prove is_safe_at(other_plan.wave.signals[index], other_road, index, other_plan.cycle)
+  prove road.intersections[index].present == other_road.intersections[index].present
 }
 
 // A driver who keeps to a block's wave has enough yellow at the signal ahead, going either way.
@@ -99,9 +131,12 @@ pub fn study(road: Avenue, shortest: Cycle, longest: Cycle, extra_delay: Percent
     every plan in result.plans { has_best_bands(plan, road) }
   }
 
-  // An avenue is refused only if some intersection has no room in the longest cycle.
-  claim fails
-    == any i in 0..road.intersections.size { splits.shortest_cycle(needs_at(road, i)) > longest }
+  // An avenue is refused only if no allowed cycle suits the kept controllers and has room
+  // everywhere.
+  claim fails == every cycle in shortest..=longest {
+    not can_keep(road, cycle)
+      or any i in 0..road.intersections.size { splits.shortest_cycle(needs_at(road, i)) > cycle }
+  }
 
   kept = kept_cycle(road, shortest, longest)
   (first, last) = (kept else shortest, kept else longest)
@@ -125,6 +160,7 @@ pub fn study(road: Avenue, shortest: Cycle, longest: Cycle, extra_delay: Percent
 
 // The cycle has to be long enough for every intersection, and be that of any that's kept.
 pub fn plan_for(road: Avenue, cycle: Cycle) -> Plan {
+  proved require can_keep(road, cycle)
   claim result.cycle == cycle and is_safe(result, road)
   claim has_best_bands(result, road)
 
@@ -132,6 +168,9 @@ pub fn plan_for(road: Avenue, cycle: Cycle) -> Plan {
   var signals = List<Signal>(), delay = 0.0, excess = 0
   for index, site in road.intersections {
     invariant signals.size == index
+    invariant every i, signal in signals {
+      is_safe_at(signal, road, i, cycle) and signal.travel_time == travel_times[i]
+    }
 
     groups = lane_groups(road, site)
     signal = if site.kept_timing() is some(present) {

@@ -2,6 +2,7 @@
 import arrays
 import ./avenue { Avenue, Intersection }
 import ./clearance { Change, Needs }
+import ./entered { runs_rows }
 import ./phases { Phase, Side, in_number_order }
 import ./timing { Division, Timing, TurnOrder }
 import ./wave { Signal }
@@ -45,10 +46,35 @@ fn is_on_sheet(phase: Phase, road: Avenue, site: Intersection) -> Bool {
   phase.turn == :through or road.approach(site, phase.side)?.left_turn == :protected
 }
 
+fn Present.lists_each_once(self, road: Avenue, site: Intersection) -> Bool {
+  claim if result {
+    every phase: Phase {
+      (@entry(phase) is not none) == is_on_sheet(phase, road, site)
+    }
+  }
+
+  @phases.all(entry => 1 <= entry.phase <= 8) and in_number_order.all(phase => {
+    @phases.count(entry => entry.phase == phase.number())
+      == if is_on_sheet(phase, road, site) { 1 } else { 0 }
+  })
+}
+
+// What it takes to make a Timing of the rows.
+spec fn Present.is_whole(self, road: Avenue, site: Intersection) -> Bool {
+  (every phase: Phase {
+    (@entry(phase) is not none) == is_on_sheet(phase, road, site)
+  })
+    and (every entry in @phases { entry.phase is 1 | 5 or not entry.lagging })
+    and @street_split(:outbound) == @street_split(:inbound)
+    and @street_split(:rightward) == @street_split(:leftward)
+}
+
 // Says why this couldn't be the intersection's sheet. Times that are too short aren't mistakes.
 pub fn Present.mistake(self, road: Avenue, site: Intersection) -> Text? {
-  expected = in_number_order.filter(phase => is_on_sheet(phase, road, site))
-  if @phases.size != expected.size or expected.any(phase => @entry(phase) is none) {
+  claim if result is none { @is_whole(road, site) }
+
+  if not @lists_each_once(road, site) {
+    expected = in_number_order.filter(phase => is_on_sheet(phase, road, site))
     numbers = expected.map(phase => "{phase.number()}").join(", ")
     return "present needs exactly the phases {numbers}, once each"
   }
@@ -100,6 +126,7 @@ pub fn Present.signal(self, road: Avenue, site: Intersection, travel_time: Int) 
 
 pub fn Present.timing(self, road: Avenue, site: Intersection) -> Timing {
   require @mistake(road, site) is none
+  claim runs_rows(result, self) and result.division.cycle == @cycle()
 
   division = Division {
     cycle: @cycle(),

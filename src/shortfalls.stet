@@ -1,6 +1,7 @@
 // Where a timing gives less than a plan needs.
 import ./avenue { Avenue, Intersection }
 import ./clearance { Needs, needs_at }
+import ./entered { has_no_shortfall }
 import ./phases { Phase, Turn, in_number_order }
 import ./timing { Slot, Timing }
 
@@ -12,6 +13,9 @@ pub data Shortfall { phase: Phase, fault: Fault }
 
 // They come in order of phase number.
 pub fn find_shortfalls(timing: Timing, road: Avenue, index: Int) -> List<Shortfall> {
+  claim result.is_empty()
+    == has_no_shortfall(timing, needs_at(road, index), road, road.intersections[index])
+
   needs = needs_at(road, index)
   var found = List<Shortfall>()
   for phase in in_number_order {

@@ -4,7 +4,7 @@ part proofs/wave
 import ./bands {
   is_better, is_setting_of, is_wave_for, is_widest, none_is_better, share_a_cycle, stays_green,
 }
-import ./openings { Openings }
+import ./openings { Openings, are_openings_for, green_bands_get_through, lets_through }
 import ./phases { Phase, Side }
 import ./timing { Slot, Timing, TurnOrder, lags_safely }
 
@@ -36,6 +36,11 @@ pub fn Signal.since_green(self, side: Side, second: Int) -> Int {
 
 // The green that remains here for a car that passes the first intersection at this second.
 pub fn Signal.green_left(self, side: Side, second: Int) -> Int {
+  claim result >= 0
+  claim every width in 0..=@timing.division.cycle {
+    (width <= result) == stays_green(self, Band { side, start: second, width })
+  }
+
   arrival = Band { side, start: second, width: 0 }.arrival(@travel_time)
   max(through(@timing, side).green - @since_green(side, arrival), 0)
 }
@@ -66,6 +71,8 @@ pub fn widest_wave(signals: [Signal], busier: Side) -> Wave {
 
 // Only kept signals can leave no room for a band in either direction.
 fn wave_without_bands(signals: [Signal]) -> Wave {
+  claim is_wave_for(result, signals) and result.outbound.width == result.inbound.width == 0
+
   Wave {
     signals: signals.map(signal => if signal.is_kept {
       signal
@@ -178,7 +185,8 @@ type WidestBands { widths: (Int, Int), gaps: List<Int> }
 // and the kept ones only decide when the pair starts. So trying every outbound width and every gap
 // between the bands covers all offsets and turn orders.
 fn widest_bands(signals: [Signal], kept: [Signal], busier: Side) -> WidestBands {
-  proved require share_a_cycle(signals)
+  proved require share_a_cycle(signals),
+    every signal in kept { signal.is_kept and signals.has(signal) }
   claim none_is_better(result.widths, signals, busier)
   claim result.widths.0 >= 0 and result.widths.1 >= 0
 
@@ -195,15 +203,17 @@ fn widest_bands(signals: [Signal], kept: [Signal], busier: Side) -> WidestBands 
     invariant best.0 >= 0 and best.1 >= 0 and best_rank == rank_of(best.0, best.1, busier)
 
     // Nothing that has room, with a gap that's been tried, is better than `best`.
-    invariant every tried in 0..start { is_unbeaten(best, gates, tried, widest + 1, cycle, busier) }
+    invariant every tried in 0..start {
+      is_unbeaten(best, gates, openings, tried, widest + 1, cycle, busier)
+    }
 
     for outbound in 0..widest + 1 {
       invariant best.0 >= 0 and best.1 >= 0 and best_rank == rank_of(best.0, best.1, busier)
       invariant every tried in 0..start {
-        is_unbeaten(best, gates, tried, widest + 1, cycle, busier)
+        is_unbeaten(best, gates, openings, tried, widest + 1, cycle, busier)
       }
 
-      invariant is_unbeaten(best, gates, start, outbound, cycle, busier)
+      invariant is_unbeaten(best, gates, openings, start, outbound, cycle, busier)
 
       var inbound = cycle
       if not kept.is_empty() {
@@ -212,7 +222,7 @@ fn widest_bands(signals: [Signal], kept: [Signal], busier: Side) -> WidestBands 
 
       for gate in gates {
         invariant every width in 0..=cycle {
-          if all_have_room(gates, start, outbound, width, cycle) { inbound >= width }
+          if all_have_room(gates, openings, start, outbound, width, cycle) { inbound >= width }
         }
 
         inbound = min(inbound, gate.inbound_room(start, outbound, cycle))
@@ -233,7 +243,7 @@ fn widest_bands(signals: [Signal], kept: [Signal], busier: Side) -> WidestBands 
     }
   }
 
-  proof search_covers_every_wave(best, gates, widest, signals, busier)
+  proof search_covers_every_wave(best, gates, openings, widest, signals, kept, busier)
   WidestBands { widths: best, gaps }
 }
 

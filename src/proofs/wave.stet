@@ -1,5 +1,5 @@
-// Why no wave beats the search's: any wave's bands have room at every gate, and the search tries
-// every pair of bands that does.
+// Why no wave beats the search's: any wave's bands have room at every gate and get through the
+// openings, and the search tries every pair of bands that does.
 part of wave
 
 spec fn ideal_start(timing: Timing, travel_time: Int) -> Int {
@@ -36,8 +36,16 @@ spec fn has_room(gate: Gate, gap: Int, outbound: Int, inbound: Int, cycle: Int) 
     })
 }
 
-spec fn all_have_room(gates: [Gate], gap: Int, outbound: Int, inbound: Int, cycle: Int) -> Bool {
-  every gate in gates { has_room(gate, gap, outbound, inbound, cycle) }
+spec fn all_have_room(
+  gates: [Gate],
+  openings: Openings,
+  gap: Int,
+  outbound: Int,
+  inbound: Int,
+  cycle: Int,
+) -> Bool {
+  lets_through(openings, gap, outbound, inbound)
+    and every gate in gates { has_room(gate, gap, outbound, inbound, cycle) }
 }
 
 spec fn rank_of(outbound: Int, inbound: Int, busier: Side) -> (Int, Int, Int) {
@@ -49,6 +57,7 @@ spec fn rank_of(outbound: Int, inbound: Int, busier: Side) -> (Int, Int, Int) {
 spec fn is_unbeaten(
   best: (Int, Int),
   gates: [Gate],
+  openings: Openings,
   gap: Int,
   tried: Int,
   cycle: Int,
@@ -56,7 +65,7 @@ spec fn is_unbeaten(
 ) -> Bool {
   every outbound in 0..tried {
     every inbound in 0..=cycle {
-      if all_have_room(gates, gap, outbound, inbound, cycle) {
+      if all_have_room(gates, openings, gap, outbound, inbound, cycle) {
         not is_better((outbound, inbound), best, busier)
       }
     }
@@ -107,18 +116,32 @@ proof fn shifted_difference(a: Int, b: Int, shift: Int, cycle: Int) {
 proof fn search_covers_every_wave(
   best: (Int, Int),
   gates: [Gate],
+  openings: Openings,
   widest: Int,
   signals: [Signal],
+  kept: [Signal],
   busier: Side,
 ) {
-  require gates.size == signals.size, gates.size > 0
+  require signals.size > 0
 
   spec cycle = signals[0].timing.division.cycle
 
   require share_a_cycle(signals)
-  require every i, gate in gates { is_gate_for(gate, signals[i].timing, signals[i].travel_time) }
-  require any gate in gates { gate.outbound_green == widest }
-  require every gap in 0..cycle { is_unbeaten(best, gates, gap, widest + 1, cycle, busier) }
+  require every gate in gates {
+    any signal in signals {
+      not signal.is_kept and is_gate_for(gate, signal.timing, signal.travel_time)
+    }
+  }
+
+  require every signal in kept { signal.is_kept and signals.has(signal) }
+  require are_openings_for(openings, kept, cycle)
+  require any signal in signals {
+    signal.timing.slot(Phase { side: :outbound, turn: :through }).green == widest
+  }
+
+  require every gap in 0..cycle {
+    is_unbeaten(best, gates, openings, gap, widest + 1, cycle, busier)
+  }
 
   claim none_is_better(best, signals, busier)
 
@@ -128,16 +151,15 @@ proof fn search_covers_every_wave(
     }
   } by {
     spec gap = (rival.inbound.start - rival.outbound.start).floor_mod(cycle)
-    prove every i in 0..gates.size {
-      has_room(gates[i], gap, rival.outbound.width, rival.inbound.width, cycle)
+    green_bands_get_through(openings, kept, rival.outbound, rival.inbound, cycle)
+    prove every gate in gates {
+      every i, signal in signals {
+        if not signal.is_kept and is_gate_for(gate, signal.timing, signal.travel_time) {
+          has_room(gate, gap, rival.outbound.width, rival.inbound.width, cycle)
+        }
+      }
     } by {
-      green_bands_have_room(
-        gates[i],
-        signals[i].timing,
-        rival.signals[i],
-        rival.outbound,
-        rival.inbound,
-      )
+      green_bands_have_room(gate, signal.timing, rival.signals[i], rival.outbound, rival.inbound)
     }
   }
 }
