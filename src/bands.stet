@@ -116,3 +116,34 @@ pub spec fn busier_side(road: Avenue) -> Side {
 pub spec fn is_widest(wave: Wave, busier: Side) -> Bool {
   none_is_better((wave.outbound.width, wave.inbound.width), wave.signals, busier)
 }
+
+// No band in either direction that's green at all the wave's signals, as they're set, is wider than
+// the wave's own.
+pub spec fn is_fully_measured(wave: Wave) -> Bool {
+  every band: Band {
+    if (every signal in wave.signals { stays_green(signal, band) }) {
+      (band.side != :outbound or band.width <= wave.outbound.width)
+        and (band.side != :inbound or band.width <= wave.inbound.width)
+    }
+  }
+}
+
+pub proof fn the_widest_wave_is_fully_measured(wave: Wave, given: [Signal], busier: Side) {
+  require is_wave_for(wave, given), is_widest(wave, busier)
+  claim is_fully_measured(wave)
+
+  prove every band: Band {
+    if (every signal in wave.signals { stays_green(signal, band) }) {
+      (band.side != :outbound or band.width <= wave.outbound.width)
+        and (band.side != :inbound or band.width <= wave.inbound.width)
+    }
+  } by {
+    if band.width > 0 and band.side == :outbound {
+      prove is_wave_for(Wave { ..wave, outbound: band }, wave.signals)
+    }
+
+    if band.width > 0 and band.side == :inbound {
+      prove is_wave_for(Wave { ..wave, inbound: band }, wave.signals)
+    }
+  }
+}

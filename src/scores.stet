@@ -1,5 +1,9 @@
 // Scores the timings that the controllers run now, in the same way as a plan's.
 import ./avenue { Avenue }
+import ./bands {
+  is_driving_time, is_fully_measured, is_green_wave, the_widest_wave_is_fully_measured,
+}
+import ./entered { runs_as_entered }
 import ./splits
 import ./timing { Timing }
 import ./traffic { lane_groups }
@@ -14,10 +18,16 @@ pub fn score(road: Avenue, index: Int, timing: Timing) -> Score {
 }
 
 // `index` is the intersection's place along the avenue.
-pub data Before { index: Size, signal: Signal, score: Score }
+pub data Before { index: Size, signal: Signal, score: Score } where signal.is_kept
 
 // Intersections with no present timing are left out.
 pub fn score_present(road: Avenue) -> List<Before> {
+  claim every before in result {
+    before.index < road.intersections.size
+      and runs_as_entered(before.signal, road.intersections[before.index])
+      and is_driving_time(before.signal.travel_time, road, before.index)
+  }
+
   travel_times = road.travel_times()
   var scored = List<Before>()
   for index, site in road.intersections {
@@ -31,9 +41,21 @@ pub fn score_present(road: Avenue) -> List<Before> {
 
 // The bands that the signals give as they are. Returns none if their cycles differ.
 pub fn present_wave(present: [Before]) -> Wave? {
+  claim (result is none) == any before in present {
+    before.signal.timing.cycle() != present[0].signal.timing.cycle()
+  }
+
+  claim if result is some(bands) {
+    bands.signals == present.map(before => before.signal)
+      and is_green_wave(bands)
+      and is_fully_measured(bands)
+  }
+
   signals = present.map(before => before.signal)
   if signals.any(signal => signal.timing.cycle() != signals[0].timing.cycle()) { return none }
 
   // With every signal kept, the two bands don't compete, so it doesn't matter which side is busier.
-  wave.widest_wave(signals, :outbound)
+  bands = wave.widest_wave(signals, :outbound)
+  proof the_widest_wave_is_fully_measured(bands, signals, :outbound)
+  bands
 }
