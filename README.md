@@ -1,6 +1,6 @@
 # greenwave
 
-Times a row of traffic signals. From turning counts, lane capacities, crossing widths and distances, it chooses one cycle length, and each intersection's green times, turn order and offset. It prints the overloaded approaches, a diagram of time against distance, and a timing sheet for each controller.
+Times a row of traffic signals. From turning counts, lane capacities, crossing widths and distances, it chooses one cycle length, and each intersection's green times, turn order and offset. It prints the overloaded approaches, a diagram of time against distance, and a timing sheet for each controller. It can also score the timing that runs now, and plan around controllers that have to stay as they are.
 
     stet build                       # writes tmp/main
     tmp/main examples/alder.json     # prints examples/alder.txt
@@ -12,7 +12,7 @@ Times a row of traffic signals. From turning counts, lane capacities, crossing w
 | `--max-cycle SECONDS` | 150 | Up to 600. |
 | `--extra-delay PERCENT` | 10 | How much more delay to accept for a better wave. |
 
-A file named `-` is standard input. The exit code is 0 for a plan, even one with overloaded approaches, 1 if no allowed cycle has room for the pedestrian and clearance times, 2 for a mistake in the file or the options, and 3 if the output couldn't be written.
+A file named `-` is standard input. The exit code is 0 for a plan, even one with overloaded approaches, 1 if no allowed cycle has room for the pedestrian and clearance times or a controller can't be kept, 2 for a mistake in the file or the options, and 3 if the output couldn't be written.
 
 ## The file
 It's JSON, and [examples/alder.json](examples/alder.json) is one to copy. A misspelled field is refused.
@@ -37,6 +37,8 @@ It's JSON, and [examples/alder.json](examples/alder.json) is one to copy. A miss
 | `walking_speed` | Optional: 3.5 ft/s or 1.06 m/s by default, and at most 4 ft/s or 1.22 m/s |
 | `min_walk`, `min_yellow`, `min_red` | Optional seconds, which can only lengthen those times. Use them for a downgrade, a stop line that's set far back, or your agency's policy. |
 | `northbound`, `eastbound`, `southbound`, `westbound` | The approaches. Leave out a cross-street approach that doesn't exist. |
+| `present` | Optional: the timing that it runs now, as shown below |
+| `keep` | Optional: `true` to keep that timing as it is |
 
 | An approach | Default | |
 |-|-|-|
@@ -51,9 +53,37 @@ It's JSON, and [examples/alder.json](examples/alder.json) is one to copy. A miss
 
 In both directions, a block's wave runs at the block's own `wave_speed`, if it has one. Otherwise it runs at the block's speed (its own `speed`, or else the avenue's), or at the avenue's `wave_speed` if that's lower.
 
+## Before and after
+To score the timing that a controller runs now, copy its sheet into `present`. This is Quarry Road in [examples/cedar.json](examples/cedar.json), which prints [examples/cedar.txt](examples/cedar.txt):
+
+    "present": {
+      "offset": 33,
+      "phases": [
+        {"phase": 2, "green": 28, "yellow": 5, "red": 2, "flashing": 16},
+        {"phase": 1, "green": 7, "yellow": 4, "red": 3, "lagging": true},
+        {"phase": 5, "green": 9, "yellow": 4, "red": 3},
+        {"phase": 6, "green": 27, "yellow": 4, "red": 2, "flashing": 18},
+        {"phase": 4, "green": 24, "yellow": 5, "red": 2, "flashing": 15},
+        {"phase": 8, "green": 24, "yellow": 5, "red": 2, "flashing": 15}
+      ]
+    }
+
+- List the phases of that intersection's printed sheet, once each and in any order: 2, 4, 6 and 8, and the arrow of each `protected` left turn. Times are whole seconds, and mean what they do on a sheet. A green is at least 1 s.
+- A through phase needs `flashing`, which can't be above its green. Its walk is the rest of the green.
+- Arrows lead, unless phase 1 or 5 has `"lagging": true`.
+- Phases 1 and 2 together take as long as 5 and 6, and 3 and 4 as long as 7 and 8. The cycle is a ring's total, up to 600 s. Here it's 49 + 31 = 80 s.
+- `offset` is below the cycle. It's when the avenue's first phases start, which is before phase 2 turns green if phase 1 leads.
+
+By itself, `present` changes nothing in the plan. BEFORE AND AFTER compares each such intersection's delay, in vehicle-hours an hour, and its excess with the plan's. SHORTFALLS IN THE PRESENT TIMING lists each time that's below what a plan needs there. It also lists each *yellow trap*, where a phase's permitted left turns lose their green before oncoming traffic does. If every intersection has `present`, CYCLES COMPARED begins with a row for it, whose bands are the widest unbroken ones at the wave's speeds. If the present cycles differ, that row reads `mixed` and has no bands.
+
+## Keeping a controller
+Add `"keep": true` beside `present`, and the controller keeps its times, turn order and offset, even if they overload an approach. Its sheet's title ends with "(kept)". Any number may be kept. Their cycle is the only one tried, their offsets set the master clock, and the others are set for the widest bands that they allow.
+
+There's no report, and the exit code is 1, if a kept timing has a shortfall, the kept cycles differ, their cycle is outside `--min-cycle` to `--max-cycle`, or another intersection has no room in it. So a kept cycle above 150 s needs `--max-cycle`.
+
 ## How it chooses
 1. **Safe times** come first, each rounded up to a whole second. The walk is at least 7 s, and the flashing don't-walk covers the whole width before the yellow starts. The yellow is 1 s to react, plus the speed over twice a braking rate of 10 ft/s² (3 m/s²), and at least 3 s. The red clearance covers the width and a car of 20 ft (6.1 m). An arrow is green for at least 5 s, and clears the wider street at no more than 20 mph (30 km/h). An agency should compare these with its own policy.
-2. **Green times.** For each cycle, each intersection gets the division with the least delay, among those that overload nothing if there are any. Delay is the Highway Capacity Manual's estimate for an hour of random arrivals, so it takes no credit for the wave.
+2. **Green times.** For each cycle, each intersection that isn't kept gets the division with the least delay, among those that overload nothing if there are any. Delay is the Highway Capacity Manual's estimate for an hour of random arrivals, so it takes no credit for the wave.
 3. **Offsets and turn orders** make the narrower of the two bands as wide as it can be, and then the other. Arrows lag only where those widths need it. Driving times go by the wave's speeds, and are rounded to the nearest second.
 4. **The cycle.** The *baseline* is the cycle with the least delay, among those that overload nothing if there are any. Of the cycles with no more excess traffic than that, and at most `--extra-delay` more delay, the one whose narrower band is the largest share of it wins.
 
@@ -64,20 +94,25 @@ Phases have their usual eight-phase numbers, with 2 for through traffic along `h
 For every avenue, in the plan that's handed to the report:
 - Every controller runs the common cycle. In each ring, the phases follow one another in whole seconds that add up to it exactly.
 - Conflicting phases never overlap, counting their yellows and red clearances. No phase runs while a crosswalk in its path is open. Right turns and permitted left turns aren't protected, and have to yield.
-- Every walk, flashing don't-walk, arrow, yellow and red clearance is at least as long as step 1 says, for the avenue's widths and speeds and the default walking speeds above. A file with a walking speed above the limit is never accepted. That the yellows, reds and flashing times are no longer than needed is only tested.
+- Every walk, flashing don't-walk, arrow, yellow and red clearance is at least as long as step 1 says, for the avenue's widths and speeds and the default walking speeds above. A file with a walking speed above the limit is never accepted. That an unkept controller's yellows, reds and flashing times are no longer than needed is only tested.
+- A kept controller has its present offset and turn order, and each of its phases has the times that were entered for it.
 - No `wave_speed` changes any yellow, red clearance, flashing don't-walk or shortest walk.
 - No block's wave is faster than that block's speed, so the through yellows at both its ends are long enough for a driver who keeps to the wave.
 - A driver who is waiting for a gap to turn left never gets a yellow while oncoming traffic keeps its green.
-- With the plan's cycle and green times, no other offsets or turn orders make the narrower band wider, or keep it and widen the other, short of giving a driver that yellow. If the two bands could be swapped, the direction with more through traffic has the wider.
+- With the plan's cycle and green times, no other offsets or turn orders of the unkept controllers make the narrower band wider, or keep it and widen the other, short of lagging an arrow against a permitted left turn. If the two bands could be swapped, the direction with more through traffic has the wider.
 - The driving time to each signal is the one that the distances and the wave's speeds give, with each block timed to the microsecond and the total rounded to the nearest second. The bands go by those rounded times. At the exact speed, a car that enters the avenue at the very edge of a band can be outside a green by half a second along `heading`, and by up to a second the other way.
 - The list of overloads has every lane group whose traffic is above its capacity, and no other, each with its exact excess. Traffic and capacity are worked out from the counts and lanes, with the turn weights in NOTES.md.
 
-It's also proved that an avenue is refused for lack of room only if some intersection's times don't fit in `--max-cycle`.
+It's also proved that an avenue gets no plan only if a kept timing has a shortfall, or no allowed cycle is both that of every kept controller and long enough for every intersection.
 
-The claims have their own copies of the numbers, in src/safety.stet, src/demand.stet and src/bands.stet, so a rule has to be changed there as well as in the code. The proofs begin once the JSON is decoded, and stop before anything is turned into text. They don't rule out a panic, which would print no plan.
+Of a present timing, it's proved that the times scored are those entered, and that some shortfall is found exactly when it has one. Where the cycles agree, its bands are green at every signal, and no wider band is.
+
+The claims have their own copies of the numbers, in src/safety.stet, src/demand.stet and src/bands.stet, so a rule has to be changed there as well as in the code. src/entered.stet says what they mean by a present timing and a shortfall. The proofs begin once the JSON is decoded, and stop before anything is turned into text. They don't rule out a panic, which would print no plan.
 
 **Checked on every run:** each signal has a setting that passes both bands within its greens. It's proved that no plan is printed without that check, and that every car in a band then meets green.
 
-**Only tested:** that no division has less delay, and that no plan with the same bands has fewer lagging arrows or better centering (each against brute force, on small cases), that a `wave_speed` leaves a cycle's splits, loads, delays and overloads as they were, the delay estimates, the choice of cycle, reading the file (including which `wave_speed`s are accepted), and all printing.
+**Only tested:** that no division has less delay, and that no plan with the same bands has fewer lagging arrows or better centering (each against brute force, on small cases), that a `wave_speed` leaves a cycle's splits, loads, delays and overloads as they were, the delay estimates, the choice of cycle, which shortfalls are listed and in what order, a present timing's delay and excess, that `present` alone changes no plan, that a printed plan scores the same when it's entered as the present timing, reading the file (including which `wave_speed`s and present timings are accepted), and all printing.
 
-Four tests read back the printed reports of generated avenues, and compare them with a model that calls none of the program's code (src/model.tests). They check each sheet's sums, conflicts, labels, safe times, yellow traps, loads and delays, the overload list, and the diagram's lights and bands, and drive cars through the sheets to measure the bands. Two of them add wave speeds, and also compare the report with the one for the same avenue without them. In the table of cycles, only the chosen one's excess is read back, and the rest is compared with the example's saved output.
+Four tests read back the printed reports of generated avenues, and compare them with a model that calls none of the program's code (src/model.tests). They check each sheet's sums, conflicts, labels, safe times, yellow traps, loads and delays, the overload list, and the diagram's lights and bands, and drive cars through the sheets to measure the bands. Two of them add wave speeds, and also compare the report with the one for the same avenue without them. In the table of cycles, they read back only the chosen one's excess, and the rest is compared with the examples' saved output.
+
+Four more add present timings. Two enter a printed plan and keep any of its controllers, and expect the same plan and scores. Two draw timings at random, check their scores, shortfalls and bands against the model, and read back the report with some of them kept.

@@ -167,7 +167,7 @@ test "present cycles that differ have no bands" with scenarios {
 }
 
 const cedar_one_kept: Str = embed "golden/cedar-one-kept.txt"
-const cedar_two_kept: Str = embed "golden/cedar-two-kept.txt"
+const cedar_two_kept: Str = embed "../examples/cedar.txt"
 const cedar_no_bands: Str = embed "golden/cedar-no-bands.txt"
 
 fn kept(offset: Int, rows: Str) -> Text { present_json(offset, rows) + `"keep": true,` }

@@ -1,10 +1,12 @@
 #!/bin/sh
-# Runs the built program, $PROGRAM, on the example.
+# Runs the built program, $PROGRAM, on the examples.
 set -eu
 examples=$(dirname "$0")/../examples
 
 "$PROGRAM" "$examples/alder.json" > out
 diff "$examples/alder.txt" out
+"$PROGRAM" "$examples/cedar.json" > out
+diff "$examples/cedar.txt" out
 
 code=0
 "$PROGRAM" missing 2> err || code=$?
