@@ -105,7 +105,7 @@ For every avenue, in the plan that's handed to the report:
 
 It's also proved that an avenue gets no plan only if a kept timing has a shortfall, or no allowed cycle is both that of every kept controller and long enough for every intersection.
 
-Of a present timing, it's proved that the times scored are those entered, and that some shortfall is found exactly when it has one. Where the cycles agree, its bands are green at every signal, and no wider band is.
+Of a present timing, it's proved that each phase is given the times that were entered, and that some shortfall is found exactly when it has one. Where the cycles agree, its bands are green at every signal, and no wider band is.
 
 The claims have their own copies of the numbers, in src/safety.stet, src/demand.stet and src/bands.stet, so a rule has to be changed there as well as in the code. src/entered.stet says what they mean by a present timing and a shortfall. The proofs begin once the JSON is decoded, and stop before anything is turned into text. They don't rule out a panic, which would print no plan.
 

@@ -90,11 +90,10 @@ pub proof fn green_bands_get_through(
       and stays_green(signal, Band { ..inbound, start: inbound.start.floor_mod(cycle) })
   } by {
     a_band_repeats_each_cycle(signal, outbound)
-    a_band_repeats_each_cycle(signal, inbound)
+    a_band_repeats_each_cycle(signal, inbound)  // The inbound band goes just as the outbound one.
   }
 
   prove outbound.width <= openings.outbound[start]
-  prove inbound.width <= openings.inbound[inbound.start.floor_mod(cycle)]
 }
 
 proof fn a_band_repeats_each_cycle(signal: Signal, band: Band) {

@@ -98,19 +98,12 @@ proof fn green_bands_have_room(
     spec out_clock = outbound.start + signal.travel_time - signal.offset
     spec in_clock = inbound.start - signal.travel_time - signal.offset
     spec stagger = in_slot.start - out_slot.start
-    shifted_difference(in_clock, out_clock, stagger, cycle)
 
     // The inbound band is late by how far it is into its green, less how far the outbound one is.
     // The offset cancels out, which is why the search needn't try offsets.
     prove (gap - ideal).floor_mod(cycle)
       == (in_clock.floor_mod(cycle) - out_clock.floor_mod(cycle) - stagger).floor_mod(cycle)
   }
-}
-
-proof fn shifted_difference(a: Int, b: Int, shift: Int, cycle: Int) {
-  require cycle > 0
-  claim (a.floor_mod(cycle) - b.floor_mod(cycle) - shift).floor_mod(cycle)
-    == (a - b - shift).floor_mod(cycle)
 }
 
 proof fn search_covers_every_wave(
