@@ -1,5 +1,4 @@
 // The timing that a controller runs now, as a technician enters it from its sheet.
-import arrays
 import ./avenue { Avenue, Intersection }
 import ./clearance { Change, Needs }
 import ./entered { runs_rows }
@@ -8,7 +7,6 @@ import ./timing { Division, Timing, TurnOrder }
 import ./wave { Signal }
 
 const longest_cycle = 600
-const sides: [Side; 4] = [:outbound, :rightward, :inbound, :leftward]
 
 // Whole seconds. The other limits are left to `mistake`, whose messages name the intersection.
 pub type Time = Int where it >= 0
@@ -131,7 +129,7 @@ pub fn Present.timing(self, road: Avenue, site: Intersection) -> Timing {
   division = Division {
     cycle: @cycle(),
     avenue_split: @street_split(:outbound),
-    left_splits: arrays.map(sides, side => @split(Phase { side, turn: :left })),
+    left_splits: for_each_side(side => @split(Phase { side, turn: :left })),
   }
 
   order: TurnOrder = match (@lags(:outbound), @lags(:inbound)) {
@@ -141,7 +139,11 @@ pub fn Present.timing(self, road: Avenue, site: Intersection) -> Timing {
     (true, true) => :both_lag
   }
 
-  Timing.new(arrays.map(sides, side => @times(road, site, side)), division, order)
+  Timing.new(for_each_side(side => @times(road, site, side)), division, order)
+}
+
+fn for_each_side<T>(value: fn(Side) -> T) -> [T; 4] {
+  [value(:outbound), value(:rightward), value(:inbound), value(:leftward)]
 }
 
 fn Present.lags(self, side: Side) -> Bool {
