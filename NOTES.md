@@ -1,19 +1,20 @@
 # Notes
 
 ## Open questions
-- Can a left turn be in a yellow trap where the oncoming approach doesn't exist, as at a T or on a one-way street? The ticket speaks of "oncoming traffic", and that phase runs only for its crosswalk. So no trap is listed there, and such a timing can be kept.
+- What should `"arrow": "lagging"` do where the oncoming left turn is `permitted`? The ticket doesn't list it as a mistake, but any plan for it would set a yellow trap (rule 4), or lead the arrow (rule 11). So unless the controller is kept, the file is refused with exit code 2, even if no oncoming left turns were counted. The message says to protect or ban that turn.
 
 ## Rules that must always hold
 1. Each intersection's intervals are whole seconds that add up exactly to the common cycle.
 2. Conflicting movements never have protected green together, and a crosswalk is never open while protected traffic crosses it.
 3. Pedestrian and clearance times are never shortened, whatever the traffic or the wave would gain.
 4. A driver who is waiting for a gap to turn left never gets a yellow while oncoming traffic keeps its green.
-5. With driving times rounded to the second, a car inside a printed band that drives at the wave's speeds meets green at every signal, and no other offsets or turn orders of the unkept controllers give a wider band.
+5. With driving times rounded to the second, a car inside a printed band that drives at the wave's speeds meets green at every signal, and no other offsets of the unkept controllers, or orders of their free arrows, give a wider band.
 6. Every overloaded approach is listed with its excess traffic.
 7. No `wave_speed` changes any yellow, red clearance, flashing don't-walk or shortest walk.
 8. A wave never invites a speed that the yellows weren't timed for.
 9. A kept controller's sheet is exactly its present timing, and no printed sheet, kept or not, has a shortfall.
 10. A printed plan, entered as the present timing, scores the same delay, excess and bands.
+11. No printed sheet runs an arrow in another order than its `arrow` gives.
 
 ## Other rules
 - The controllers are fixed-time, with two rings and eight phases, and traffic keeps to the right.
@@ -24,13 +25,15 @@
 - Unless its controller is kept, both directions of a street share one yellow and one red clearance. Where the speed changes at an intersection, the faster block sets the yellow and the slower one the red. Beyond the avenue's ends, the speed is its usual one.
 - Every intersection has four crosswalks, which are served in every cycle. Each opens with the through phase that has it on its right. A cross-street phase with no approach still runs, for its crosswalk.
 - The walk stretches to fill any green that the flashing don't-walk doesn't need.
-- The cross street's arrows always lead. A plan makes one on the avenue lag only if the oncoming left turn is protected or banned. A kept one may lag wherever that sets no yellow trap.
+- The cross street's arrows always lead. A plan makes one on the avenue lag only if the oncoming left turn is protected or banned. A kept one may lag wherever that sets no yellow trap, with or without `arrow`.
+- `arrow` fixes the order of its own approach's left arrow, and the others are free. At any one cycle, it changes no split, load, delay or overload. A present timing is scored as entered, and an order that differs from `arrow` is no shortfall.
+- A file is refused if it has `arrow` on a cross-street approach, on one whose left turn isn't `protected`, or at a kept controller whose present timing runs that arrow in the other order. The message names the intersection and `arrow`. Any value but `leading` and `lagging` is refused too, even `null`.
 - Green times are set for delay alone. The balance with the wave is in the cycle: of those whose delay is within 10% of the baseline's, or `--extra-delay`, the one with the best band wins.
 - When an intersection can't carry everything, the least delay decides who waits, so small movements can be overloaded to relieve a busy one.
 - The narrower band comes first, however narrow it is and whichever direction is busier: 1 s each way beats 18 s one way.
 - Driving times are rounded to the second, and nothing is taken off the bands to allow for that.
 - Of the plans with the widest bands, the one with the fewest lagging arrows along the whole avenue is used, and then the one that best centers the bands in any spare green, the kept controllers' included. If none is kept, the first controller's offset is 0.
-- If the two bands could be swapped, the direction with more through traffic gets the wider, or on a tie, the `heading`. If there's no two-way band, one direction gets a band and the other's is printed as "none". If the kept controllers allow neither, the others get offset 0 and leading arrows.
+- If the two bands could be swapped, the direction with more through traffic gets the wider, or on a tie, the `heading`. If there's no two-way band, one direction gets a band and the other's is printed as "none". If the kept controllers allow neither, the others get offset 0, and their free arrows lead.
 - Time that would save no delay goes to the avenue's through traffic.
 - Against a car that goes straight on, a right turn counts as 1.18 cars, a protected left as 1.05, and a permitted left as 1.1, 2, 3, 4 or 5, stepping up at 200, 600, 800 and 1,000 oncoming vehicles an hour. Only the green counts toward capacity.
 - Overload is judged for an approach's left-turn lanes and for its other lanes separately. Excess is rounded up to a whole vehicle. Counts are used as given, even downstream of an overloaded approach.
@@ -38,6 +41,7 @@
 - The table of cycles shows the shortest, the baseline, the chosen one and each multiple of 10 s.
 - By itself, `present` changes nothing in the plan. It's scored at its own cycle, and its shortfalls go by what a plan needs there, so both directions of a street need the same yellow and red.
 - A present timing has a yellow trap wherever a permitted left turn's green ends before the oncoming through green, on either street and even if no left turns were counted. Unequal yellows or reds can cause one, as a lagging arrow can.
+- Where the oncoming approach doesn't exist, as at a T or on a one-way street, its phase runs only for its crosswalk. So no yellow trap is listed there, and such a timing can be kept.
 - `"lagging": false` is accepted on any phase, and `"keep": false` without `present`. A yellow, red, flashing or walk of 0 is a shortfall, and not a mistake in the file.
 - Only the first reason that controllers can't be kept is given, in this order: a shortfall, cycles that differ, a cycle outside the options (even the default `--max-cycle`), and no room at another intersection. It names the first kept intersection with a shortfall and all of its shortfalls, or the intersection that needs the longest cycle.
 - Numbers are refused outside these ranges: widths 1 to 1,000, distances 1 to 100,000, speeds and wave speeds 1 to 200, walking speeds from 0.1, counts 0 to 100,000, lane capacities 1 to 100,000, up to 20 lanes of each kind, and minimum times up to 600 s. The number of intersections has no limit.
