@@ -40,6 +40,9 @@ pub table Heading | short: Str {
 // made.
 pub type LeftTurn = permitted | protected | banned
 
+// Whether a left arrow comes before the oncoming through green, or after it.
+pub type ArrowOrder = leading | lagging
+
 pub data Approach {
   left: Count = 0,
   through: Count,
@@ -48,10 +51,14 @@ pub data Approach {
   left_lanes: TurnLanes = 0,
   lane_capacity: Capacity = 1800,
   left_turn: LeftTurn = :permitted,
+  arrow: ArrowOrder? = none,  // Without it, the arrow is free to lead or lag.
 }
   where left_turn != :protected or left_lanes > 0, "a protected left turn needs left_lanes",
     left_turn != :banned or (left == 0 and left_lanes == 0),
     "a banned left turn can't have a count or lanes"
+
+// An `arrow` of null is refused like any other value.
+Approach is Json { null_is_none = false }
 
 pub data Intersection {
   name: Name,
@@ -151,8 +158,39 @@ fn Avenue.mistake(self, index: Int) -> Text? {
     return "walking_speed can't be above {@units.top_pace} {@units.length} a second"
   }
 
-  if intersection.present is some(present) { return present.mistake(self, intersection) }
-  if intersection.keep { return "keep needs present, the timing to keep" }
+  if intersection.present is some(present) {
+    if present.mistake(self, intersection) is some(mistake) { return mistake }
+  } else if intersection.keep {
+    return "keep needs present, the timing to keep"
+  }
+
+  for side in Side.all {
+    if @arrow_mistake(intersection, side) is some(mistake) {
+      return "the {@heading_of(side).name} arrow {mistake}"
+    }
+  }
+
+  none
+}
+
+// Says why no sheet could run this approach's arrow in the order that the file gives.
+fn Avenue.arrow_mistake(self, intersection: Intersection, side: Side) -> Text? {
+  approach = try @approach(intersection, side)
+  order = try approach.arrow
+  if not side.is_avenue { return "can't be fixed, since it's on the cross street" }
+  if approach.left_turn != :protected { return "needs a protected left turn" }
+
+  // A kept timing's yellow traps go by its own times, and are found with its other shortfalls.
+  if intersection.kept_timing() is some(present) {
+    if present.lags(side) == (order == :lagging) { return none }
+    return "is {order.name}, but the kept timing runs it in the other order"
+  }
+
+  if order == :lagging and @approach(intersection, side.opposite())?.left_turn == :permitted {
+    oncoming = "the {@heading_of(side.opposite()).name} left turn"
+    return "can't be lagging unless {oncoming} is protected or banned: it would set a yellow trap"
+  }
+
   none
 }
 

@@ -1,10 +1,12 @@
-import ./samples { alder, alder_json }
+import ./samples { alder, alder_json, cedar_json, mill_rows, present_json, quarry_rows, with_arrow }
 
-// What's wrong with the sample after a piece of its text is replaced.
-fn complaint(before: Str, after: Str) -> Text {
-  _ = read(alder_json.replace(before, after)) catch e { return e.message }
+fn verdict(source: Str) -> Text {
+  _ = read(source) catch e { return e.message }
   "accepted"
 }
+
+// What's wrong with the sample after a piece of its text is replaced.
+fn complaint(before: Str, after: Str) -> Text { verdict(alder_json.replace(before, after)) }
 
 test "approaches are found by the avenue's heading" {
   eastward = alder()
@@ -124,4 +126,71 @@ test "a walking speed is accepted up to its limit" {
   expect read(source.replace(`"walking_speed": 3`, "\"walking_speed\": {above}")) fails Invalid {
     ..,
   }
+}
+
+const leading = `"leading"`
+const lagging = `"lagging"`
+
+test "each of the avenue's arrows may be fixed in either order" {
+  (eastbound, westbound) = (each(ArrowOrder.all), each(ArrowOrder.all))
+  source = with_arrow(cedar_json(), 880, "\"{eastbound.name}\"")
+  road = read(with_arrow(source, 640, "\"{westbound.name}\""))
+  expect road.intersections.map(site => (site.eastbound?.arrow, site.westbound?.arrow))
+    == [(none, none), (some(eastbound), some(westbound)), (none, none)]
+}
+
+test "an arrow takes no other value" {
+  value = each(
+    `"free"`,
+    `"Leading"`,
+    `"lag"`,
+    `""`,
+    "null",
+    "true",
+    "0",
+    `["leading"]`,
+    `{"leading": null}`,
+  )
+  expect verdict(with_arrow(cedar_json(), 880, value))
+    .starts_with(`"intersections[1].eastbound.arrow"`)
+}
+
+test "an approach that doesn't exist may still be null" {
+  expect verdict(cedar_json(mill: `"northbound": null,`)) == "accepted"
+}
+
+test "only the avenue's protected left turns take an arrow" {
+  order = each(leading, lagging)
+  expect verdict(with_arrow(cedar_json(), 860, order))
+    == "Tanner Lane: the eastbound arrow needs a protected left turn"
+  expect verdict(with_arrow(cedar_json(), 660, order + `, "left_turn": "banned"`))
+    == "Tanner Lane: the westbound arrow needs a protected left turn"
+
+  protected = order + `, "left_lanes": 1, "left_turn": "protected"`
+  expect verdict(with_arrow(cedar_json(), 210, protected))
+    == "Mill Street: the southbound arrow can't be fixed, since it's on the cross street"
+  expect verdict(with_arrow(cedar_json(), 170, protected))
+    == "Tanner Lane: the northbound arrow can't be fixed, since it's on the cross street"
+}
+
+test "an arrow can't be fixed to lag against a permitted left turn, even with none counted" {
+  source = cedar_json(mill: each("", present_json(12, mill_rows)))
+    .replace(`"left": 43`, each(`"left": 43`, `"left": 0`))
+  expect verdict(with_arrow(source, 620, leading)) == "accepted"
+  expect verdict(with_arrow(source, 620, lagging))
+    == "Mill Street: the westbound arrow can't be lagging unless the eastbound left turn is protected or banned: it would set a yellow trap"
+}
+
+// Quarry Road's present timing leads the eastbound arrow, and lags the westbound one.
+test "an arrow has to agree with a present timing only if that's kept" {
+  present = present_json(33, quarry_rows)
+  expect verdict(with_arrow(cedar_json(quarry: present), each(880, 640), each(leading, lagging)))
+    == "accepted"
+
+  kept = cedar_json(quarry: present + `"keep": true,`)
+  expect verdict(with_arrow(with_arrow(kept, 880, leading), 640, lagging)) == "accepted"
+  expect verdict(with_arrow(kept, 880, lagging))
+    == "Quarry Road: the eastbound arrow is lagging, but the kept timing runs it in the other order"
+  expect verdict(with_arrow(kept, 640, leading))
+    == "Quarry Road: the westbound arrow is leading, but the kept timing runs it in the other order"
 }

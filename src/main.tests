@@ -2,6 +2,7 @@
 import server/scenarios { CommandResult, run_command, start_command }
 import ./samples {
   alder_json, cedar_json, mill_rows, present_json, quarry_rows, short_cedar_json, tanner_rows,
+  with_arrow,
 }
 
 const alder_report: Str = embed "../examples/alder.txt"
@@ -243,5 +244,52 @@ test "a mistake in the file comes before a timing that can't be kept" with scena
     mill = kept(12, mill_rows.replace("1 8 4 3", "1 9 4 2"))
     expect run_command("-", input: cedar_json(mill, tanner: `"keep": true,`))
       == refusal("Tanner Lane: keep needs present, the timing to keep")
+  })
+}
+
+const leading = `"leading"`
+const lagging = `"lagging"`
+
+test "an arrow that no sheet could run ends with 2, and names the intersection" with scenarios {
+  with_tool(() => {
+    protected = cedar_json().replace(
+      `560, "lanes": 2, "left_turn": "banned"`,
+      `560, "lanes": 2, "left": 60, "left_lanes": 1, "left_turn": "protected"`,
+    )
+    expect run_command("-", input: with_arrow(protected, 560, leading))
+      == refusal("Quarry Road: the northbound arrow can't be fixed, since it's on the cross street")
+    expect run_command("-", input: with_arrow(cedar_json(), 860, leading))
+      == refusal("Tanner Lane: the eastbound arrow needs a protected left turn")
+
+    all_kept = cedar_json(kept(12, mill_rows), kept(33, quarry_rows), kept(39, tanner_rows))
+    expect run_command("-", input: with_arrow(all_kept, 640, leading)) == refusal(
+      "Quarry Road: the westbound arrow is leading, but the kept timing runs it in the other order"
+    )
+  })
+}
+
+test "so does an arrow that would set a yellow trap, or any other value" with scenarios {
+  with_tool(() => {
+    expect run_command("-", input: with_arrow(cedar_json(), 620, lagging)) == refusal(
+      "Mill Street: the westbound arrow can't be lagging unless the eastbound left turn is protected or banned: it would set a yellow trap"
+    )
+    expect run_command("-", input: with_arrow(cedar_json(), 620, `"late"`))
+      == refusal(`"intersections[0].westbound.arrow": must be leading or lagging`)
+  })
+}
+
+test "a kept arrow may lag against a permitted left turn if its times set no trap" with scenarios {
+  with_tool(() => {
+    // Phase 6's long yellow and red end its green along with phase 2's.
+    safe =
+      cedar_json(kept(12, "2 30 4 2 11, 1 5 4 3 lagging, 6 30 6 12 11, 4 27 3 2 14, 8 27 3 2 14"))
+    report = run_command("-", input: safe).stdout
+    expect report.contains("WB left arrow, lagging")
+    expect run_command("-", input: with_arrow(safe, 620, lagging))
+      == CommandResult { stdout: report }
+
+    trap = cedar_json(kept(12, mill_rows.replace("1 8 4 3", "1 8 4 3 lagging")))
+    expect run_command("-", input: with_arrow(trap, 620, lagging))
+      == no_plan("Mill Street can't be kept with a shortfall: phase 2 has a yellow trap")
   })
 }

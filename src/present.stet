@@ -146,7 +146,7 @@ fn for_each_side<T>(value: fn(Side) -> T) -> [T; 4] {
   [value(:outbound), value(:rightward), value(:inbound), value(:leftward)]
 }
 
-fn Present.lags(self, side: Side) -> Bool {
+pub fn Present.lags(self, side: Side) -> Bool {
   @entry(Phase { side, turn: :left })?.lagging else false
 }
 

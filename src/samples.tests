@@ -40,6 +40,11 @@ pub fn cedar_json(mill: Str = "", quarry: Str = "", tanner: Str = "") -> Text {
     """
 }
 
+// Gives an `arrow` to the approach that has this much through traffic. `value` is JSON.
+pub fn with_arrow(source: Str, through: Int, value: Str) -> Text {
+  source.replace("\"through\": {through},", "\"through\": {through}, \"arrow\": {value},")
+}
+
 // The field `present`. `rows` has a phase, green, yellow and red between each pair of commas, and
 // then any flashing, or the word "lagging".
 pub fn present_json(offset: Int, rows: Str) -> Text {
