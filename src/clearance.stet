@@ -1,5 +1,5 @@
 // The times that keep people safe. They come from widths and speeds alone, and never from traffic.
-import ./avenue { Avenue, Intersection, LeftTurn, Length, Pace, Speed, Units, Width }
+import ./avenue { ArrowOrder, Avenue, Intersection, LeftTurn, Length, Pace, Speed, Units, Width }
 import ./phases { Side }
 import ./safety { are_enough, is_enough, lets_car_clear, lets_driver_stop, lets_walker_cross }
 
@@ -21,6 +21,7 @@ pub data Needs {
   left_turn: LeftTurn,
   arrow: Seconds,  // This and `arrow_change` are zero unless the left turn is protected.
   arrow_change: Change,
+  arrow_order: ArrowOrder? = none,  // This is none if the arrow is free.
 } where left_turn == :protected or arrow + arrow_change.yellow + arrow_change.red == 0
 
 // The least time for the through phase, from the start of its green to the end of its red.
@@ -107,5 +108,6 @@ pub fn needs_of(road: Avenue, index: Int, side: Side) -> Needs {
     } else {
       Change { yellow: 0, red: 0 }
     },
+    arrow_order: road.approach(site, side)?.arrow,
   }
 }

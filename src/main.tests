@@ -293,3 +293,58 @@ test "a kept arrow may lag against a permitted left turn if its times set no tra
       == no_plan("Mill Street can't be kept with a shortfall: phase 2 has a yellow trap")
   })
 }
+
+const cedar_both_lead: Str = embed "golden/cedar-both-lead.txt"
+const cedar_one_lags: Str = embed "golden/cedar-one-lags.txt"
+const cedar_fixed_arrows: Str = embed "golden/cedar-fixed-arrows.txt"
+const cedar_arrow_beside_kept: Str = embed "golden/cedar-arrow-beside-kept.txt"
+const cedar_no_bands_lagging: Str = embed "golden/cedar-no-bands-lagging.txt"
+
+fn with_quarry_leading(source: Str) -> Text {
+  with_arrow(with_arrow(source, 880, leading), 640, leading)
+}
+
+// Mill Street's eastbound left turn is banned, so that its westbound arrow can be fixed to lag.
+fn with_mill_lagging(source: Str) -> Text {
+  with_arrow(source, 620, lagging).replace(`"left": 43, "left_lanes": 1`, `"left_turn": "banned"`)
+}
+
+test "arrows that are fixed to lead do, though the bands are narrower" with scenarios {
+  with_tool(() => {
+    expect run_command("- --min-cycle 84 --max-cycle 84", input: with_quarry_leading(cedar_json()))
+      == CommandResult { stdout: cedar_both_lead }
+  })
+}
+
+test "an arrow that's fixed to lag leaves the oncoming one free" with scenarios {
+  with_tool(() => {
+    input = with_arrow(cedar_json(), 880, lagging)
+    expect run_command("- --min-cycle 90 --max-cycle 90", input: input)
+      == CommandResult { stdout: cedar_one_lags }
+  })
+}
+
+test "the cycle is chosen from the bands that the fixed arrows allow" with scenarios {
+  with_tool(() => {
+    longer = cedar_json().replace("1300", "2000").replace("950", "1800")
+    expect run_command("- --max-cycle 100", input: with_mill_lagging(with_quarry_leading(longer)))
+      == CommandResult { stdout: cedar_fixed_arrows }
+  })
+}
+
+test "a present timing is scored as entered, though the plan follows its arrow" with scenarios {
+  with_tool(() => {
+    input = cedar_json(kept(12, mill_rows), present_json(33, quarry_rows), kept(39, tanner_rows))
+    expect run_command("-", input: with_arrow(input, 640, leading))
+      == CommandResult { stdout: cedar_arrow_beside_kept }
+  })
+}
+
+test "an arrow that's fixed to lag does, even with no band at all" with scenarios {
+  with_tool(() => {
+    tanner = kept(0, "2 30 4 1 9, 6 30 4 1 9, 4 40 3 2 14, 8 40 3 2 14")
+    input = with_arrow(cedar_json("", kept(33, quarry_rows), tanner), 640, lagging)
+    expect run_command("-", input: with_mill_lagging(input))
+      == CommandResult { stdout: cedar_no_bands_lagging }
+  })
+}

@@ -31,6 +31,18 @@ pub fn approach_of(road: Avenue, site: Intersection, phase: Int) -> Approach? {
   }
 }
 
+// Whether a file may have whatever `arrow` it gives the approach with this left-turn phase.
+pub fn is_arrow_allowed(road: Avenue, site: Intersection, phase: Int) -> Bool {
+  own = approach_of(road, site, phase) else return true
+  order = own.arrow else return true
+  if phase is 3 | 7 or own.left_turn != :protected { return false }
+  if site.keep and site.present is some(present) {
+    return present.phases.any(row => row.phase == phase and row.lagging == (order == :lagging))
+  }
+
+  order == :leading or approach_of(road, site, oncoming_phase(phase))?.left_turn != :permitted
+}
+
 // The fewest whole seconds that are enough.
 fn first_second(from: Int, is_enough: fn(Int) -> Bool) -> Int {
   var seconds = from

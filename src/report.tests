@@ -1,8 +1,10 @@
 // These tests read the printed report as a technician would, and check it with no help from the
 // code.
+import json
 import random { Rng }
 import ./avenue {
-  Approach, Distance, Heading, Intersection, LeftTurn, Length, Minimum, Pace, Speed, Units, Width,
+  Approach, ArrowOrder, Distance, Heading, Intersection, LeftTurn, Length, Minimum, Pace, Speed,
+  Units, Width,
 }
 import ./keeping
 import ./model { approach_of, direction, initials, oncoming_phase, through_phase }
@@ -179,6 +181,16 @@ fn check_labels(sheet: Sheet, road: Avenue, index: Int) {
   }
 }
 
+// This goes by the times, and `check_labels` sees that the words agree with them.
+fn check_arrows(sheet: Sheet, road: Avenue, site: Intersection) {
+  for phase in [1, 3, 5, 7] {
+    order = approach_of(road, site, phase)?.arrow else continue
+    (arrow, oncoming) = (sheet.row(phase), sheet.row(oncoming_phase(phase)))
+    (first, second) = if order == :leading { (arrow, oncoming) } else { (oncoming, arrow) }
+    expect first.start + first.split == second.start
+  }
+}
+
 // The longest run of seconds in which a car can set out, and meet this phase's green everywhere.
 fn driven_band(sheets: [Sheet], phase: Int, arrivals: [Int]) -> Int {
   var longest = 0, run = 0
@@ -347,6 +359,7 @@ fn check_report(road: Avenue, report: Str) {
     check_times(sheet, road, index)
     check_no_yellow_trap(sheet, road, road.intersections[index])
     check_labels(sheet, road, index)
+    check_arrows(sheet, road, road.intersections[index])
   }
 
   check_bands(road, sheets, report)
@@ -382,7 +395,7 @@ data Crossing {
 type Crossings = List<Crossing> where 1 <= it.size <= 8
 data Layout { units: Units, heading: Heading, speed: Driving, crossings: Crossings }
 
-fn Layout.avenue(self) -> Avenue {
+fn Layout.with_any_arrows(self) -> Avenue {
   intersections = List.filled_by(@crossings.size, index => {
     crossing = @crossings[index]
     minimums = crossing.minimums else [0, 0, 0]
@@ -413,6 +426,48 @@ fn Layout.avenue(self) -> Avenue {
 
   Avenue { name: "Avenue", units: @units, heading: @heading, speed: @speed, intersections }
 }
+
+fn set_arrow(edit road: Avenue, index: Int, phase: Int, order: ArrowOrder?) {
+  heading = direction(road, phase)
+  edit site = road.intersections[index]
+  edit place = match heading {
+    "north" => site.northbound
+    "east" => site.eastbound
+    "south" => site.southbound
+    else => site.westbound
+  }
+
+  if edit place is some(approach) { approach.arrow = order }
+}
+
+// Takes out each `arrow` that's a mistake, and checks that the program refuses just those.
+fn without_refused_arrows(drawn: Avenue) -> Avenue {
+  var road = copy drawn, refused = List<(Int, Int)>()
+  for index, site in drawn.intersections {
+    for phase in [1, 3, 5, 7] {
+      if model.is_arrow_allowed(drawn, site, phase) { continue }
+      set_arrow(edit road, index, phase, none)
+      refused.push((index, phase))
+    }
+  }
+
+  expect avenue.read(json.encode(road)) == road
+  for (index, phase) in refused {
+    var wrong = copy road
+    site = drawn.intersections[index]
+    set_arrow(edit wrong, index, phase, approach_of(drawn, site, phase)?.arrow)
+    _ = avenue.read(json.encode(wrong)) catch e {
+      expect e.message.starts_with("{site.name}: the {direction(road, phase)}bound arrow ")
+      continue
+    }
+
+    panic("a mistaken arrow was accepted")
+  }
+
+  road
+}
+
+fn Layout.avenue(self) -> Avenue { without_refused_arrows(@with_any_arrows()) }
 
 fn shortest_cycle(road: Avenue) -> Int {
   _ = plan.study(road, 1, 1, 10) catch plan.NoRoom(lack) { return lack.needed }
@@ -788,11 +843,12 @@ fn check_present_timings(take road: Avenue, seed: u64) {
   expect plan_in(scored) == plan_in(untouched)
   check_before_and_after(road, entered, scored)
 
-  // Some are now kept, one at a time. Just those that have a shortfall or another cycle are
-  // refused.
+  // Some are now kept, one at a time, less any `arrow` that they go against. Just those that have a
+  // shortfall or another cycle are refused.
   for index, sheet in entered {
     if road.intersections[index].present is none or rng.below(3) == 0 { continue }
     road.intersections[index].keep = true
+    road = without_refused_arrows(road)
     if sheet.cycle != cycle or shortfalls_on(sheet, road, index) != [] {
       expect plan.study(road, cycle, cycle, 10) fails keeping.CantKeep { .. }
       road.intersections[index].keep = false

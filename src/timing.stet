@@ -48,6 +48,11 @@ fn may_lag(needs: [Needs; 4], side: Side) -> Bool {
   needs[Int(side)].left_turn == :protected and needs[Int(side.opposite())].left_turn != :permitted
 }
 
+fn may_run(needs: [Needs; 4], side: Side, lags: Bool) -> Bool {
+  fixed = needs[Int(side)].arrow_order
+  if lags { fixed != :leading and may_lag(needs, side) } else { fixed != :lagging }
+}
+
 // The bands are proved best among all that this allows, so it mustn't share the code's `may_lag`.
 pub spec fn lags_safely(timing: Timing) -> Bool {
   every side: Side {
@@ -74,14 +79,21 @@ pub fn Timing.new(needs: [Needs; 4], division: Division, order: TurnOrder = :bot
   Timing { needs, division, order }
 }
 
-// Returns none if the order lags an arrow that isn't there, or would set a yellow trap.
+// Returns none if the order lags an arrow that isn't there, would set a yellow trap, or goes
+// against a fixed arrow.
 pub fn Timing.with_order(self, order: TurnOrder) -> Timing? {
   claim if result is some(other) { other.needs == @needs and other.division == @division }
   claim if result is some(other) { lags_safely(other) }
 
-  if order.lags_outbound and not may_lag(@needs, :outbound) { return none }
-  if order.lags_inbound and not may_lag(@needs, :inbound) { return none }
+  if not may_run(@needs, :outbound, order.lags_outbound) { return none }
+  if not may_run(@needs, :inbound, order.lags_inbound) { return none }
   Timing { ..self, order }
+}
+
+pub fn Timing.with_free_arrows_leading(self) -> Timing {
+  // An order that lags fewer arrows is listed first.
+  TurnOrder.all.filter_map(order => @with_order(order)).first()
+    else panic("a file can't fix an arrow to lag where that's unsafe")
 }
 
 pub fn Timing.cycle(self) -> Cycle { @division.cycle }

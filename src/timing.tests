@@ -1,3 +1,4 @@
+import ./avenue { ArrowOrder }
 import ./clearance { needs_at }
 import ./samples { alder }
 
@@ -46,4 +47,27 @@ test "an arrow lags only if no oncoming driver can be waiting for a gap" {
   var needs = copy school.needs
   needs[Int(Side.outbound)].left_turn = :permitted
   expect allowed_orders(Timing.new(needs, school.division)) == [:both_lead]
+}
+
+test "a fixed arrow leaves only the orders that run it so" {
+  market = timing_at(1, [18, 12, 14, 13])
+  cases: List<(ArrowOrder?, ArrowOrder?, List<TurnOrder>)> = [
+    (:leading, none, [:both_lead, :inbound_lags]),
+    (:lagging, none, [:outbound_lags, :both_lag]),
+    (none, :leading, [:both_lead, :outbound_lags]),
+    (none, :lagging, [:inbound_lags, :both_lag]),
+    (:leading, :leading, [:both_lead]),
+    (:lagging, :leading, [:outbound_lags]),
+    (:leading, :lagging, [:inbound_lags]),
+    (:lagging, :lagging, [:both_lag]),
+  ]
+
+  for (outbound, inbound, expected) in cases {
+    var needs = copy market.needs
+    needs[Int(Side.outbound)].arrow_order = outbound
+    needs[Int(Side.inbound)].arrow_order = inbound
+    fixed = Timing.new(needs, market.division)
+    expect allowed_orders(fixed) == expected
+    expect fixed.with_free_arrows_leading().order == expected[0]
+  }
 }

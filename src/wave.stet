@@ -52,7 +52,7 @@ pub fn Signal.passes(self, band: Band) -> Bool {
   band.width <= @green_left(band.side, band.start)
 }
 
-// Sets the offsets and turn orders of the signals that aren't kept. They all share one cycle. If
+// Sets the offsets and free arrows of the signals that aren't kept. They all share one cycle. If
 // two answers are otherwise as good, the `busier` side gets the wider band.
 pub fn widest_wave(signals: [Signal], busier: Side) -> Wave {
   require signals.size > 0
@@ -77,11 +77,7 @@ fn wave_without_bands(signals: [Signal]) -> Wave {
     signals: signals.map(signal => if signal.is_kept {
       signal
     } else {
-      Signal {
-        ..signal,
-        timing: Timing.new(signal.timing.needs, signal.timing.division),
-        offset: 0,
-      }
+      Signal { ..signal, timing: signal.timing.with_free_arrows_leading(), offset: 0 }
     }),
     outbound: Band { side: :outbound, start: 0, width: 0 },
     inbound: Band { side: :inbound, start: 0, width: 0 },
