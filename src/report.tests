@@ -581,6 +581,65 @@ test "the same goes for a town's wave speeds" (town: u64, seed: u64, spare: u8) 
   check_wave_speeds(town_avenue(town), seed, spare)
 }
 
+// Fixes some of the avenue's arrows, in any order that a file could.
+fn with_arrows(take road: Avenue, seed: u64) -> Avenue {
+  var rng = random.new(seed)
+  for index in 0..road.intersections.size {
+    for phase in [1, 5] {
+      set_arrow(edit road, index, phase, ArrowOrder.all.get(rng.below(3)))
+    }
+  }
+
+  without_refused_arrows(road)
+}
+
+// The narrower band, and the two together.
+fn bands_in(report: Str) -> (Int, Int) {
+  widths =
+    report.lines().filter(line => line.starts_with("Band ")).map(line => printed_number(line, ""))
+  (min(widths[0], widths[1]), widths.sum())
+}
+
+test "fixed arrows change no interval, load or delay, and never widen the bands" (
+  town: u64,
+  seed: u64,
+  spare: u8,
+) {
+  road = town_avenue(town)
+  fixed = with_arrows(road, seed)
+  cycle = shortest_cycle(road) + spare / 8
+  free = render(road, plan.study(road, cycle, cycle, 10))
+  report = render(fixed, plan.study(fixed, cycle, cycle, 10))
+  check_report(fixed, report)
+  expect intervals_in(report) == intervals_in(free)
+  expect traffic_in(report) == traffic_in(free)
+  expect bands_in(report) <= bands_in(free)
+}
+
+// This is so only if every tie falls the same way with fixed arrows as without them.
+test "fixing some arrows as a plan runs them gives that report again" (
+  town: u64,
+  seed: u64,
+  spare: u8,
+) {
+  var road = town_avenue(town), rng = random.new(seed)
+  cycle = shortest_cycle(road) + spare / 8
+  printed = render(road, plan.study(road, cycle, cycle, 10))
+  for index, sheet in sheets_in(printed) {
+    for row in sheet.rows {
+      if row.phase is not 1 | 5 or rng.below(3) == 0 { continue }
+      set_arrow(
+        edit road,
+        index,
+        row.phase,
+        if row.movement.ends_with("lagging") { :lagging } else { :leading },
+      )
+    }
+  }
+
+  expect render(road, plan.study(road, cycle, cycle, 10)) == printed
+}
+
 test "each overloaded approach is listed with its excess" {
   // Market Street's arrows get 5 s of 87, which carry 1800 × 5 / 87 / 1.05 = 98.5 cars an hour.
   expect overload_table(alder(), plan.plan_for(alder(), 87)) == """
@@ -871,4 +930,8 @@ test "any avenue's present timings are scored, and those with no shortfall can b
 
 test "the same goes for a town's present timings" (town: u64, seed: u64) {
   check_present_timings(town_avenue(town), seed)
+}
+
+test "and for a town's with fixed arrows" (town: u64, arrows: u64, seed: u64) {
+  check_present_timings(with_arrows(town_avenue(town), arrows), seed)
 }

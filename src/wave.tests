@@ -1,4 +1,4 @@
-import ./avenue { LeftTurn }
+import ./avenue { ArrowOrder, LeftTurn }
 import ./clearance { Change, Needs }
 import ./timing { Division }
 
@@ -62,6 +62,17 @@ test "a lagging arrow makes up for awkward spacing" {
   expect wave.signals.map(signal => signal.timing.order) == [:both_lead, :inbound_lags]
 }
 
+test "fixing that arrow to lead costs some band, and fixing the other to lag does too" {
+  plain = tiny_timing(60, 31, 0, 0)
+  arrows = tiny_timing(60, 41, 10, 10)
+
+  led = wave_along([plain, with_fixed(arrows, [none, :leading])], [0, 25], :outbound)
+  expect (widths(led), led.signals[1].timing.order) == ((25, 25), :both_lead)
+
+  lagged = wave_along([plain, with_fixed(arrows, [:lagging, none])], [0, 25], :outbound)
+  expect (widths(lagged), lagged.signals[1].timing.order) == ((25, 25), :both_lag)
+}
+
 test "a band that's free to move is centered in the greens that have room" {
   // Each band is 20 s wide, and has 10 s to spare at one signal.
   wave = wave_along([tiny_timing(60, 31, 0, 10), tiny_timing(60, 31, 10, 0)], [0, 25], :outbound)
@@ -106,6 +117,17 @@ fn measure(signals: [Signal]) -> (Int, Int) {
   (min(outbound, inbound), outbound + inbound)
 }
 
+// The orders that a free signal may take, worked out without the search's `with_order`. Here an
+// arrow can lag only if both left turns have one.
+fn open_timings(timing: Timing) -> List<Timing> {
+  (outbound, inbound) = (timing.needs[Int(Side.outbound)], timing.needs[Int(Side.inbound)])
+  TurnOrder.all
+    .filter(order => order == :both_lead or (outbound.arrow > 0 and inbound.arrow > 0))
+    .filter(order => outbound.arrow_order != if order.lags_outbound { :leading } else { :lagging })
+    .filter(order => inbound.arrow_order != if order.lags_inbound { :leading } else { :lagging })
+    .map(order => Timing.new(timing.needs, timing.division, order))
+}
+
 fn best_by_brute_force(edit signals: List<Signal>, next: Int) -> (Int, Int) {
   if next == signals.size { return measure(signals) }
   if signals[next].is_kept { return best_by_brute_force(edit signals, next + 1) }
@@ -113,8 +135,8 @@ fn best_by_brute_force(edit signals: List<Signal>, next: Int) -> (Int, Int) {
   // With nothing kept, moving every offset together would only move the master clock.
   sets_clock = next == 0 and not signals.any(signal => signal.is_kept)
   var best = (0, 0)
-  for order in TurnOrder.all {
-    signals[next].timing = signals[next].timing.with_order(order) else continue
+  for timing in open_timings(signals[next].timing) {
+    signals[next].timing = timing
     for offset in 0..if sets_clock { 1 } else { signals[0].timing.cycle() } {
       signals[next].offset = offset
       best = max(best, best_by_brute_force(edit signals, next + 1))
@@ -127,14 +149,34 @@ fn best_by_brute_force(edit signals: List<Signal>, next: Int) -> (Int, Int) {
 type SmallCycle = Int where 12 <= it <= 15
 type Green = Int where 1 <= it <= 6
 type Arrow = Int where 0 <= it <= 3
-data Crossing { green: Green, outbound_left: Arrow, inbound_left: Arrow, block: u8 }
+
+data Crossing {
+  green: Green,
+  outbound_left: Arrow,
+  inbound_left: Arrow,
+  block: u8,
+  fixed: [ArrowOrder?; 2],
+}
+
+// Fixes the outbound and the inbound arrow, as far as a file could.
+fn with_fixed(timing: Timing, fixed: [ArrowOrder?; 2]) -> Timing {
+  var needs = copy timing.needs
+  for at, side in [Side.outbound, Side.inbound] {
+    if needs[Int(side)].arrow > 0
+        and (fixed[at] != :lagging or needs[Int(side.opposite())].arrow > 0) {
+      needs[Int(side)].arrow_order = fixed[at]
+    }
+  }
+
+  Timing.new(needs, timing.division)
+}
 
 fn tiny_signals(cycle: Int, crossings: [Crossing]) -> List<Signal> {
   var signals = List<Signal>(), travel_time = 0
   for crossing in crossings {
     avenue_split = crossing.green + 1 + max(crossing.outbound_left, crossing.inbound_left)
     timing = tiny_timing(cycle, avenue_split, crossing.outbound_left, crossing.inbound_left)
-    signals.push(Signal { timing, offset: 0, travel_time })
+    signals.push(Signal { timing: with_fixed(timing, crossing.fixed), offset: 0, travel_time })
     travel_time += crossing.block
   }
 
@@ -146,6 +188,7 @@ test "no offsets or turn orders give wider bands" (cycle: SmallCycle, crossings:
   wave = wave_through(signals)
   (outbound, inbound) = widths(wave)
   expect wave.signals[0].offset == 0
+  expect wave.signals.all(signal => open_timings(signal.timing).has(signal.timing))
   expect measure(wave.signals) == (min(outbound, inbound), outbound + inbound)
   expect measure(wave.signals) == best_by_brute_force(edit signals, 0)
   for band in [wave.outbound, wave.inbound] {
@@ -181,8 +224,7 @@ fn least_awkwardness(signal: Signal, bands: [Band]) -> (Int, Int)? {
   if signal.is_kept { return awkwardness(signal, bands) }
 
   var found = List<(Int, Int)>()
-  for order in TurnOrder.all {
-    timing = signal.timing.with_order(order) else continue
+  for timing in open_timings(signal.timing) {
     for offset in 0..timing.cycle() {
       if awkwardness(Signal { ..signal, timing, offset }, bands) is some(rating) {
         found.push(rating)
@@ -246,6 +288,9 @@ test "kept signals stay as they are, and no setting of the others gives wider ba
   var signals = keeping.applied_to(tiny_signals(cycle, crossings))
   wave = wave_through(signals, each(Side.outbound, Side.inbound))
   expect wave.signals.filter(signal => signal.is_kept) == signals.filter(signal => signal.is_kept)
+  expect wave.signals.all(
+    signal => signal.is_kept or open_timings(signal.timing).has(signal.timing)
+  )
   for band in [wave.outbound, wave.inbound] {
     expect band.width == longest_run(nonstop_cars(wave.signals, band.side))
   }

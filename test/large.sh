@@ -32,6 +32,11 @@ grep -q '^No approach is overloaded' out
 avenue 500 150 2 1800 100000 | sed 's/"intersections"/"wave_speed": 1, &/' | "$PROGRAM" - > out
 expect_sheets 500
 
+# Every eastbound arrow is fixed to lag, and the westbound ones are free.
+avenue 500 150 2 1800 400 | sed 's/"eastbound": {/&"arrow": "lagging", /' | "$PROGRAM" - > out
+expect_sheets 500
+test "$(grep -c 'EB left arrow, lagging' out)" = 500
+
 avenue 5 100000 1 1 100000 | "$PROGRAM" - --max-cycle 600 > out
 expect_sheets 5
 test "$(grep -cE '^Street . .* lanes +[12]00000 +0 +[12]00000$' out)" = 40
