@@ -1,6 +1,7 @@
 // What a technician knows about an avenue, and how it's read from a file.
 import json { Json }
 import ./bands { block_time, is_driving_time }
+import ./entered { are_arrows_possible, is_arrow_possible }
 import ./phases { Side }
 import ./present { Present }
 import ./safety { invites_no_speeding }
@@ -111,7 +112,7 @@ pub fn read(source: [u8]) -> Avenue {
     }
   }
 
-  claim if succeeds { invites_no_speeding(result) }
+  claim if succeeds { invites_no_speeding(result) and are_arrows_possible(result) }
 
   avenue = json.decode_strict<Avenue>(source) catch e { fail Invalid { message: "{e}" } }
   if avenue.wave_speed is some(wave) and wave > avenue.speed {
@@ -175,6 +176,8 @@ fn Avenue.mistake(self, index: Int) -> Text? {
 
 // Says why no sheet could run this approach's arrow in the order that the file gives.
 fn Avenue.arrow_mistake(self, intersection: Intersection, side: Side) -> Text? {
+  claim (result is none) == is_arrow_possible(self, intersection, side)
+
   approach = try @approach(intersection, side)
   order = try approach.arrow
   if not side.is_avenue { return "can't be fixed, since it's on the cross street" }

@@ -2,7 +2,7 @@
 import ./avenue { Avenue, Intersection, Speed }
 import ./phases { Phase, Side }
 import ./safety { lengths_per_speed_unit }
-import ./timing { lags_safely }
+import ./timing { follows_fixed_arrows, lags_safely }
 import ./wave { Band, Signal, Wave }
 
 // The wave's speed on the block that ends at this intersection.
@@ -68,13 +68,14 @@ pub spec fn share_a_cycle(signals: [Signal]) -> Bool {
 }
 
 // Whether the signal has the given one's green times and driving time. Unless it's kept, it may
-// have any offset, and any turn order that sets no yellow trap.
+// have any offset, and any order of its free arrows that sets no yellow trap.
 pub spec fn is_setting_of(signal: Signal, given: Signal) -> Bool {
   if given.is_kept { return signal == given }
   not signal.is_kept
     and signal.timing.needs == given.timing.needs
     and signal.timing.division == given.timing.division
     and lags_safely(signal.timing)
+    and follows_fixed_arrows(signal.timing)
     and signal.travel_time == given.travel_time
 }
 
@@ -112,7 +113,7 @@ pub spec fn busier_side(road: Avenue) -> Side {
   if outbound >= inbound { :outbound } else { :inbound }
 }
 
-// No wave with the same green times, driving times and kept signals has better bands.
+// No wave with the same green times, driving times, fixed arrows and kept signals has better bands.
 pub spec fn is_widest(wave: Wave, busier: Side) -> Bool {
   none_is_better((wave.outbound.width, wave.inbound.width), wave.signals, busier)
 }

@@ -1,5 +1,6 @@
-// What the claims mean by a controller that runs its present timing, and by a shortfall. It goes by
-// the file's own rows, and knows nothing of how they're turned into a Timing.
+// What the claims mean by a controller that runs its present timing or its fixed arrows, and by a
+// shortfall. It goes by the file's own words, and knows nothing of how they're turned into a
+// Timing.
 import ./avenue { Avenue, Intersection }
 import ./clearance { Needs }
 import ./phases { Phase, Side }
@@ -34,6 +35,41 @@ pub spec fn runs_as_entered(signal: Signal, site: Intersection) -> Bool {
   site.present is some(present)
     and signal.offset == present.offset
     and runs_rows(signal.timing, present)
+}
+
+// If the approach has an `arrow`, its left arrow runs, and is over before the oncoming through
+// green starts if it's leading, or starts once that phase is over if it's lagging.
+pub spec fn runs_arrow_as_given(
+  timing: Timing,
+  road: Avenue,
+  site: Intersection,
+  side: Side,
+) -> Bool {
+  order = road.approach(site, side)?.arrow else return true
+  arrow = timing.slot(Phase { side, turn: :left })
+  oncoming = timing.slot(Phase { side: side.opposite(), turn: :through })
+  arrow.green > 0 and match order {
+    :leading => arrow.start + arrow.split() <= oncoming.start
+    :lagging => oncoming.start + oncoming.split() <= arrow.start
+  }
+}
+
+// Whether a sheet could run the approach's `arrow`, if it has one, and keep the other rules.
+pub spec fn is_arrow_possible(road: Avenue, site: Intersection, side: Side) -> Bool {
+  order = road.approach(site, side)?.arrow else return true
+  side.is_avenue
+    and road.approach(site, side)?.left_turn == :protected
+    and if site.keep {
+      site.present is some(present) and present.lags(side) == (order == :lagging)
+    } else {
+      order == :leading or road.approach(site, side.opposite())?.left_turn != :permitted
+    }
+}
+
+pub spec fn are_arrows_possible(road: Avenue) -> Bool {
+  every site in road.intersections {
+    every side: Side { is_arrow_possible(road, site, side) }
+  }
 }
 
 // Whether drivers who wait for a gap here lose their green while oncoming traffic keeps its own.

@@ -2,7 +2,7 @@
 import ./avenue { Avenue }
 import ./bands { busier_side, is_driving_time, is_green_wave, is_widest, wave_speed_at }
 import ./clearance { needs_at }
-import ./entered { has_no_shortfall, runs_as_entered }
+import ./entered { are_arrows_possible, has_no_shortfall, runs_arrow_as_given, runs_as_entered }
 import ./keeping { can_keep, kept_cycle }
 import ./phases { Phase, Side }
 import ./safety { are_enough, differ_only_in_wave_speeds, invites_no_speeding, lets_driver_stop }
@@ -119,6 +119,15 @@ pub spec fn has_best_bands(plan: Plan, road: Avenue) -> Bool {
     and every i, signal in plan.wave.signals { is_driving_time(signal.travel_time, road, i) }
 }
 
+// Kept or not, every controller runs each arrow in the order that the file gives.
+pub spec fn runs_arrows_as_given(plan: Plan, road: Avenue) -> Bool {
+  plan.wave.signals.size == road.intersections.size and every i, signal in plan.wave.signals {
+    every side: Side {
+      runs_arrow_as_given(signal.timing, road, road.intersections[i], side)
+    }
+  }
+}
+
 // `extra_delay` is how much more than the baseline's delay may be spent on a better wave.
 pub fn study(road: Avenue, shortest: Cycle, longest: Cycle, extra_delay: Percent) -> Study {
   require shortest <= longest
@@ -129,6 +138,10 @@ pub fn study(road: Avenue, shortest: Cycle, longest: Cycle, extra_delay: Percent
 
   claim if succeeds {
     every plan in result.plans { has_best_bands(plan, road) }
+  }
+
+  claim if succeeds and are_arrows_possible(road) {
+    every plan in result.plans { runs_arrows_as_given(plan, road) }
   }
 
   // An avenue is refused only if no allowed cycle suits the kept controllers and has room
@@ -163,6 +176,7 @@ pub fn plan_for(road: Avenue, cycle: Cycle) -> Plan {
   proved require can_keep(road, cycle)
   claim result.cycle == cycle and is_safe(result, road)
   claim has_best_bands(result, road)
+  claim if are_arrows_possible(road) { runs_arrows_as_given(result, road) }
 
   travel_times = road.travel_times()
   var signals = List<Signal>(), delay = 0.0, excess = 0

@@ -2,7 +2,7 @@
 import ./avenue { Avenue }
 import ./diagram
 import ./overloads { Overload, find_overloads }
-import ./plan { Plan, Study, has_best_bands, is_safe }
+import ./plan { Plan, Study, has_best_bands, is_safe, runs_arrows_as_given }
 import ./safety { invites_no_speeding }
 import ./scores { Before, present_wave, score, score_present }
 import ./sheet { lanes_name, table_of, timing_sheet }
@@ -14,6 +14,7 @@ pub fn render(road: Avenue, study: Study) -> Text {
   proved require study.chosen < study.plans.size
   proved require is_safe(study.plans[study.chosen], road)
   proved require has_best_bands(study.plans[study.chosen], road)
+  proved require runs_arrows_as_given(study.plans[study.chosen], road)
   proved require invites_no_speeding(road)
 
   chosen = study.plans[study.chosen]

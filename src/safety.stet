@@ -62,6 +62,7 @@ pub spec fn is_enough(needs: Needs, road: Avenue, index: Int, side: Side) -> Boo
     and lets_car_clear(needs.through_change.red, crossed, speed, road.units)
     and keeps_minimums(needs.through_change, site)
     and needs.left_turn == (road.approach(site, side)?.left_turn else :banned)
+    and needs.arrow_order == road.approach(site, side)?.arrow
     and (needs.left_turn != :protected or is_arrow_enough(needs, site, speed, road.units))
 }
 

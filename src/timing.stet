@@ -63,6 +63,15 @@ pub spec fn lags_safely(timing: Timing) -> Bool {
   }
 }
 
+// The same goes for this and `may_run`.
+pub spec fn follows_fixed_arrows(timing: Timing) -> Bool {
+  every side: Side {
+    if side.is_avenue and timing.needs[Int(side)].arrow_order is some(fixed) {
+      timing.order.lags(side) == (fixed == :lagging)
+    }
+  }
+}
+
 // A planned timing is given its intersection's needs, and an order that lags safely. A present one
 // has its own times for `needs`, and its own order, so it may be unsafe.
 pub type Timing {
@@ -83,7 +92,7 @@ pub fn Timing.new(needs: [Needs; 4], division: Division, order: TurnOrder = :bot
 // against a fixed arrow.
 pub fn Timing.with_order(self, order: TurnOrder) -> Timing? {
   claim if result is some(other) { other.needs == @needs and other.division == @division }
-  claim if result is some(other) { lags_safely(other) }
+  claim if result is some(other) { lags_safely(other) and follows_fixed_arrows(other) }
 
   if not may_run(@needs, :outbound, order.lags_outbound) { return none }
   if not may_run(@needs, :inbound, order.lags_inbound) { return none }
@@ -91,6 +100,12 @@ pub fn Timing.with_order(self, order: TurnOrder) -> Timing? {
 }
 
 pub fn Timing.with_free_arrows_leading(self) -> Timing {
+  claim result.needs == @needs and result.division == @division
+  claim lags_safely(result) and follows_fixed_arrows(result)
+  claim every side: Side {
+    if result.order.lags(side) { @needs[Int(side)].arrow_order == :lagging }
+  }
+
   // An order that lags fewer arrows is listed first.
   TurnOrder.all.filter_map(order => @with_order(order)).first()
     else panic("a file can't fix an arrow to lag where that's unsafe")

@@ -6,7 +6,7 @@ import ./bands {
 }
 import ./openings { Openings, are_openings_for, green_bands_get_through, lets_through }
 import ./phases { Phase, Side }
-import ./timing { Slot, Timing, TurnOrder, lags_safely }
+import ./timing { Slot, Timing, TurnOrder, follows_fixed_arrows, lags_safely }
 
 // The controller's own cycle starts `offset` seconds into the master cycle. If it's kept, the
 // search leaves its offset and turn order as they are.
