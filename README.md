@@ -1,6 +1,6 @@
 # greenwave
 
-Times a row of traffic signals. From turning counts, lane capacities, crossing widths and distances, it chooses one cycle length, and each intersection's green times, turn order and offset. It prints the overloaded approaches, a diagram of time against distance, and a timing sheet for each controller. It can also score the timing that runs now, and plan around controllers that have to stay as they are.
+Times a row of traffic signals. From turning counts, lane capacities, crossing widths and distances, it chooses one cycle length, and each intersection's green times, turn order and offset. It prints the overloaded approaches, a diagram of time against distance, and a timing sheet for each controller. It can also score the timing that runs now, and plan around controllers and turn orders that have to stay as they are.
 
     stet build                       # writes tmp/main
     tmp/main examples/alder.json     # prints examples/alder.txt
@@ -47,6 +47,19 @@ It's JSON, and [examples/alder.json](examples/alder.json) is one to copy. A miss
 | `left_lanes` | 0 | |
 | `lane_capacity` | 1800 | The cars that one lane carries in an hour of green |
 | `left_turn` | `permitted` | `permitted` turns wait for a gap, `protected` ones go only on an arrow and need `left_lanes`, and `banned` ones aren't made. |
+| `arrow` | free | `leading` or `lagging`, to fix the order of a `protected` left turn on the avenue |
+
+## Fixing an arrow's order
+The program chooses whether each of the avenue's left arrows comes before the oncoming green or after it. To overrule it, give that arrow's own approach `"arrow": "leading"` or `"arrow": "lagging"`:
+
+    "eastbound": {"left": 121, "through": 880, "lanes": 2, "left_lanes": 1, "left_turn": "protected", "arrow": "lagging"}
+
+Every plan then runs it so, and the offsets and the other arrows give the widest bands that it allows. At any one cycle, it changes no split, load, delay or overload, but narrower bands can lead to another choice of cycle. A present timing is still scored as entered, and an order that differs from `arrow` is no shortfall.
+
+The file is refused, with exit code 2, if `arrow` has any other value, or is:
+- on a cross-street approach, or one whose left turn isn't `protected`
+- at a kept controller whose present timing runs that arrow in the other order
+- `lagging` at an unkept controller where the oncoming left turn is `permitted`. That would set a *yellow trap*: those drivers would get a yellow while the traffic that they're waiting for keeps its green. Protect or ban that turn first.
 
 ## Trying other waves
 **Try other waves by changing `wave_speed`, and never by changing `speed`.** A lower `speed` shortens the yellows, though drivers come as fast as ever. At any one cycle, a `wave_speed` changes only the bands, offsets and turn orders, but those can lead to another choice of cycle.
@@ -84,7 +97,7 @@ There's no report, and the exit code is 1, if a kept timing has a shortfall, the
 ## How it chooses
 1. **Safe times** come first, each rounded up to a whole second. The walk is at least 7 s, and the flashing don't-walk covers the whole width before the yellow starts. The yellow is 1 s to react, plus the speed over twice a braking rate of 10 ft/s² (3 m/s²), and at least 3 s. The red clearance covers the width and a car of 20 ft (6.1 m). An arrow is green for at least 5 s, and clears the wider street at no more than 20 mph (30 km/h). An agency should compare these with its own policy.
 2. **Green times.** For each cycle, each intersection that isn't kept gets the division with the least delay, among those that overload nothing if there are any. Delay is the Highway Capacity Manual's estimate for an hour of random arrivals, so it takes no credit for the wave.
-3. **Offsets and turn orders** make the narrower of the two bands as wide as it can be, and then the other. Arrows lag only where those widths need it. Driving times go by the wave's speeds, and are rounded to the nearest second.
+3. **Offsets and turn orders** make the narrower of the two bands as wide as it can be, and then the other. An arrow without `arrow` lags only where those widths need it. Driving times go by the wave's speeds, and are rounded to the nearest second.
 4. **The cycle.** The *baseline* is the cycle with the least delay, among those that overload nothing if there are any. Of the cycles with no more excess traffic than that, and at most `--extra-delay` more delay, the one whose narrower band is the largest share of it wins.
 
 ## Reading a sheet
@@ -96,10 +109,11 @@ For every avenue, in the plan that's handed to the report:
 - Conflicting phases never overlap, counting their yellows and red clearances. No phase runs while a crosswalk in its path is open. Right turns and permitted left turns aren't protected, and have to yield.
 - Every walk, flashing don't-walk, arrow, yellow and red clearance is at least as long as step 1 says, for the avenue's widths and speeds and the default walking speeds above. A file with a walking speed above the limit is never accepted. That an unkept controller's yellows, reds and flashing times are no longer than needed is only tested.
 - A kept controller has its present offset and turn order, and each of its phases has the times that were entered for it.
+- Every arrow that has `arrow` runs in that order, whether or not its controller is kept: it's over before the oncoming green starts, or starts after that phase is over.
 - No `wave_speed` changes any yellow, red clearance, flashing don't-walk or shortest walk.
 - No block's wave is faster than that block's speed, so the through yellows at both its ends are long enough for a driver who keeps to the wave.
 - A driver who is waiting for a gap to turn left never gets a yellow while oncoming traffic keeps its green.
-- With the plan's cycle and green times, no other offsets or turn orders of the unkept controllers make the narrower band wider, or keep it and widen the other, short of lagging an arrow against a permitted left turn. If the two bands could be swapped, the direction with more through traffic has the wider.
+- With the plan's cycle and green times, no other offsets of the unkept controllers, or orders of their free arrows, make the narrower band wider, or keep it and widen the other, short of lagging an arrow against a permitted left turn. If the two bands could be swapped, the direction with more through traffic has the wider.
 - The driving time to each signal is the one that the distances and the wave's speeds give, with each block timed to the microsecond and the total rounded to the nearest second. The bands go by those rounded times. At the exact speed, a car that enters the avenue at the very edge of a band can be outside a green by half a second along `heading`, and by up to a second the other way.
 - The list of overloads has every lane group whose traffic is above its capacity, and no other, each with its exact excess. Traffic and capacity are worked out from the counts and lanes, with the turn weights in NOTES.md.
 
@@ -107,12 +121,14 @@ It's also proved that an avenue gets no plan only if a kept timing has a shortfa
 
 Of a present timing, it's proved that each phase is given the times that were entered, and that some shortfall is found exactly when it has one. Where the cycles agree, its bands are green at every signal, and no wider band is.
 
-The claims have their own copies of the numbers, in src/safety.stet, src/demand.stet and src/bands.stet, so a rule has to be changed there as well as in the code. src/entered.stet says what they mean by a present timing and a shortfall. The proofs begin once the JSON is decoded, and stop before anything is turned into text. They don't rule out a panic, which would print no plan.
+The claims have their own copies of the numbers, in src/safety.stet, src/demand.stet and src/bands.stet, so a rule has to be changed there as well as in the code. src/entered.stet says what they mean by a present timing, a fixed arrow and a shortfall. The proofs begin once the JSON is decoded, and stop before anything is turned into text. They don't rule out a panic, which would print no plan.
 
 **Checked on every run:** each signal has a setting that passes both bands within its greens. It's proved that no plan is printed without that check, and that every car in a band then meets green.
 
-**Only tested:** that no division has less delay, and that no plan with the same bands has fewer lagging arrows or better centering (each against brute force, on small cases), that a `wave_speed` leaves a cycle's splits, loads, delays and overloads as they were, the delay estimates, the choice of cycle, which shortfalls are listed and in what order, a present timing's delay and excess, that `present` alone changes no plan, that a printed plan scores the same when it's entered as the present timing, reading the file (including which `wave_speed`s and present timings are accepted), and all printing.
+**Only tested:** that no division has less delay, and that no plan with the same bands has fewer lagging arrows or better centering (each against brute force, on small cases), that a `wave_speed` leaves a cycle's splits, loads, delays and overloads as they were, that an `arrow` does too, that free arrows lead where there's no band, the delay estimates, the choice of cycle, which shortfalls are listed and in what order, a present timing's delay and excess, that `present` alone changes no plan, that a printed plan scores the same when it's entered as the present timing, reading the file (including which `wave_speed`s, `arrow`s and present timings are accepted), and all printing.
 
-Four tests read back the printed reports of generated avenues, and compare them with a model that calls none of the program's code (src/model.tests). They check each sheet's sums, conflicts, labels, safe times, yellow traps, loads and delays, the overload list, and the diagram's lights and bands, and drive cars through the sheets to measure the bands. Two of them add wave speeds, and also compare the report with the one for the same avenue without them. In the table of cycles, they read back only the chosen one's excess, and the rest is compared with the examples' saved output.
+Four tests read back the printed reports of generated avenues, and compare them with a model that calls none of the program's code (src/model.tests). They check each sheet's sums, conflicts, labels, safe times, yellow traps, fixed arrows, loads and delays, the overload list, and the diagram's lights and bands, and drive cars through the sheets to measure the bands. Two of them add wave speeds, and also compare the report with the one for the same avenue without them. In the table of cycles, they read back only the chosen one's excess, and the rest is compared with the examples' saved output.
 
 Four more add present timings. Two enter a printed plan and keep any of its controllers, and expect the same plan and scores. Two draw timings at random, check their scores, shortfalls and bands against the model, and read back the report with some of them kept.
+
+Three more fix a town's arrows. One compares the report with that for free arrows, one fixes arrows just as a plan runs them and expects the same report, and one adds present timings.
