@@ -104,28 +104,45 @@ There's no report, and the exit code is 1, if a kept timing has a shortfall, the
 Phases have their usual eight-phase numbers, with 2 for through traffic along `heading`. `Start` counts from the start of the controller's own cycle, which is `offset` seconds into the master cycle. `Split` is green, yellow and red clearance together. `Walk` and `Flashing` fill the green. `Load` is volume over capacity, and `Excess` is the vehicles an hour that can't be carried.
 
 ## What's proved
-For every avenue, in the plan that's handed to the report:
+The proofs begin once the JSON is decoded, and stop before anything is turned into text. They don't rule out a crash, which would print no plan.
+
+In every plan:
 - Every controller runs the common cycle. In each ring, the phases follow one another in whole seconds that add up to it exactly.
 - Conflicting phases never overlap, counting their yellows and red clearances. No phase runs while a crosswalk in its path is open. Right turns and permitted left turns aren't protected, and have to yield.
-- Every walk, flashing don't-walk, arrow, yellow and red clearance is at least as long as step 1 says, for the avenue's widths and speeds and the default walking speeds above. A file with a walking speed above the limit is never accepted. That an unkept controller's yellows, reds and flashing times are no longer than needed is only tested.
-- A kept controller has its present offset and turn order, and each of its phases has the times that were entered for it.
-- Every arrow that has `arrow` runs in that order, whether or not its controller is kept: it's over before the oncoming green starts, or starts after that phase is over.
+- Every walk, flashing don't-walk, arrow, yellow and red clearance is at least its safe time (step 1 of "How it chooses"). A file with a walking speed above the limit is never accepted.
+- A driver who is waiting for a gap to turn left never gets a yellow while oncoming traffic keeps its green.
+- A kept controller has the offset, turn order and times that were entered for it.
+- Every arrow with `arrow` runs in that order, whether or not its controller is kept.
 - No `wave_speed` changes any yellow, red clearance, flashing don't-walk or shortest walk.
 - No block's wave is faster than that block's speed, so the through yellows at both its ends are long enough for a driver who keeps to the wave.
-- A driver who is waiting for a gap to turn left never gets a yellow while oncoming traffic keeps its green.
-- With the plan's cycle and green times, no other offsets of the unkept controllers, or orders of their free arrows, make the narrower band wider, or keep it and widen the other, short of lagging an arrow against a permitted left turn. If the two bands could be swapped, the direction with more through traffic has the wider.
-- The driving time to each signal is the one that the distances and the wave's speeds give, with each block timed to the microsecond and the total rounded to the nearest second. The bands go by those rounded times. At the exact speed, a car that enters the avenue at the very edge of a band can be outside a green by half a second along `heading`, and by up to a second the other way.
-- The list of overloads has every lane group whose traffic is above its capacity, and no other, each with its exact excess. Traffic and capacity are worked out from the counts and lanes, with the turn weights in NOTES.md.
+- The bands are the widest for the plan's cycle and green times. No other offsets or turn orders make the narrower band wider, or keep it and widen the other. That's among those that leave kept controllers and fixed arrows alone, and lag no arrow against a permitted left turn.
+- If the two bands could be swapped, the direction with more through traffic has the wider.
+- An approach's left-turn lanes, or its other lanes, are listed as overloaded exactly when their traffic is above their capacity, and with the right excess.
 
-It's also proved that an avenue gets no plan only if a kept timing has a shortfall, or no allowed cycle is both that of every kept controller and long enough for every intersection.
+In a present timing:
+- Each phase has the times that were entered.
+- If a time is below its safe time, or there's a yellow trap, at least one shortfall is found.
+- Where the cycles agree, the timing gives no wider bands than those that are found.
 
-Of a present timing, it's proved that each phase is given the times that were entered, and that some shortfall is found exactly when it has one. Where the cycles agree, its bands are green at every signal, and no wider band is.
+A file that's accepted gets a plan, unless a kept timing has a shortfall, or no allowed cycle both matches every kept controller and is long enough for every intersection.
 
-The claims have their own copies of the numbers, in src/safety.stet, src/demand.stet and src/bands.stet, so a rule has to be changed there as well as in the code. src/entered.stet says what they mean by a present timing, a fixed arrow and a shortfall. The proofs begin once the JSON is decoded, and stop before anything is turned into text. They don't rule out a panic, which would print no plan.
+**Checked on every run:** that a car in a band meets green at every signal, both in the plan and in the present timing. The program would crash rather than print a band that fails this, and that much is proved.
 
-**Checked on every run:** each signal has a setting that passes both bands within its greens. It's proved that no plan is printed without that check, and that every car in a band then meets green.
+**What these leave open:**
+- **Bands go by rounded driving times.** Each block's time is proved to follow from its distance and its wave's speed, to the microsecond, and the total is rounded to the nearest second. So at the exact speed, a car at the very edge of a band can miss a green by half a second along `heading`, and by up to a second the other way.
+- **Safe times are proved long enough, but could be too long.** Only tests show that they're no longer than step 1 says. Shortfalls and the shortest cycle go by those same times, so it's also only tested that a good timing gets no shortfall, and that no cycle with enough room is refused.
+- **Capacity is an estimate,** from the lanes, the green and the turn weights in NOTES.md. It assumes that a permitted left turn finds some gaps, even when the oncoming lanes are overloaded.
 
-**Only tested:** that no division has less delay, and that no plan with the same bands has fewer lagging arrows or better centering (each against brute force, on small cases), that a `wave_speed` leaves a cycle's splits, loads, delays and overloads as they were, that an `arrow` does too, that free arrows lead where there's no band, the delay estimates, the choice of cycle, which shortfalls are listed and in what order, a present timing's delay and excess, that `present` alone changes no plan, that a printed plan scores the same when it's entered as the present timing, reading the file (including which `wave_speed`s, `arrow`s and present timings are accepted), and all printing.
+**Only tested:**
+- that no other green times give less delay, and that no plan with the same bands has fewer lagging arrows or better centered bands (each against brute force, on small cases)
+- the delay estimates, and the choice of cycle
+- that `wave_speed` and `arrow` leave a cycle's splits, loads, delays and overloads as they were, and that free arrows lead where there's no band
+- which shortfalls are listed and in what order, and a present timing's delay and excess
+- that `present` alone changes no plan, and that a printed plan scores the same when it's entered as the present timing
+- reading the file, including that a good one is accepted
+- all printing, including the diagram.
+
+The claims have their own copies of the numbers, in src/safety.stet, src/demand.stet and src/bands.stet, so a rule has to be changed there as well as in the code. src/entered.stet says what they mean by a present timing, a fixed arrow and a shortfall.
 
 Four tests read back the printed reports of generated avenues, and compare them with a model that calls none of the program's code (src/model.tests). They check each sheet's sums, conflicts, labels, safe times, yellow traps, fixed arrows, loads and delays, the overload list, and the diagram's lights and bands, and drive cars through the sheets to measure the bands. Two of them add wave speeds, and also compare the report with the one for the same avenue without them. In the table of cycles, they read back only the chosen one's excess, and the rest is compared with the examples' saved output.
 
