@@ -348,3 +348,98 @@ test "an arrow that's fixed to lag does, even with no band at all" with scenario
       == CommandResult { stdout: cedar_no_bands_lagging }
   })
 }
+
+const elm_report: Str = embed "golden/elm.txt"
+const elm_just_usable: Str = embed "golden/elm-just-usable.txt"
+const oak_report: Str = embed "golden/oak.txt"
+const fir_lighter_usable: Str = embed "golden/fir-lighter-usable.txt"
+const fir_busier_usable: Str = embed "golden/fir-busier-usable.txt"
+
+// Two like signals whose busy cross streets leave the avenue little green.
+fn short_greens(name: Str, heading: Str, distance: Int, approaches: Str) -> Text {
+  crossing = """
+    "cross_speed": 25, "avenue_width": 60, "cross_width": 36,
+    "northbound": \{"through": 900, "lanes": 1}, {approaches}
+    """
+
+  """
+    \{"name": "{name}", "units": "us", "heading": "{heading}", "speed": 35, "intersections": [
+      \{"name": "Mill Street", {crossing}},
+      \{"name": "Quarry Road", "distance": {distance}, {crossing}}
+    ]}
+    """
+}
+
+fn elm() -> Text {
+  approaches =
+    `"eastbound": {"through": 500, "lanes": 2}, "westbound": {"through": 100, "lanes": 2}`
+  short_greens("Elm Avenue", "eastbound", 900, approaches)
+}
+
+test "one usable band beats two that aren't" with scenarios {
+  with_tool(() => {
+    expect run_command("-", input: elm()) == CommandResult { stdout: elm_report }
+  })
+}
+
+test "two bands of 5 s are usable, and beat a wide one on its own" with scenarios {
+  with_tool(() => {
+    expect run_command("- --min-cycle 100 --max-cycle 104", input: elm())
+      == CommandResult { stdout: elm_just_usable }
+  })
+}
+
+test "a one-way band goes to the busier direction, though the other's would be wider"
+    with scenarios {
+  with_tool(() => {
+    approaches = """
+      "eastbound": \{"through": 400, "lanes": 2},
+      "westbound":
+        \{"through": 100, "lanes": 2, "left": 20, "left_lanes": 1, "left_turn": "protected"}
+      """
+
+    oak = short_greens("Oak Avenue", "westbound", 1400, approaches)
+    expect run_command("- --min-cycle 120 --max-cycle 120", input: oak)
+      == CommandResult { stdout: oak_report }
+  })
+}
+
+// Three signals with this much northbound traffic. The two at the ends are kept, each with an
+// offset and the avenue's green in a cycle of 80 s.
+fn fir(northbound: [Int; 3], blocks: [Int; 2], mill: (Int, Int), tanner: (Int, Int)) -> Text {
+  crossings = northbound.map(through => {
+    """
+      "cross_speed": 25, "avenue_width": 48, "cross_width": 36,
+      "eastbound": \{"through": 520, "lanes": 2}, "westbound": \{"through": 210, "lanes": 2},
+      "northbound": \{"through": {through}, "lanes": 1}
+      """
+  })
+
+  ends = [mill, tanner].map(((offset, green)) => {
+    (along, across) = ("{green} 4 2 11", "{69 - green} 3 2 14")
+    kept(offset, "2 {along}, 4 {across}, 6 {along}, 8 {across}")
+  })
+
+  """
+    \{"name": "Fir Avenue", "units": "us", "heading": "eastbound", "speed": 35, "intersections": [
+      \{"name": "Mill Street", {ends[0]} {crossings[0]}},
+      \{"name": "Quarry Road", "distance": {blocks[0]}, {crossings[1]}},
+      \{"name": "Tanner Lane", "distance": {blocks[1]}, {ends[1]} {crossings[2]}}
+    ]}
+    """
+}
+
+test "the lighter direction gets a usable band if kept controllers allow the busier none"
+    with scenarios {
+  with_tool(() => {
+    input = fir([780, 420, 520], [1100, 1500], mill: (26, 21), tanner: (50, 31))
+    expect run_command("-", input: input) == CommandResult { stdout: fir_lighter_usable }
+  })
+}
+
+test "a band under 5 s is still printed and drawn beside a usable one" with scenarios {
+  with_tool(() => {
+    input = fir([750, 620, 780], [600, 1450], mill: (36, 21), tanner: (11, 21))
+    expect run_command("-", input: input) == CommandResult { stdout: fir_busier_usable }
+  })
+}
