@@ -87,15 +87,31 @@ pub spec fn is_wave_for(wave: Wave, given: [Signal]) -> Bool {
     and every i, signal in wave.signals { is_setting_of(signal, given[i]) }
 }
 
-// Compares the widths of two pairs of bands, each outbound and then inbound. The narrower band
-// counts first and then the other. If one pair is the other swapped, the busier side should have
-// the wider.
+spec fn is_usable(width: Int) -> Bool { width >= 5 }
+
+// Compares the widths of two pairs of bands, each outbound and then inbound.
 pub spec fn is_better(widths: (Int, Int), other: (Int, Int), busier: Side) -> Bool {
-  (narrow, other_narrow) = (min(widths.0, widths.1), min(other.0, other.1))
-  (wide, other_wide) = (max(widths.0, widths.1), max(other.0, other.1))
+  (busy, light) = if busier == :outbound { widths } else { (widths.1, widths.0) }
+  (other_busy, other_light) = if busier == :outbound { other } else { (other.1, other.0) }
+  if is_usable(busy) != is_usable(other_busy) { return is_usable(busy) }
+  if is_usable(light) != is_usable(other_light) { return is_usable(light) }
+
+  // A band that's the only usable one counts first, and then the other.
+  if is_usable(busy) and not is_usable(light) {
+    return busy > other_busy or (busy == other_busy and light > other_light)
+  }
+
+  if is_usable(light) and not is_usable(busy) {
+    return light > other_light or (light == other_light and busy > other_busy)
+  }
+
+  // Otherwise the narrower counts first. If one pair is the other swapped, the busier side should
+  // have the wider.
+  (narrow, other_narrow) = (min(busy, light), min(other_busy, other_light))
+  (wide, other_wide) = (max(busy, light), max(other_busy, other_light))
   if narrow != other_narrow { return narrow > other_narrow }
   if wide != other_wide { return wide > other_wide }
-  if busier == :outbound { widths.0 > other.0 } else { widths.1 > other.1 }
+  busy > other_busy
 }
 
 pub spec fn none_is_better(widths: (Int, Int), signals: [Signal], busier: Side) -> Bool {
@@ -116,6 +132,19 @@ pub spec fn busier_side(road: Avenue) -> Side {
 // No wave with the same green times, driving times, fixed arrows and kept signals has better bands.
 pub spec fn is_widest(wave: Wave, busier: Side) -> Bool {
   none_is_better((wave.outbound.width, wave.inbound.width), wave.signals, busier)
+}
+
+// Nothing is bought by taking a usable band from the busier direction, and no band is narrowed for
+// the sake of one that's too narrow to use.
+pub proof fn no_usable_band_is_thrown_away(wave: Wave, rival: Wave, busier: Side) {
+  require is_widest(wave, busier), is_wave_for(rival, wave.signals)
+
+  spec busy = if busier == :outbound { wave.outbound.width } else { wave.inbound.width }
+  spec light = if busier == :outbound { wave.inbound.width } else { wave.outbound.width }
+  spec rival_busy = if busier == :outbound { rival.outbound.width } else { rival.inbound.width }
+  spec rival_light = if busier == :outbound { rival.inbound.width } else { rival.outbound.width }
+  claim if rival_busy >= 5 { busy >= 5 and (light >= 5 or busy >= rival_busy) }
+  claim if rival_light >= 5 { busy >= 5 or light >= rival_light }
 }
 
 // No band in either direction that's green at all the wave's signals, as they're set, is wider than

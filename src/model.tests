@@ -107,8 +107,23 @@ pub fn driving_times(road: Avenue) -> List<Int> {
   })
 }
 
-pub fn through_traffic(road: Avenue, phase: Int) -> Int {
+fn through_traffic(road: Avenue, phase: Int) -> Int {
   road.intersections.sum(site => approach_of(road, site, phase)?.through else 0)
+}
+
+// Where the busier direction's band and the lighter one's rank as a pair. Higher is better.
+pub fn standing(busy: Int, light: Int) -> (Int, Int, Int, Int) {
+  match (busy >= 5, light >= 5) {
+    (true, true) => (4, min(busy, light), busy + light, busy)
+    (true, false) => (3, busy, light, 0)
+    (false, true) => (2, light, busy, 0)
+    (false, false) => (1, min(busy, light), busy + light, busy)
+  }
+}
+
+// The through phases of the busier direction and of the lighter.
+pub fn phases_by_traffic(road: Avenue) -> (Int, Int) {
+  if through_traffic(road, 2) >= through_traffic(road, 6) { (2, 6) } else { (6, 2) }
 }
 
 // Lanes that share a queue. `cars` and `room` are in hundredths of a car that goes straight on.

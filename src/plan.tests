@@ -1,4 +1,6 @@
-import ./avenue { Approach, Count, Intersection }
+import random
+import ./avenue { Approach, Count, Intersection, Length }
+import ./model
 import ./samples { alder }
 import ./wave { Band }
 
@@ -82,4 +84,51 @@ test "the wider band goes to the direction with more through traffic along the w
   expect band_widths(two_mills([500, 500], [400, 600]), 59) == (8, 7)
   expect band_widths(two_mills([500, 500], [400, 601]), 59) == (7, 8)
   expect band_widths(two_mills([500, 500], [601, 400]), 59) == (7, 8)
+}
+
+// Copies of Mill Street, whose cross traffic may leave the avenue too little green for two usable
+// bands.
+fn drawn_mills(seed: u64, count: Int) -> Avenue {
+  var rng = random.new(seed)
+  intersections = List.filled_by(count, index => Intersection {
+    ..alder().intersections[0],
+    name: "Mill {index}",
+    distance: if index == 0 { none } else { Length(300 + rng.below(2000)) },
+    eastbound: Approach { through: rng.below(600), lanes: 2 },
+    westbound: Approach { through: rng.below(600), lanes: 2 },
+    northbound: Approach { through: 300 + rng.below(700), lanes: 1 },
+    southbound: none,
+  })
+
+  Avenue { ..alder(), intersections }
+}
+
+// Two plans' shares of their cycles compare as each one's widths times the other's cycle.
+fn standing_against(plan: Plan, other: Plan, road: Avenue) -> (Int, Int, Int, F64) {
+  (outbound, inbound) = (plan.wave.outbound.width, plan.wave.inbound.width)
+  standing = if model.phases_by_traffic(road).0 == 2 {
+    model.standing(outbound, inbound)
+  } else {
+    model.standing(inbound, outbound)
+  }
+
+  (standing.0, standing.1 * other.cycle, standing.2 * other.cycle, -plan.delay)
+}
+
+test "no cycle within the limits on delay and excess has better bands than the chosen one" (
+  seed: u64,
+  extra_delay: u8,
+) {
+  road = drawn_mills(seed, 2 + Int(seed % 3))
+  found = study(road, 60, 85, extra_delay)
+  (baseline, chosen) = (found.plans[found.baseline], found.plans[found.chosen])
+  allowed = found.plans.filter(plan => {
+    plan.excess <= baseline.excess
+      and plan.delay <= baseline.delay * (1.0 + F64(extra_delay) / 100.0)
+  })
+
+  expect allowed.any(plan => plan.cycle == chosen.cycle)
+  for rival in allowed {
+    expect standing_against(chosen, rival, road) >= standing_against(rival, chosen, road)
+  }
 }

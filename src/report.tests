@@ -211,6 +211,15 @@ fn printed_number(report: Str, label: Str) -> Int {
   if line.ends_with("none") { 0 } else { numbers_in(line)[0] }
 }
 
+// The busier direction's band, and the lighter one's.
+fn bands_in(report: Str, road: Avenue) -> (Int, Int) {
+  (busy, light) = model.phases_by_traffic(road)
+  (
+    printed_number(report, "Band {direction(road, busy)}bound"),
+    printed_number(report, "Band {direction(road, light)}bound"),
+  )
+}
+
 fn check_bands(road: Avenue, sheets: [Sheet], report: Str) {
   times = model.driving_times(road)
   outbound = printed_number(report, "Band {direction(road, 2)}bound")
@@ -221,14 +230,13 @@ fn check_bands(road: Avenue, sheets: [Sheet], report: Str) {
 
   // With nothing kept, bands can trade seconds freely. So the busier direction has the narrower one
   // only if one of its greens is too short for the wider.
-  is_outbound_busier = model.through_traffic(road, 2) >= model.through_traffic(road, 6)
-  (phase, own, other) = if is_outbound_busier {
-    (2, outbound, inbound)
-  } else {
-    (6, inbound, outbound)
-  }
+  (busy, light) = bands_in(report, road)
+  shortest_green = sheets.map(sheet => sheet.row(model.phases_by_traffic(road).0).green).min()
+  if busy < light { expect shortest_green is some(green) and green < light }
 
-  if own < other { expect sheets.any(sheet => sheet.row(phase).green < other) }
+  // It could always have all of that green, and gives some up only for a usable band the other way.
+  expect busy >= 5
+  if light < 5 { expect some(busy) == shortest_green }
 }
 
 // Each direction's row in the diagram shows the sheet's lights, and marks only cars that never
@@ -593,14 +601,7 @@ fn with_arrows(take road: Avenue, seed: u64) -> Avenue {
   without_refused_arrows(road)
 }
 
-// The narrower band, and the two together.
-fn bands_in(report: Str) -> (Int, Int) {
-  widths =
-    report.lines().filter(line => line.starts_with("Band ")).map(line => printed_number(line, ""))
-  (min(widths[0], widths[1]), widths.sum())
-}
-
-test "fixed arrows change no interval, load or delay, and never widen the bands" (
+test "fixed arrows change no interval, load or delay, and never give better bands" (
   town: u64,
   seed: u64,
   spare: u8,
@@ -613,7 +614,9 @@ test "fixed arrows change no interval, load or delay, and never widen the bands"
   check_report(fixed, report)
   expect intervals_in(report) == intervals_in(free)
   expect traffic_in(report) == traffic_in(free)
-  expect bands_in(report) <= bands_in(free)
+
+  (bands, free_bands) = (bands_in(report, road), bands_in(free, road))
+  expect model.standing(bands.0, bands.1) <= model.standing(free_bands.0, free_bands.1)
 }
 
 // This is so only if every tie falls the same way with fixed arrows as without them.

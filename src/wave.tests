@@ -1,5 +1,7 @@
+import random
 import ./avenue { ArrowOrder, LeftTurn }
 import ./clearance { Change, Needs }
+import ./model
 import ./timing { Division }
 
 // Tiny times keep the cycle short enough to try every offset.
@@ -110,11 +112,12 @@ fn longest_run(cars: [Bool]) -> Int {
   longest
 }
 
-// The narrower band, and the two together.
-fn measure(signals: [Signal]) -> (Int, Int) {
-  outbound = longest_run(nonstop_cars(signals, :outbound))
-  inbound = longest_run(nonstop_cars(signals, :inbound))
-  (min(outbound, inbound), outbound + inbound)
+// Where the bands that the signals give rank.
+fn measure(signals: [Signal], busier: Side) -> (Int, Int, Int, Int) {
+  model.standing(
+    longest_run(nonstop_cars(signals, busier)),
+    longest_run(nonstop_cars(signals, busier.opposite())),
+  )
 }
 
 // The orders that a free signal may take, worked out without the search's `with_order`. Here an
@@ -128,18 +131,22 @@ fn open_timings(timing: Timing) -> List<Timing> {
     .map(order => Timing.new(timing.needs, timing.division, order))
 }
 
-fn best_by_brute_force(edit signals: List<Signal>, next: Int) -> (Int, Int) {
-  if next == signals.size { return measure(signals) }
-  if signals[next].is_kept { return best_by_brute_force(edit signals, next + 1) }
+fn best_by_brute_force(
+  edit signals: List<Signal>,
+  next: Int,
+  busier: Side,
+) -> (Int, Int, Int, Int) {
+  if next == signals.size { return measure(signals, busier) }
+  if signals[next].is_kept { return best_by_brute_force(edit signals, next + 1, busier) }
 
   // With nothing kept, moving every offset together would only move the master clock.
   sets_clock = next == 0 and not signals.any(signal => signal.is_kept)
-  var best = (0, 0)
+  var best = (0, 0, 0, 0)
   for timing in open_timings(signals[next].timing) {
     signals[next].timing = timing
     for offset in 0..if sets_clock { 1 } else { signals[0].timing.cycle() } {
       signals[next].offset = offset
-      best = max(best, best_by_brute_force(edit signals, next + 1))
+      best = max(best, best_by_brute_force(edit signals, next + 1, busier))
     }
   }
 
@@ -183,18 +190,31 @@ fn tiny_signals(cycle: Int, crossings: [Crossing]) -> List<Signal> {
   signals
 }
 
-test "no offsets or turn orders give wider bands" (cycle: SmallCycle, crossings: [Crossing; 3]) {
-  var signals = tiny_signals(cycle, crossings)
-  wave = wave_through(signals)
-  (outbound, inbound) = widths(wave)
-  expect wave.signals[0].offset == 0
-  expect wave.signals.all(signal => open_timings(signal.timing).has(signal.timing))
-  expect measure(wave.signals) == (min(outbound, inbound), outbound + inbound)
-  expect measure(wave.signals) == best_by_brute_force(edit signals, 0)
+fn check_against_brute_force(take signals: List<Signal>, busier: Side) {
+  wave = wave_through(signals, busier)
+  expect wave.signals.filter(signal => signal.is_kept) == signals.filter(signal => signal.is_kept)
+  expect signals.any(signal => signal.is_kept) or wave.signals[0].offset == 0
+  expect wave.signals.all(
+    signal => signal.is_kept or open_timings(signal.timing).has(signal.timing)
+  )
   for band in [wave.outbound, wave.inbound] {
     cars = nonstop_cars(wave.signals, band.side)
-    for second in band.start..band.start + band.width { expect cars[second % cycle] }
+    expect band.width == longest_run(cars)
+    for second in band.start..band.start + band.width { expect cars[second % cars.size] }
   }
+
+  expect measure(wave.signals, busier) == best_by_brute_force(edit signals, 0, busier)
+}
+
+test "no offsets or turn orders give better bands" (
+  cycle: SmallCycle,
+  crossings: [Crossing; 3],
+  is_inbound_busier: Bool,
+) {
+  check_against_brute_force(
+    tiny_signals(cycle, crossings),
+    if is_inbound_busier { :inbound } else { :outbound },
+  )
 }
 
 // How many arrows lag, and how unevenly the spare green lies around the bands, by trying the cars
@@ -280,22 +300,33 @@ fn Keeping.applied_to(self, take signals: List<Signal>) -> List<Signal> {
   signals
 }
 
-test "kept signals stay as they are, and no setting of the others gives wider bands" (
+test "kept signals stay as they are, and no setting of the others gives better bands" (
   cycle: SmallCycle,
   crossings: [Crossing; 3],
   keeping: Keeping,
 ) {
-  var signals = keeping.applied_to(tiny_signals(cycle, crossings))
-  wave = wave_through(signals, each(Side.outbound, Side.inbound))
-  expect wave.signals.filter(signal => signal.is_kept) == signals.filter(signal => signal.is_kept)
-  expect wave.signals.all(
-    signal => signal.is_kept or open_timings(signal.timing).has(signal.timing)
-  )
-  for band in [wave.outbound, wave.inbound] {
-    expect band.width == longest_run(nonstop_cars(wave.signals, band.side))
+  signals = keeping.applied_to(tiny_signals(cycle, crossings))
+  check_against_brute_force(signals, each(Side.outbound, Side.inbound))
+}
+
+// Greens of 4 to 15 s, so that either band may fall on either side of 5 s. Kept signals leave one
+// other free, which keeps the brute force short.
+test "usable bands come first, and the busier side's before the other's" (seed: u64) {
+  var rng = random.new(seed), signals = List<Signal>()
+  cycle = 20 + rng.below(12)
+  count = 2 + rng.below(2)
+  free = rng.below(count + 1)
+  for index in 0..count {
+    timing = tiny_timing(cycle, 10 + rng.below(7), rng.below(6), rng.below(6))
+    signals.push(Signal {
+      timing,
+      offset: rng.below(cycle),
+      travel_time: index * cycle + rng.below(cycle),
+      is_kept: index != free and (count, free) != (2, 2),
+    })
   }
 
-  expect measure(wave.signals) == best_by_brute_force(edit signals, 0)
+  check_against_brute_force(signals, each(Side.outbound, Side.inbound))
 }
 
 // The master clock is fixed now, so both bands have to be moved.
