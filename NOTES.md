@@ -1,6 +1,7 @@
 # Notes
 
 ## Open questions
+- If two cycles' bands are the same shares but swapped, should the one that gives the busier direction the wider win? At one cycle it would. The ticket says that such pairs rank "as today", and that delay settles a tie between cycles, so the one with less delay wins, as it did before.
 - What should `"arrow": "lagging"` do where the oncoming left turn is `permitted`? The ticket doesn't list it as a mistake, but any plan for it would set a yellow trap (rule 4), or lead the arrow (rule 11). So unless the controller is kept, the file is refused with exit code 2, even if no oncoming left turns were counted. The message says to protect or ban that turn.
 
 ## Rules that must always hold
@@ -8,7 +9,7 @@
 2. Conflicting movements never have protected green together, and a crosswalk is never open while protected traffic crosses it.
 3. Pedestrian and clearance times are never shortened, whatever the traffic or the wave would gain.
 4. A driver who is waiting for a gap to turn left never gets a yellow while oncoming traffic keeps its green.
-5. With driving times rounded to the second, a car inside a printed band that drives at the wave's speeds meets green at every signal, and no other offsets of the unkept controllers, or orders of their free arrows, give a wider band.
+5. With driving times rounded to the second, a car inside a printed band that drives at the wave's speeds meets green at every signal, and no other offsets of the unkept controllers, or orders of their free arrows, give a pair of bands that ranks higher (README.md, "How it chooses").
 6. Every overloaded approach is listed with its excess traffic.
 7. No `wave_speed` changes any yellow, red clearance, flashing don't-walk or shortest walk.
 8. A wave never invites a speed that the yellows weren't timed for.
@@ -28,12 +29,12 @@
 - The cross street's arrows always lead. A plan makes one on the avenue lag only if the oncoming left turn is protected or banned. A kept one may lag wherever that sets no yellow trap, with or without `arrow`.
 - `arrow` fixes the order of its own approach's left arrow, and the others are free. At any one cycle, it changes no split, load, delay or overload. A present timing is scored as entered, and an order that differs from `arrow` is no shortfall.
 - A file is refused if it has `arrow` on a cross-street approach, on one whose left turn isn't `protected`, or at a kept controller whose present timing runs that arrow in the other order. The message names the intersection and `arrow`. Any value but `leading` and `lagging` is refused too, even `null`.
-- Green times are set for delay alone. The balance with the wave is in the cycle: of those whose delay is within 10% of the baseline's, or `--extra-delay`, the one with the best band wins.
+- Green times are set for delay alone. The balance with the wave is in the cycle: of those whose delay is within 10% of the baseline's, or `--extra-delay`, the one with the best bands wins.
 - When an intersection can't carry everything, the least delay decides who waits, so small movements can be overloaded to relieve a busy one.
-- The narrower band comes first, however narrow it is and whichever direction is busier: 1 s each way beats 18 s one way.
+- Two usable bands beat one, however wide it is: 5 s each way beats 22 s one way. But 18 s one way beats 4 s each way.
 - Driving times are rounded to the second, and nothing is taken off the bands to allow for that.
-- Of the plans with the widest bands, the one with the fewest lagging arrows along the whole avenue is used, and then the one that best centers the bands in any spare green, the kept controllers' included. If none is kept, the first controller's offset is 0.
-- If the two bands could be swapped, the direction with more through traffic gets the wider, or on a tie, the `heading`. If there's no two-way band, one direction gets a band and the other's is printed as "none". If the kept controllers allow neither, the others get offset 0, and their free arrows lead.
+- Of the plans with the best bands, the one with the fewest lagging arrows along the whole avenue is used, and then the one that best centers the bands in any spare green, the kept controllers' included. If none is kept, the first controller's offset is 0.
+- A band of 0 s is printed as "none". If the kept controllers allow no band in either direction, the others get offset 0, and their free arrows lead.
 - Time that would save no delay goes to the avenue's through traffic.
 - Against a car that goes straight on, a right turn counts as 1.18 cars, a protected left as 1.05, and a permitted left as 1.1, 2, 3, 4 or 5, stepping up at 200, 600, 800 and 1,000 oncoming vehicles an hour. Only the green counts toward capacity.
 - Overload is judged for an approach's left-turn lanes and for its other lanes separately. Excess is rounded up to a whole vehicle. Counts are used as given, even downstream of an overloaded approach.

@@ -54,7 +54,7 @@ The program chooses whether each of the avenue's left arrows comes before the on
 
     "eastbound": {"left": 121, "through": 880, "lanes": 2, "left_lanes": 1, "left_turn": "protected", "arrow": "lagging"}
 
-Every plan then runs it so, and the offsets and the other arrows give the widest bands that it allows. At any one cycle, it changes no split, load, delay or overload, but narrower bands can lead to another choice of cycle. A present timing is still scored as entered, and an order that differs from `arrow` is no shortfall.
+Every plan then runs it so, and the offsets and the other arrows give the best bands that it allows. At any one cycle, it changes no split, load, delay or overload, but narrower bands can lead to another choice of cycle. A present timing is still scored as entered, and an order that differs from `arrow` is no shortfall.
 
 The file is refused, with exit code 2, if `arrow` has any other value, or is:
 - on a cross-street approach, or one whose left turn isn't `protected`
@@ -90,15 +90,21 @@ To score the timing that a controller runs now, copy its sheet into `present`. T
 By itself, `present` changes nothing in the plan. BEFORE AND AFTER compares each such intersection's delay, in vehicle-hours an hour, and its excess with the plan's. SHORTFALLS IN THE PRESENT TIMING lists each time that's below what a plan needs there. It also lists each *yellow trap*, where a phase's permitted left turns lose their green before oncoming traffic does. If every intersection has `present`, CYCLES COMPARED begins with a row for it, whose bands are the widest unbroken ones at the wave's speeds. If the present cycles differ, that row reads `mixed` and has no bands.
 
 ## Keeping a controller
-Add `"keep": true` beside `present`, and the controller keeps its times, turn order and offset, even if they overload an approach. Its sheet's title ends with "(kept)". Any number may be kept. Their cycle is the only one tried, their offsets set the master clock, and the others are set for the widest bands that they allow.
+Add `"keep": true` beside `present`, and the controller keeps its times, turn order and offset, even if they overload an approach. Its sheet's title ends with "(kept)". Any number may be kept. Their cycle is the only one tried, their offsets set the master clock, and the others are set for the best bands that they allow.
 
 There's no report, and the exit code is 1, if a kept timing has a shortfall, the kept cycles differ, their cycle is outside `--min-cycle` to `--max-cycle`, or another intersection has no room in it. So a kept cycle above 150 s needs `--max-cycle`.
 
 ## How it chooses
 1. **Safe times** come first, each rounded up to a whole second. The walk is at least 7 s, and the flashing don't-walk covers the whole width before the yellow starts. The yellow is 1 s to react, plus the speed over twice a braking rate of 10 ft/s² (3 m/s²), and at least 3 s. The red clearance covers the width and a car of 20 ft (6.1 m). An arrow is green for at least 5 s, and clears the wider street at no more than 20 mph (30 km/h). An agency should compare these with its own policy.
 2. **Green times.** For each cycle, each intersection that isn't kept gets the division with the least delay, among those that overload nothing if there are any. Delay is the Highway Capacity Manual's estimate for an hour of random arrivals, so it takes no credit for the wave.
-3. **Offsets and turn orders** make the narrower of the two bands as wide as it can be, and then the other. An arrow without `arrow` lags only where those widths need it. Driving times go by the wave's speeds, and are rounded to the nearest second.
-4. **The cycle.** The *baseline* is the cycle with the least delay, among those that overload nothing if there are any. Of the cycles with no more excess traffic than that, and at most `--extra-delay` more delay, the one whose narrower band is the largest share of it wins.
+3. **Offsets and turn orders** give the pair of bands that ranks highest, as listed below. An arrow without `arrow` lags only where those widths need it. Driving times go by the wave's speeds, and are rounded to the nearest second.
+4. **The cycle.** The *baseline* is the cycle with the least delay, among those that overload nothing if there are any. Of the cycles with no more excess traffic than that, and at most `--extra-delay` more delay, the one whose bands rank highest wins. Here widths are compared as shares of the cycle, though "usable" still goes by seconds, and the least delay settles a tie.
+
+A band is *usable* if it's at least 5 s wide. A narrower one is still printed and drawn. The *busier* direction has more through traffic along the whole avenue, or on a tie, is the `heading`. Pairs of bands rank in this order:
+1. Both are usable. The narrower band counts first, and then the other. If the two could be swapped at one cycle, the busier direction gets the wider.
+2. Only the busier direction's is usable. That band counts first, and then the other.
+3. Only the lighter direction's is usable. Again that band counts first.
+4. Neither is usable. These rank among themselves as in 1.
 
 ## Reading a sheet
 Phases have their usual eight-phase numbers, with 2 for through traffic along `heading`. `Start` counts from the start of the controller's own cycle, which is `offset` seconds into the master cycle. `Split` is green, yellow and red clearance together. `Walk` and `Flashing` fill the green. `Load` is volume over capacity, and `Excess` is the vehicles an hour that can't be carried.
@@ -115,8 +121,8 @@ In every plan:
 - Every arrow with `arrow` runs in that order, whether or not its controller is kept.
 - No `wave_speed` changes any yellow, red clearance, flashing don't-walk or shortest walk.
 - No block's wave is faster than that block's speed, so the through yellows at both its ends are long enough for a driver who keeps to the wave.
-- The bands are the widest for the plan's cycle and green times. No other offsets or turn orders make the narrower band wider, or keep it and widen the other. That's among those that leave kept controllers and fixed arrows alone, and lag no arrow against a permitted left turn.
-- If the two bands could be swapped, the direction with more through traffic has the wider.
+- The bands are the best for the plan's cycle and green times: no other offsets or turn orders give a pair that ranks higher. That's among those that leave kept controllers and fixed arrows alone, and lag no arrow against a permitted left turn.
+- If any of those settings gives the busier direction a usable band, it has one. And it's as wide as it could be, unless the other direction's is usable too.
 - An approach's left-turn lanes, or its other lanes, are listed as overloaded exactly when their traffic is above their capacity, and with the right excess.
 
 In a present timing:

@@ -9,7 +9,7 @@ import ./safety { are_enough, differ_only_in_wave_speeds, invites_no_speeding, l
 import ./splits
 import ./timing { Cycle, lags_safely, there_is_no_yellow_trap }
 import ./traffic { lane_groups }
-import ./wave { Signal, Wave }
+import ./wave { Rank, Signal, Wave }
 
 pub type Percent = Int where it >= 0
 
@@ -167,7 +167,7 @@ pub fn study(road: Avenue, shortest: Cycle, longest: Cycle, extra_delay: Percent
   for cycle in max(first, needed[tightest])..=last { plans.push(plan_for(road, cycle)) }
 
   baseline = find_baseline(plans)
-  chosen = find_best_wave(plans, plans[baseline], extra_delay)
+  chosen = find_best_wave(plans, plans[baseline], extra_delay, find_busier(road))
   Study { plans, baseline, chosen }
 }
 
@@ -200,13 +200,11 @@ pub fn plan_for(road: Avenue, cycle: Cycle) -> Plan {
     signals.push(signal)
   }
 
-  busier = if through_count(road, :inbound) > through_count(road, :outbound) {
-    Side.inbound
-  } else {
-    Side.outbound
-  }
+  Plan { cycle, wave: wave.widest_wave(signals, find_busier(road)), delay, excess }
+}
 
-  Plan { cycle, wave: wave.widest_wave(signals, busier), delay, excess }
+fn find_busier(road: Avenue) -> Side {
+  if through_count(road, :inbound) > through_count(road, :outbound) { :inbound } else { :outbound }
 }
 
 fn through_count(road: Avenue, side: Side) -> Int {
@@ -218,22 +216,22 @@ fn find_baseline(plans: [Plan]) -> Size {
   plans.find_min_by(plan => (plan.excess > 0, plan.delay)) else panic("some cycle fits")
 }
 
-// Bands are compared as shares of the cycle, since a longer cycle has fewer of them in an hour.
-fn find_best_wave(plans: [Plan], baseline: Plan, extra_delay: Percent) -> Size {
+fn find_best_wave(plans: [Plan], baseline: Plan, extra_delay: Percent, busier: Side) -> Size {
   claim result < plans.size and plans[result].excess <= baseline.excess
 
   allowed = baseline.delay * (1.0 + F64(extra_delay) / 100.0)
   var best: Size? = none
   for index, plan in plans {
     if plan.excess > baseline.excess or plan.delay > allowed { continue }
-    if best is some(leader) and plan.merit() <= plans[leader].merit() { continue }
+    if best is some(leader) and plan.merit(busier) <= plans[leader].merit(busier) { continue }
     best = index
   }
 
   best else panic("the baseline is one of the plans")
 }
 
-fn Plan.merit(self) -> (F64, F64, F64) {
-  (outbound, inbound) = (@wave.outbound.width, @wave.inbound.width)
-  (F64(min(outbound, inbound)) / F64(@cycle), F64(outbound + inbound) / F64(@cycle), -@delay)
+// Widths are compared as shares of the cycle, since a longer cycle has fewer bands in an hour.
+fn Plan.merit(self, busier: Side) -> (Int, F64, F64, F64) {
+  rank = Rank(@wave.outbound.width, @wave.inbound.width, busier)
+  (rank.tier, F64(rank.first) / F64(@cycle), F64(rank.second) / F64(@cycle), -@delay)
 }

@@ -14,8 +14,8 @@ fn sketch(cycle: Cycle, outbound: Int, inbound: Int, delay: F64, excess: Int = 0
   Plan { cycle, wave: bands, delay, excess }
 }
 
-fn choice(plans: [Plan], extra_delay: Percent) -> Int {
-  plans[find_best_wave(plans, plans[find_baseline(plans)], extra_delay)].cycle
+fn choice(plans: [Plan], extra_delay: Percent, busier: Side = :outbound) -> Int {
+  plans[find_best_wave(plans, plans[find_baseline(plans)], extra_delay, busier)].cycle
 }
 
 test "a better wave wins only within the allowed delay" {
@@ -28,6 +28,26 @@ test "bands are compared by the narrower share, then by both, and then by delay"
   expect choice([sketch(60, 15, 15, 100.0), sketch(100, 25, 26, 101.0)], 10) == 100
   expect choice([sketch(60, 15, 15, 101.0), sketch(100, 25, 25, 100.0)], 10) == 100
   expect choice([sketch(60, 15, 15, 0.0), sketch(100, 25, 25, 0.0)], 10) == 60
+}
+
+test "a band is usable by its seconds, whatever its share of the cycle" {
+  expect choice([sketch(40, 30, 4, 100.0), sketch(150, 5, 5, 101.0)], 10) == 150
+  expect choice([sketch(40, 4, 4, 100.0), sketch(150, 0, 5, 101.0)], 10) == 150
+
+  one_way = [sketch(60, 4, 40, 100.0), sketch(150, 5, 0, 101.0)]
+  expect (choice(one_way, 10, :outbound), choice(one_way, 10, :inbound)) == (150, 60)
+}
+
+test "a lone usable band is compared by its share, then by the other's, and then by delay" {
+  busier = each(Side.outbound, Side.inbound)
+  expect choice([sketch(60, 18, 0, 101.0), sketch(100, 29, 4, 100.0)], 10, busier) == 60
+  expect choice([sketch(60, 18, 2, 101.0), sketch(100, 30, 3, 100.0)], 10, busier) == 60
+  expect choice([sketch(60, 18, 2, 101.0), sketch(120, 36, 4, 100.0)], 10, busier) == 120
+}
+
+test "delay settles it between cycles whose shares are each other's swapped" {
+  busier = each(Side.outbound, Side.inbound)
+  expect choice([sketch(60, 18, 15, 101.0), sketch(80, 20, 24, 100.0)], 10, busier) == 80
 }
 
 test "neither delay nor the wave is a reason to overload an approach" {

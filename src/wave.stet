@@ -52,8 +52,32 @@ pub fn Signal.passes(self, band: Band) -> Bool {
   band.width <= @green_left(band.side, band.start)
 }
 
-// Sets the offsets and free arrows of the signals that aren't kept. They all share one cycle. If
-// two answers are otherwise as good, the `busier` side gets the wider band.
+const usable_width = 5  // Seconds. A narrower band hardly carries a car or two.
+
+// Where a pair of bands stands. Higher is better, and each field settles a tie in those before it.
+pub data Rank {
+  tier: Int,    // Which of the bands are usable.
+  first: Int,   // The width of the only usable band, or else of the narrower.
+  second: Int,  // The other's width.
+  busy: Int,    // The busier side's width.
+}
+
+Rank is Ordered
+
+pub fn Rank.new(outbound: Int, inbound: Int, busier: Side) -> Rank {
+  (busy, light) = if busier == :outbound { (outbound, inbound) } else { (inbound, outbound) }
+  (tier, first, second) = match (busy >= usable_width, light >= usable_width) {
+    (true, true) => (3, min(busy, light), max(busy, light))
+    (true, false) => (2, busy, light)
+    (false, true) => (1, light, busy)
+    (false, false) => (0, min(busy, light), max(busy, light))
+  }
+
+  Rank { tier, first, second, busy }
+}
+
+// Sets the offsets and free arrows of the signals that aren't kept, for the bands of the highest
+// rank. The signals all share one cycle.
 pub fn widest_wave(signals: [Signal], busier: Side) -> Wave {
   require signals.size > 0
   proved require share_a_cycle(signals)
@@ -194,9 +218,9 @@ fn widest_bands(signals: [Signal], kept: [Signal], busier: Side) -> WidestBands 
   greens = signals.map(signal => through(signal.timing, :outbound).green)
   widest = greens.min() else panic("there's an intersection")
 
-  var best = (0, 0), best_rank = (0, 0, 0), gaps = List<Int>()
+  var best = (0, 0), best_rank = Rank(0, 0, busier), gaps = List<Int>()
   for start in 0..cycle {
-    invariant best.0 >= 0 and best.1 >= 0 and best_rank == rank_of(best.0, best.1, busier)
+    invariant best.0 >= 0 and best.1 >= 0 and best_rank == Rank(best.0, best.1, busier)
 
     // Nothing that has room, with a gap that's been tried, is better than `best`.
     invariant every tried in 0..start {
@@ -204,7 +228,7 @@ fn widest_bands(signals: [Signal], kept: [Signal], busier: Side) -> WidestBands 
     }
 
     for outbound in 0..widest + 1 {
-      invariant best.0 >= 0 and best.1 >= 0 and best_rank == rank_of(best.0, best.1, busier)
+      invariant best.0 >= 0 and best.1 >= 0 and best_rank == Rank(best.0, best.1, busier)
       invariant every tried in 0..start {
         is_unbeaten(best, gates, openings, tried, widest + 1, cycle, busier)
       }
@@ -224,11 +248,7 @@ fn widest_bands(signals: [Signal], kept: [Signal], busier: Side) -> WidestBands 
         inbound = min(inbound, gate.inbound_room(start, outbound, cycle))
       }
 
-      rank = (
-        min(outbound, inbound),
-        outbound + inbound,
-        if busier == :outbound { outbound } else { inbound },
-      )
+      rank = Rank(outbound, inbound, busier)
       if rank > best_rank {
         best = (outbound, inbound)
         best_rank = rank

@@ -48,10 +48,6 @@ spec fn all_have_room(
     and every gate in gates { has_room(gate, gap, outbound, inbound, cycle) }
 }
 
-spec fn rank_of(outbound: Int, inbound: Int, busier: Side) -> (Int, Int, Int) {
-  (min(outbound, inbound), outbound + inbound, if busier == :outbound { outbound } else { inbound })
-}
-
 // No bands with this gap, and an outbound width below `tried`, have room and are better than
 // `best`.
 spec fn is_unbeaten(
