@@ -1,8 +1,9 @@
 // These tests run the real main on a simulated machine.
+import json
 import server/scenarios { CommandResult, run_command, start_command }
 import ./samples {
-  alder_json, cedar_json, mill_rows, present_json, quarry_rows, short_cedar_json, tanner_rows,
-  with_arrow,
+  alder, alder_json, cedar_json, mill_rows, present_json, quarry_rows, short_cedar_json,
+  tanner_rows, with_arrow,
 }
 
 const alder_report: Str = embed "../examples/alder.txt"
@@ -441,5 +442,17 @@ test "a band under 5 s is still printed and drawn beside a usable one" with scen
   with_tool(() => {
     input = fir([750, 620, 780], [600, 1450], mill: (36, 21), tanner: (11, 21))
     expect run_command("-", input: input) == CommandResult { stdout: fir_busier_usable }
+  })
+}
+
+const market_alone: Str = embed "golden/market-alone.txt"
+
+test "a lone signal gets the baseline, whatever delay is allowed" with scenarios {
+  with_tool(() => {
+    var road = alder()
+    road.intersections = [avenue.Intersection { ..road.intersections[1], distance: none }]
+    options = each("", "--extra-delay 0", "--extra-delay 100")
+    expect run_command("- {options}", input: json.encode(road))
+      == CommandResult { stdout: market_alone }
   })
 }
