@@ -144,6 +144,9 @@ pub fn study(road: Avenue, shortest: Cycle, longest: Cycle, extra_delay: Percent
     every plan in result.plans { runs_arrows_as_given(plan, road) }
   }
 
+  // A lone signal has no wave to spend delay on.
+  claim if succeeds and road.intersections.size == 1 { result.chosen == result.baseline }
+
   // An avenue is refused only if no allowed cycle suits the kept controllers and has room
   // everywhere.
   claim fails == every cycle in shortest..=longest {

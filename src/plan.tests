@@ -152,3 +152,14 @@ test "no cycle within the limits on delay and excess has better bands than the c
     expect standing_against(chosen, rival, road) >= standing_against(rival, chosen, road)
   }
 }
+
+test "no cycle would serve a lone signal's traffic better than the chosen one" (
+  seed: u64,
+  extra_delay: u8,
+) {
+  found = study(drawn_mills(seed, 1), 60, 85, extra_delay)
+  chosen = found.plans[found.chosen]
+  for rival in found.plans {
+    expect (chosen.excess > 0, chosen.delay) <= (rival.excess > 0, rival.delay)
+  }
+}
