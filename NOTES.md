@@ -29,7 +29,7 @@
 - The cross street's arrows always lead. A plan makes one on the avenue lag only if the oncoming left turn is protected or banned. A kept one may lag wherever that sets no yellow trap, with or without `arrow`.
 - `arrow` fixes the order of its own approach's left arrow, and the others are free. At any one cycle, it changes no split, load, delay or overload. A present timing is scored as entered, and an order that differs from `arrow` is no shortfall.
 - A file is refused if it has `arrow` on a cross-street approach, on one whose left turn isn't `protected`, or at a kept controller whose present timing runs that arrow in the other order. The message names the intersection and `arrow`. Any value but `leading` and `lagging` is refused too, even `null`.
-- Green times are set for delay alone. The balance with the wave is in the cycle: of those whose delay is within 10% of the baseline's, or `--extra-delay`, the one with the best bands wins.
+- Green times are set for delay alone. The balance with the wave is in the cycle: of those whose delay is within 10% of the baseline's, or `--extra-delay`, the one with the best bands wins, unless there's only one intersection.
 - When an intersection can't carry everything, the least delay decides who waits, so small movements can be overloaded to relieve a busy one.
 - Two usable bands beat one, however wide it is: 5 s each way beats 22 s one way. But 18 s one way beats 4 s each way.
 - Driving times are rounded to the second, and nothing is taken off the bands to allow for that.

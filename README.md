@@ -98,7 +98,7 @@ There's no report, and the exit code is 1, if a kept timing has a shortfall, the
 1. **Safe times** come first, each rounded up to a whole second. The walk is at least 7 s, and the flashing don't-walk covers the whole width before the yellow starts. The yellow is 1 s to react, plus the speed over twice a braking rate of 10 ft/s² (3 m/s²), and at least 3 s. The red clearance covers the width and a car of 20 ft (6.1 m). An arrow is green for at least 5 s, and clears the wider street at no more than 20 mph (30 km/h). An agency should compare these with its own policy.
 2. **Green times.** For each cycle, each intersection that isn't kept gets the division with the least delay, among those that overload nothing if there are any. Delay is the Highway Capacity Manual's estimate for an hour of random arrivals, so it takes no credit for the wave.
 3. **Offsets and turn orders** give the pair of bands that ranks highest, as listed below. An arrow without `arrow` lags only where those widths need it. Driving times go by the wave's speeds, and are rounded to the nearest second.
-4. **The cycle.** The *baseline* is the cycle with the least delay, among those that overload nothing if there are any. Of the cycles with no more excess traffic than that, and at most `--extra-delay` more delay, the one whose bands rank highest wins. Here widths are compared as shares of the cycle, though "usable" still goes by seconds, and the least delay settles a tie.
+4. **The cycle.** The *baseline* is the cycle with the least delay, among those that overload nothing if there are any. Of the cycles with no more excess traffic than that, and at most `--extra-delay` more delay, the one whose bands rank highest wins. Here widths are compared as shares of the cycle, though "usable" still goes by seconds, and the least delay settles a tie. A lone intersection has no wave, so it always gets the baseline, though its greens are printed as bands.
 
 A band is *usable* if it's at least 5 s wide. A narrower one is still printed and drawn. The *busier* direction has more through traffic along the whole avenue, or on a tie, is the `heading`. Pairs of bands rank in this order:
 1. Both are usable. The narrower band counts first, and then the other. If the two could be swapped at one cycle, the busier direction gets the wider.
@@ -123,6 +123,7 @@ In every plan:
 - No block's wave is faster than that block's speed, so the through yellows at both its ends are long enough for a driver who keeps to the wave.
 - The bands are the best for the plan's cycle and green times: no other offsets or turn orders give a pair that ranks higher. That's among those that leave kept controllers and fixed arrows alone, and lag no arrow against a permitted left turn.
 - If any of those settings gives the busier direction a usable band, it has one. And it's as wide as it could be, unless the other direction's is usable too.
+- A lone intersection gets the cycle that was found as the baseline. Finding that is only tested.
 - An approach's left-turn lanes, or its other lanes, are listed as overloaded exactly when their traffic is above their capacity, and with the right excess.
 
 In a present timing:

@@ -170,7 +170,12 @@ pub fn study(road: Avenue, shortest: Cycle, longest: Cycle, extra_delay: Percent
   for cycle in max(first, needed[tightest])..=last { plans.push(plan_for(road, cycle)) }
 
   baseline = find_baseline(plans)
-  chosen = find_best_wave(plans, plans[baseline], extra_delay, find_busier(road))
+  chosen = if road.intersections.size == 1 {
+    baseline
+  } else {
+    find_best_wave(plans, plans[baseline], extra_delay, find_busier(road))
+  }
+
   Study { plans, baseline, chosen }
 }
 
