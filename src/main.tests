@@ -456,3 +456,13 @@ test "a lone signal gets the baseline, whatever delay is allowed" with scenarios
       == CommandResult { stdout: market_alone }
   })
 }
+
+test "two intersections with one name end with 2, and the message gives it" with scenarios {
+  with_tool(() => {
+    copied = alder_json
+      .replace("Station Road", "Market Street")
+      .replace(`"through": 740`, `"through": 2600`)
+    expect run_command("-", input: copied)
+      == refusal("intersections 2 and 4 are both named Market Street")
+  })
+}
