@@ -100,6 +100,13 @@ pub type Intersections = List<Intersection> where it.size > 0, "can't be empty"
 
 Avenue is Json
 
+// The report and the messages tell intersections apart by name alone.
+pub spec fn has_distinct_names(road: Avenue) -> Bool {
+  every i, site in road.intersections {
+    every earlier in 0..i { road.intersections[earlier].name != site.name }
+  }
+}
+
 pub data Invalid { message: Text }
 
 pub fn read(source: [u8]) -> Avenue {
@@ -113,6 +120,7 @@ pub fn read(source: [u8]) -> Avenue {
   }
 
   claim if succeeds { invites_no_speeding(result) and are_arrows_possible(result) }
+  claim if succeeds { has_distinct_names(result) }
 
   avenue = json.decode_strict<Avenue>(source) catch e { fail Invalid { message: "{e}" } }
   if avenue.wave_speed is some(wave) and wave > avenue.speed {

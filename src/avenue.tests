@@ -108,6 +108,31 @@ test "a name can't hold anything that would disturb a sheet" {
     == `"intersections[0].name": can't hold control characters`
 }
 
+// Names that differ at all, even by a capital or a space, are different names.
+const near_names: List<Text> = ["Elm", "elm", "Elm ", "Elm St", "Élm", "Alder Avenue"]
+
+type NameChoice = Int where 0 <= it <= 5
+
+test "a file is refused just when two intersections have the same name" (choices: [NameChoice; 5]) {
+  var road = alder()
+  road.intersections.truncate(each(1..=5))
+  names = choices[..road.intersections.size].map(choice => near_names[choice])
+  for index, name in names { road.intersections[index].name = name }
+
+  repeated = names.filter(name => names.count(other => other == name) > 1)
+  answer = verdict(json.encode(road))
+  if repeated.is_empty() {
+    expect answer == "accepted"
+  } else {
+    expect repeated.any(name => answer.ends_with("are both named {name}"))
+  }
+}
+
+test "a repeated name comes before a mistake that would be given under that name" {
+  source = alder_json.replace("Orchard Road", `Mill\u0020Street`).replace(`, "distance": 1850`, "")
+  expect verdict(source) == "intersections 1 and 5 are both named Mill Street"
+}
+
 test "an intersection has to fit its place in the avenue" {
   expect complaint(`, "distance": 900`, "")
     == "School Lane: needs its distance from the intersection before"

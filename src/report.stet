@@ -1,5 +1,5 @@
 // Everything that the command prints for a study.
-import ./avenue { Avenue }
+import ./avenue { Avenue, has_distinct_names }
 import ./diagram
 import ./overloads { Overload, find_overloads }
 import ./plan { Plan, Study, has_best_bands, is_safe, runs_arrows_as_given }
@@ -16,6 +16,7 @@ pub fn render(road: Avenue, study: Study) -> Text {
   proved require has_best_bands(study.plans[study.chosen], road)
   proved require runs_arrows_as_given(study.plans[study.chosen], road)
   proved require invites_no_speeding(road)
+  proved require has_distinct_names(road)
 
   chosen = study.plans[study.chosen]
   present = score_present(road)
