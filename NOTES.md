@@ -16,6 +16,7 @@
 9. A kept controller's sheet is exactly its present timing, and no printed sheet, kept or not, has a shortfall.
 10. A printed plan, entered as the present timing, scores the same delay, excess and bands.
 11. No printed sheet runs an arrow in another order than its `arrow` gives.
+12. No two intersections in a report have the same name.
 
 ## Other rules
 - The controllers are fixed-time, with two rings and eight phases, and traffic keeps to the right.
@@ -45,4 +46,5 @@
 - Where the oncoming approach doesn't exist, as at a T or on a one-way street, its phase runs only for its crosswalk. So no yellow trap is listed there, and such a timing can be kept.
 - `"lagging": false` is accepted on any phase, and `"keep": false` without `present`. A yellow, red, flashing or walk of 0 is a shortfall, and not a mistake in the file.
 - Only the first reason that controllers can't be kept is given, in this order: a shortfall, cycles that differ, a cycle outside the options (even the default `--max-cycle`), and no room at another intersection. It names the first kept intersection with a shortfall and all of its shortfalls, or the intersection that needs the longest cycle.
+- Names that differ at all, even by a capital or a space, are different. A repeated one is refused before any mistake that would be given under an intersection's name. The message has the first name to be repeated, and both its places in the list.
 - Numbers are refused outside these ranges: widths 1 to 1,000, distances 1 to 100,000, speeds and wave speeds 1 to 200, walking speeds from 0.1, counts 0 to 100,000, lane capacities 1 to 100,000, up to 20 lanes of each kind, and minimum times up to 600 s. The number of intersections has no limit.

@@ -28,7 +28,7 @@ It's JSON, and [examples/alder.json](examples/alder.json) is one to copy. A miss
 
 | An intersection | |
 |-|-|
-| `name` | |
+| `name` | No two may have exactly the same one. |
 | `distance` | From the intersection before. The first has none. |
 | `speed` | Optional: the speed that drivers really approach at along that block, if it isn't the avenue's |
 | `wave_speed` | Optional: the speed of the wave along that block, at most the block's speed. The first has none. |
@@ -124,6 +124,7 @@ In every plan:
 - The bands are the best for the plan's cycle and green times: no other offsets or turn orders give a pair that ranks higher. That's among those that leave kept controllers and fixed arrows alone, and lag no arrow against a permitted left turn.
 - If any of those settings gives the busier direction a usable band, it has one. And it's as wide as it could be, unless the other direction's is usable too.
 - A lone intersection gets the cycle that was found as the baseline. Finding that is only tested.
+- No two intersections have exactly the same name.
 - An approach's left-turn lanes, or its other lanes, are listed as overloaded exactly when their traffic is above their capacity, and with the right excess.
 
 In a present timing:

@@ -123,6 +123,7 @@ pub fn read(source: [u8]) -> Avenue {
   claim if succeeds { has_distinct_names(result) }
 
   avenue = json.decode_strict<Avenue>(source) catch e { fail Invalid { message: "{e}" } }
+  check_names(avenue)
   if avenue.wave_speed is some(wave) and wave > avenue.speed {
     limit = "{avenue.speed} {avenue.units.speed}"
     fail Invalid { message: "wave_speed can't be above the avenue's speed of {limit}" }
@@ -135,6 +136,24 @@ pub fn read(source: [u8]) -> Avenue {
   }
 
   avenue
+}
+
+fn check_names(avenue: Avenue) {
+  claim succeeds == has_distinct_names(avenue)
+
+  var places = Map<Text, Size>()
+  for index, site in avenue.intersections {
+    invariant every name, place in places {
+      place < index and avenue.intersections[place].name == name
+    }
+
+    if places.get(site.name) is some(earlier) {
+      both = "intersections {earlier + 1} and {index + 1}"
+      fail Invalid { message: "{both} are both named {site.name}" }
+    }
+
+    places[site.name] = index
+  }
 }
 
 // Checks what depends on the intersection's place in the avenue.
