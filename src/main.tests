@@ -466,3 +466,28 @@ test "two intersections with one name end with 2, and the message gives it" with
       == refusal("intersections 2 and 4 are both named Market Street")
   })
 }
+
+const pine_report: Str = embed "golden/pine.txt"
+
+// Heavy left turns, one each way, leave many ways to place the same bands.
+test "an avenue with a freeway's ramps gets its best centered bands" with scenarios {
+  with_tool(() => {
+    light = `{"left": 60, "through": 700, "lanes": 2, "left_lanes": 1, "left_turn": "protected"}`
+    heavy = `{"left": 1000, "through": 700, "lanes": 2, "left_lanes": 2, "left_turn": "protected"}`
+    rest = """
+      "cross_speed": 25, "avenue_width": 48, "cross_width": 30,
+      "northbound": \{"through": 100, "lanes": 1}
+      """
+
+    pine = """
+      \{"name": "Pine Avenue", "units": "us", "heading": "eastbound", "speed": 35, "intersections": [
+        \{"name": "Mill Street", "eastbound": {light}, "westbound": {light}, {rest}},
+        \{"name": "West Ramps", "distance": 800, "eastbound": {heavy}, "westbound": {light}, {rest}},
+        \{"name": "East Ramps", "distance": 1500, "eastbound": {light}, "westbound": {heavy}, {rest}},
+        \{"name": "Orchard Road", "distance": 700, "eastbound": {light}, "westbound": {light}, {rest}}
+      ]}
+      """
+
+    expect run_command("-", input: pine) == CommandResult { stdout: pine_report }
+  })
+}
