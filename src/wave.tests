@@ -281,6 +281,41 @@ test "no plan with the same bands lags fewer arrows, or as few and centers the b
   expect chosen is not none and chosen == rivals.min()
 }
 
+// Tries each order, and each offset from the one that starts the green with the outbound band.
+fn first_of_the_best_settings(given: Signal, outbound: Band, inbound: Band) -> Signal? {
+  cycle = given.timing.cycle()
+  settings = open_timings(given.timing).flat_map(timing => {
+    latest = outbound.start + given.travel_time - through(timing, :outbound).start
+    List.filled_by(cycle, lead => Signal {
+      ..given,
+      timing,
+      offset: (latest - lead).floor_mod(cycle),
+    })
+  })
+
+  settings
+    .filter(signal => awkwardness(signal, [outbound, inbound]) is not none)
+    .min_by(signal => awkwardness(signal, [outbound, inbound]) else panic("the bands pass"))
+}
+
+// Long greens can hold the inbound band in two ways, and any band can have two middles.
+test "for any bands that can pass it, a signal gets the first of its best settings" (seed: u64) {
+  var rng = random.new(seed)
+  cycle = 12 + rng.below(20)
+  timing = tiny_timing(cycle, 7 + rng.below(cycle - 8), rng.below(6), rng.below(6))
+  given = Signal { timing, offset: 0, travel_time: rng.below(100) }
+  [outbound, inbound] = [Side.outbound, Side.inbound].map(side => Band {
+    side,
+    start: rng.below(cycle),
+    width: rng.below(through(timing, side).green + 1),
+  }) else panic("there are two")
+
+  if outbound.width + inbound.width == 0 { return }  // With no band, nothing is placed.
+  if first_of_the_best_settings(given, outbound, inbound) is some(expected) {
+    expect place(given, outbound, inbound) == expected
+  }
+}
+
 // Keeps the signals whose bits are set in `which`, with any offset and even an unsafe turn order.
 data Keeping { which: KeptBits, offsets: [u8; 3], orders: [TurnOrder; 3] }
 type KeptBits = Int where 1 <= it <= 7

@@ -1,6 +1,6 @@
 #!/bin/bash
 # Expects the built program, $PROGRAM, to take about as long whatever the pattern of traffic. It
-# compares processor times, so that the machine's speed and load don't count.
+# compares processor times, so that the machine's speed doesn't count.
 set -eu
 
 # Prints an approach with $1 protected left turns an hour.
@@ -27,28 +27,72 @@ pine() {
     $(site 'East Ramps' 60 "$1" '"distance": 1500,'), $(site 'Orchard Road' 60 60 '"distance": 700,')"
 }
 
+# A controller that's kept with a cycle of 600 s, nearly all of it the avenue's green.
+kept='"keep": true, "present": {"offset": 0, "phases": [
+  {"phase": 1, "green": 5, "yellow": 4, "red": 3}, {"phase": 5, "green": 5, "yellow": 4, "red": 3},
+  {"phase": 2, "green": 540, "yellow": 4, "red": 2, "flashing": 17},
+  {"phase": 6, "green": 540, "yellow": 4, "red": 2, "flashing": 17},
+  {"phase": 4, "green": 36, "yellow": 4, "red": 2, "flashing": 17},
+  {"phase": 8, "green": 36, "yellow": 4, "red": 2, "flashing": 17}]},'
+
+# Prints an avenue with a signal for each letter of $1. At e, w and b, $2 left turns are made
+# eastbound, westbound or both ways. At k the controller is kept, and at any other letter it's free.
+# Blocks are $3 ft long.
+pattern() {
+  local sites= fields= i
+  for ((i = 0; i < ${#1}; i++)); do
+    case ${1:i:1} in
+      e) sites+=$(site "S$i" "$2" 60 "$fields") ;;
+      w) sites+=$(site "S$i" 60 "$2" "$fields") ;;
+      b) sites+=$(site "S$i" "$2" "$2" "$fields") ;;
+      k) sites+=$(site "S$i" 60 60 "$fields $kept") ;;
+      *) sites+=$(site "S$i" 60 60 "$fields") ;;
+    esac
+    sites+=,
+    fields="\"distance\": $3,"
+  done
+  avenue "${sites%,}"
+}
+
 # Prints the milliseconds that the file $1 takes, with cycles from $2 to 600 s.
 cost() {
   local TIMEFORMAT=%3U
-  { time "$PROGRAM" "$1" --min-cycle "$2" --max-cycle 600 > out; } 2> seconds
-  grep -q '^CONTROLLER' out || return 1
-  echo $((10#$(tr -cd 0-9 < seconds)))
+  { time "$PROGRAM" "$1" --min-cycle "$2" --max-cycle 600 > "$1.out"; } 2> "$1.time"
+  grep -q '^CONTROLLER' "$1.out"
+  echo $((10#$(tr -cd 0-9 < "$1.time")))
 }
 
 code=0
 
-# Expects the file $1 to take at most twice $2 milliseconds, with cycles from $3 to 600 s.
+# Expects the file $1 to take at most twice as long as light.json, with cycles from $2 to 600 s.
+# They run together, so that both meet the same load.
 expect_quick() {
-  taken=$(cost "$1" "$3")
-  if test "$taken" -gt $((2 * $2)); then
-    echo "$1 took $taken ms, against $2 ms with light counts"
+  cost light.json "$2" > light.ms &
+  cost "$1" "$2" > heavy.ms
+  wait $!
+  if test "$(cat heavy.ms)" -gt $((2 * $(cat light.ms))); then
+    echo "$1 took $(cat heavy.ms) ms, against $(cat light.ms) ms with light counts"
     code=1
   fi
 }
 
 pine 60 > light.json
 pine 1000 > pine.json
-light=$(cost light.json 1)
-expect_quick pine.json "$light" 1
+expect_quick pine.json 1
+
+# The longest cycles cost the most, so a few of them are enough.
+pattern oooooooooo 60 1000 > light.json
+for signals in oewooooooo woooooooeo ewewewewew ooeooooooo oobooewooo; do
+  for count in 500 1000 2500; do
+    pattern $signals $count 1000 > $signals-$count.json
+    expect_quick $signals-$count.json 580
+  done
+done
+
+# These blocks take a whole cycle to drive, so that the kept signals leave the bands plenty of room.
+signals=kew$(printf 'k%.0s' $(seq 497))
+pattern "$signals" 60 30800 > light.json
+pattern "$signals" 1000 30800 > kept.json
+expect_quick kept.json 600
 
 exit $code
