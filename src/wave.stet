@@ -89,7 +89,9 @@ pub fn widest_wave(signals: [Signal], busier: Side) -> Wave {
   if bands.widths == (0, 0) { return wave_without_bands(signals) }
 
   // Gaps that tie on widths can still differ in lagging arrows, and in how the bands are centered.
-  waves = bands.gaps.map(gap => wave_for(signals, kept, bands.widths, gap))
+  // Most of a cycle's gaps may tie, so trying one mustn't take a search at each signal.
+  anchor = Anchor.around(kept, bands.widths)
+  waves = bands.gaps.map(gap => wave_for(signals, anchor, bands.widths, gap))
   waves.min_by(wave => wave.cost()) else panic("the widest bands have room with some gap")
 }
 
@@ -109,7 +111,7 @@ fn wave_without_bands(signals: [Signal]) -> Wave {
 }
 
 // Sets every signal for bands of these widths, with the inbound one starting `gap` seconds later.
-fn wave_for(signals: [Signal], kept: [Signal], widths: (Int, Int), gap: Int) -> Wave {
+fn wave_for(signals: [Signal], anchor: Anchor?, widths: (Int, Int), gap: Int) -> Wave {
   proved require widths.0 >= 0, widths.1 >= 0
   claim is_wave_for(result, signals)
   claim result.outbound.width == widths.0 and result.inbound.width == widths.1
@@ -120,10 +122,9 @@ fn wave_for(signals: [Signal], kept: [Signal], widths: (Int, Int), gap: Int) -> 
 
   // The master clock is set by the kept controllers, or else by the first, so that its offset is
   // zero.
-  shift = if kept.is_empty() {
-    -place(signals[0], outbound, inbound).offset
-  } else {
-    shift_to_kept(kept, outbound, inbound)
+  shift = match anchor {
+    some(kept) => kept.best_start(gap)
+    none => -place(signals[0], outbound, inbound).offset
   }
 
   outbound = outbound.later(shift, cycle)
@@ -131,22 +132,45 @@ fn wave_for(signals: [Signal], kept: [Signal], widths: (Int, Int), gap: Int) -> 
   Wave { signals: signals.map(signal => place(signal, outbound, inbound)), outbound, inbound }
 }
 
-// How much later both bands should start, to pass the kept signals and be best centered in them. It
-// makes no difference to the others, whose offsets move with the bands.
-fn shift_to_kept(kept: [Signal], outbound: Band, inbound: Band) -> Int {
+// How well the kept signals suit bands of given widths. For each second of the master cycle, the
+// lists say how far off center a band from then would be in them all, or none if one would stop it.
+type Anchor {
+  outbound: List<Int?>,
+  inbound: List<Int?>,
+  earliest: Int,  // The outbound band's start that meets the start of the first one's green.
+}
+
+// Returns none if no signal is kept.
+fn Anchor.around(kept: [Signal], widths: (Int, Int)) -> Anchor? {
+  first = try kept.first()
+  Anchor {
+    outbound: off_center_by_start(kept, :outbound, widths.0),
+    inbound: off_center_by_start(kept, :inbound, widths.1),
+    earliest: -first.since_green(:outbound, first.travel_time),
+  }
+}
+
+fn off_center_by_start(kept: [Signal], side: Side, width: Int) -> List<Int?> {
+  List.filled_by(kept[0].timing.cycle(), start => {
+    band = Band { side, start, width }
+    if not kept.all(signal => signal.passes(band)) { return none }
+    some(kept.sum(signal => signal.off_center(band)))
+  })
+}
+
+// When the outbound band should start, for both to pass the kept signals and be best centered in
+// them. It makes no difference to the others, whose offsets move with the bands.
+fn Anchor.best_start(self, gap: Int) -> Int {
+  cycle = @outbound.size
+
   // Counting from the start of a green makes a tie fall as it does in `place`.
-  cycle = kept[0].timing.cycle()
-  earliest = -kept[0].since_green(:outbound, outbound.arrival(kept[0].travel_time))
-
   var best: Int? = none, least_cost = Int.max_value()
-  for shift in earliest..earliest + cycle {
-    bands = [outbound.later(shift, cycle), inbound.later(shift, cycle)]
-    if not kept.all(signal => bands.all(band => signal.passes(band))) { continue }
-
-    cost = kept.sum(signal => bands.sum(band => signal.off_center(band)))
-    if cost < least_cost {
-      best = shift
-      least_cost = cost
+  for start in @earliest..@earliest + cycle {
+    outbound = @outbound[start.floor_mod(cycle)] else continue
+    inbound = @inbound[(start + gap).floor_mod(cycle)] else continue
+    if outbound + inbound < least_cost {
+      best = start
+      least_cost = outbound + inbound
     }
   }
 
@@ -248,6 +272,9 @@ fn widest_bands(signals: [Signal], kept: [Signal], busier: Side) -> WidestBands 
         inbound = min(inbound, gate.inbound_room(start, outbound, cycle))
       }
 
+      // Most pairs are plainly worse, and ranking them would slow the search.
+      if outbound < best.0 and inbound <= best.1 { continue }
+
       rank = Rank(outbound, inbound, busier)
       if rank > best_rank {
         best = (outbound, inbound)
@@ -279,12 +306,10 @@ fn place(given: Signal, outbound: Band, inbound: Band) -> Signal {
   for order in TurnOrder.all {
     ordered = timing.with_order(order) else continue
 
-    // `lead` is the controller's own clock as the outbound band arrives, which has to be on green.
     // Counting from the band makes a tie fall the same way wherever the master clock starts.
-    slot = through(ordered, :outbound)
-    leads = if outbound.width == 0 { timing.cycle() } else { slot.green - outbound.width + 1 }
-    for lead in slot.start..slot.start + leads {
-      offset = (outbound.arrival(travel_time) - lead).floor_mod(timing.cycle())
+    latest = outbound.arrival(travel_time) - through(ordered, :outbound).start
+    for lead in best_leads(Signal { ..given, timing: ordered, offset: latest }, outbound, inbound) {
+      offset = (latest - lead).floor_mod(timing.cycle())
       signal = Signal { timing: ordered, offset, travel_time }
       if not (signal.passes(outbound) and signal.passes(inbound)) { continue }
 
@@ -297,6 +322,36 @@ fn place(given: Signal, outbound: Band, inbound: Band) -> Signal {
   }
 
   best else panic("the search found room for both bands at every signal")
+}
+
+// The signal's outbound green begins just as that band arrives. If any offset passes both bands,
+// the one that centers them best is earlier by one of these. Of two that tie, the less comes first.
+fn best_leads(signal: Signal, outbound: Band, inbound: Band) -> [Int; 2] {
+  cycle = signal.timing.cycle()
+  outbound_spare = through(signal.timing, :outbound).green - outbound.width
+  inbound_spare = through(signal.timing, :inbound).green - inbound.width
+  if inbound.width == 0 { return [outbound_spare / 2; 2] }
+
+  late = signal.since_green(:inbound, inbound.arrival(signal.travel_time))
+  if outbound.width == 0 {
+    one = (inbound_spare / 2 - late).floor_mod(cycle)
+    other = (inbound_spare.ceil_div(2) - late).floor_mod(cycle)
+    return [min(one, other), max(one, other)]
+  }
+
+  // The inbound band can pass in the green that last began, or in the next.
+  [
+    balanced_lead(outbound_spare, inbound_spare, late),
+    balanced_lead(outbound_spare, inbound_spare, late - cycle),
+  ]
+}
+
+// The outbound band is `lead` seconds into its green, and the inbound one `lead + late`. The cost
+// is least halfway between the two leads that would each center one, and grows from there.
+fn balanced_lead(outbound_spare: Int, inbound_spare: Int, late: Int) -> Int {
+  halfway = (outbound_spare + inbound_spare - 2 * late + 1).floor_div(4)  // A half rounds down.
+  (least, most) = (max(0, -late), min(outbound_spare, inbound_spare - late))
+  max(least, min(halfway, most))
 }
 
 // Among settings with equal bands, the fewest lagging arrows come first. Next comes centering the
