@@ -2,7 +2,6 @@
 
 ## Open questions
 - If two cycles' bands are the same shares but swapped, should the one that gives the busier direction the wider win? At one cycle it would. The ticket says that such pairs rank "as today", and that delay settles a tie between cycles, so the one with less delay wins, as it did before.
-- What should `"arrow": "lagging"` do where the oncoming left turn is `permitted`? The ticket doesn't list it as a mistake, but any plan for it would set a yellow trap (rule 4), or lead the arrow (rule 11). So unless the controller is kept, the file is refused with exit code 2, even if no oncoming left turns were counted. The message says to protect or ban that turn.
 
 ## Rules that must always hold
 1. Each intersection's intervals are whole seconds that add up exactly to the common cycle.
@@ -30,6 +29,7 @@
 - The cross street's arrows always lead. A plan makes one on the avenue lag only if the oncoming left turn is protected or banned. A kept one may lag wherever that sets no yellow trap, with or without `arrow`.
 - `arrow` fixes the order of its own approach's left arrow, and the others are free. At any one cycle, it changes no split, load, delay or overload. A present timing is scored as entered, and an order that differs from `arrow` is no shortfall.
 - A file is refused if it has `arrow` on a cross-street approach, on one whose left turn isn't `protected`, or at a kept controller whose present timing runs that arrow in the other order. The message names the intersection and `arrow`. Any value but `leading` and `lagging` is refused too, even `null`.
+- At an unkept controller, `"arrow": "lagging"` is refused with exit code 2 opposite any `permitted` left turn, even if no such turns were counted. The message says to protect or ban that turn.
 - Green times are set for delay alone. The balance with the wave is in the cycle: of those whose delay is within 10% of the baseline's, or `--extra-delay`, the one with the best bands wins, unless there's only one intersection.
 - When an intersection can't carry everything, the least delay decides who waits, so small movements can be overloaded to relieve a busy one.
 - Two usable bands beat one, however wide it is: 5 s each way beats 22 s one way. But 18 s one way beats 4 s each way.
@@ -39,7 +39,7 @@
 - Time that would save no delay goes to the avenue's through traffic.
 - Against a car that goes straight on, a right turn counts as 1.18 cars, a protected left as 1.05, and a permitted left as 1.1, 2, 3, 4 or 5, stepping up at 200, 600, 800 and 1,000 oncoming vehicles an hour. Only the green counts toward capacity.
 - Overload is judged for an approach's left-turn lanes and for its other lanes separately. Excess is rounded up to a whole vehicle. Counts are used as given, even downstream of an overloaded approach.
-- A column of the diagram shows the light at its first second, so a yellow that's shorter than a column may not show. A band that's narrower than a column is drawn one column wide.
+- A column of the diagram shows the light at its first second, so a yellow that's shorter than a column may not show. A band that's narrower than a column is drawn one column wide, but where it shares a column with a yellow or a red, the light is shown.
 - The table of cycles shows the shortest, the baseline, the chosen one and each multiple of 10 s.
 - By itself, `present` changes nothing in the plan. It's scored at its own cycle, and its shortfalls go by what a plan needs there, so both directions of a street need the same yellow and red.
 - A present timing has a yellow trap wherever a permitted left turn's green ends before the oncoming through green, on either street and even if no left turns were counted. Unequal yellows or reds can cause one, as a lagging arrow can.

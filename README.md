@@ -122,7 +122,7 @@ In every plan:
 - No `wave_speed` changes any yellow, red clearance, flashing don't-walk or shortest walk.
 - No block's wave is faster than that block's speed, so the through yellows at both its ends are long enough for a driver who keeps to the wave.
 - The bands are the best for the plan's cycle and green times: no other offsets or turn orders give a pair that ranks higher. That's among those that leave kept controllers and fixed arrows alone, and lag no arrow against a permitted left turn.
-- If any of those settings gives the busier direction a usable band, it has one. And it's as wide as it could be, unless the other direction's is usable too.
+- If any of those settings gives the busier direction a usable band, it has one, which is as wide as it could be unless the other direction's is usable too.
 - A lone intersection gets the cycle that was found as the baseline. Finding that is only tested.
 - No two intersections have exactly the same name.
 - An approach's left-turn lanes, or its other lanes, are listed as overloaded exactly when their traffic is above their capacity, and with the right excess.
@@ -148,6 +148,7 @@ A file that's accepted gets a plan, unless a kept timing has a shortfall, or no 
 - which shortfalls are listed and in what order, and a present timing's delay and excess
 - that `present` alone changes no plan, and that a printed plan scores the same when it's entered as the present timing
 - reading the file, including that a good one is accepted
+- that heavy left turns don't slow the search (test/speed.sh)
 - all printing, including the diagram.
 
 The claims have their own copies of the numbers, in src/safety.stet, src/demand.stet and src/bands.stet, so a rule has to be changed there as well as in the code. src/entered.stet says what they mean by a present timing, a fixed arrow and a shortfall.
