@@ -7,7 +7,7 @@ import ./keeping { can_keep, kept_cycle }
 import ./phases { Phase, Side }
 import ./safety { are_enough, differ_only_in_wave_speeds, invites_no_speeding, lets_driver_stop }
 import ./splits
-import ./timing { Cycle, lags_safely, there_is_no_yellow_trap }
+import ./timing { Cycle, follows_fixed_arrows, lags_safely, there_is_no_yellow_trap }
 import ./traffic { lane_groups }
 import ./wave { Rank, Signal, Wave }
 
@@ -208,7 +208,12 @@ pub fn plan_for(road: Avenue, cycle: Cycle) -> Plan {
     signals.push(signal)
   }
 
-  Plan { cycle, wave: wave.widest_wave(signals, find_busier(road)), delay, excess }
+  best = wave.widest_wave(signals, find_busier(road))
+  prove every i, signal in best.signals {
+    is_safe_at(signal, road, i, cycle) and (signal.is_kept or follows_fixed_arrows(signal.timing))
+  }
+
+  Plan { cycle, wave: best, delay, excess }
 }
 
 fn find_busier(road: Avenue) -> Side {
