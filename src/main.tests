@@ -1,8 +1,8 @@
 // These tests run the real main on a simulated machine.
 import json
-import server/scenarios { CommandResult, run_command, start_command }
+import server/scenarios { CommandResult, run_command, start_command, write_file }
 import ./samples {
-  alder, alder_json, cedar_json, mill_rows, present_json, quarry_rows, short_cedar_json,
+  alder, alder_json, cedar_json, mill_rows, present_json, quarry_rows, rowan_json, short_cedar_json,
   tanner_rows, with_arrow,
 }
 
@@ -24,6 +24,20 @@ test "the options steer the choice of cycle" with scenarios {
     expect run_command("alder.json --extra-delay 0").stdout.contains("\nCycle            97 s\n")
     expect run_command("alder.json --min-cycle 90 --max-cycle 90").stdout
       .contains("\nCycle            90 s\n")
+  })
+}
+
+const rowan_baseline: Str = embed "golden/rowan-baseline.txt"
+const rowan_extra_delay: Str = embed "golden/rowan-extra-delay.txt"
+
+test "extra delay buys wider bands than the baseline's, on a metric avenue" with scenarios {
+  with_tool(() => {
+    expect run_command("- --max-cycle 90 --extra-delay 0", input: rowan_json())
+      == CommandResult { stdout: rowan_baseline }
+
+    write_file("avenue.json", rowan_json())
+    expect run_command("avenue.json --max-cycle 90 --extra-delay 25")
+      == CommandResult { stdout: rowan_extra_delay }
   })
 }
 
@@ -171,6 +185,8 @@ test "present cycles that differ have no bands" with scenarios {
 const cedar_one_kept: Str = embed "golden/cedar-one-kept.txt"
 const cedar_two_kept: Str = embed "../examples/cedar.txt"
 const cedar_no_bands: Str = embed "golden/cedar-no-bands.txt"
+const cedar_narrow_band: Str = embed "golden/cedar-narrow-band.txt"
+const cedar_uneven_yellows: Str = embed "golden/cedar-kept-uneven-yellows.txt"
 
 fn kept(offset: Int, rows: Str) -> Text { present_json(offset, rows) + `"keep": true,` }
 
@@ -198,6 +214,21 @@ test "kept controllers may leave no band at all" with scenarios {
   })
 }
 
+test "where a band of 1 s shares a column with a yellow, the diagram shows the light"
+    with scenarios {
+  with_tool(() => {
+    input = cedar_json(kept(12, mill_rows), present_json(33, quarry_rows), kept(28, tanner_rows))
+    expect run_command("-", input: input) == CommandResult { stdout: cedar_narrow_band }
+  })
+}
+
+test "a one-way cross street's uneven yellows set no trap, and can be kept" with scenarios {
+  with_tool(() => {
+    input = cedar_json(kept(12, mill_rows.replace("4 24 3 2", "4 23 4 2")))
+    expect run_command("-", input: input) == CommandResult { stdout: cedar_uneven_yellows }
+  })
+}
+
 fn no_plan(message: Str) -> CommandResult { CommandResult { ..refusal(message), exit_code: 1 } }
 
 test "a timing with a shortfall can't be kept" with scenarios {
@@ -219,6 +250,11 @@ test "the kept cycles have to agree, and be within the options" with scenarios {
     input = cedar_json(kept(12, mill_rows), kept(33, quarry_rows), kept(10, quick_tanner_rows))
     expect run_command("-", input: input)
       == no_plan("the kept cycles differ: Mill Street runs 80 s, and Tanner Lane runs 60 s")
+
+    tanner = kept(39, tanner_rows.replace(" 44 ", " 45 "))
+    one_second_apart = cedar_json(kept(12, mill_rows), present_json(33, quarry_rows), tanner)
+    expect run_command("-", input: one_second_apart)
+      == no_plan("the kept cycles differ: Mill Street runs 80 s, and Tanner Lane runs 81 s")
 
     quarry = cedar_json(quarry: kept(33, quarry_rows))
     expect run_command("- --min-cycle 81", input: quarry)

@@ -77,3 +77,23 @@ pub fn short_cedar_json() -> Text {
     present_json(51, "2 38 4 1 9, 6 38 4 1 9, 4 22 3 2 14, 8 22 3 2 12"),
   )
 }
+
+// Three metric signals with one-way cross streets, each of which lengthens some safe time. Two of
+// their names differ only by a capital.
+pub fn rowan_json() -> Text {
+  crossing = """
+    "cross_speed": 40, "avenue_width": 16.5, "cross_width": 11,
+    "southbound": \{"left": 47, "through": 710, "right": 63, "lanes": 2, "left_lanes": 1},
+    "northbound": \{"through": 530, "right": 41, "lanes": 2},
+    "eastbound": \{"left": 23, "through": 190, "right": 37, "lanes": 1, "lane_capacity": 1650}
+    """
+
+  """
+    \{"name": "Rowan Avenue", "units": "metric", "heading": "southbound", "speed": 50,
+      "intersections": [
+        \{"name": "Dock Road", "min_yellow": 5, {crossing}},
+        \{"name": "Dock road", "distance": 410, "min_red": 3, {crossing}},
+        \{"name": "School Lane", "distance": 365.5, "walking_speed": 0.9, "min_walk": 9, {crossing}}
+    ]}
+    """
+}
