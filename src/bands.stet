@@ -72,7 +72,7 @@ pub spec fn share_a_cycle(signals: [Signal]) -> Bool {
 pub spec fn is_setting_of(signal: Signal, given: Signal) -> Bool {
   if given.is_kept { return signal == given }
   not signal.is_kept
-    and signal.timing.needs == given.timing.needs
+    and signal.timing.times == given.timing.times
     and signal.timing.division == given.timing.division
     and lags_safely(signal.timing)
     and follows_fixed_arrows(signal.timing)

@@ -1,35 +1,12 @@
 // The times that keep people safe. They come from widths and speeds alone, and never from traffic.
-import ./avenue { ArrowOrder, Avenue, Intersection, LeftTurn, Length, Pace, Speed, Units, Width }
+import ./avenue { Avenue, Intersection, Length, Pace, Speed, Units, Width }
 import ./phases { Side }
 import ./safety { are_enough, is_enough, lets_car_clear, lets_driver_stop, lets_walker_cross }
+import ./timing { ApproachTimes, Change, Seconds }
 
 const shortest_walk = 7
 const shortest_arrow = 5
 const shortest_yellow = 3
-
-// Whole seconds. The upper limit is beyond anything that the input's ranges can lead to.
-pub type Seconds = Int where 0 <= it <= 100_000
-
-// What follows a green, before anything that conflicts with it may start.
-pub data Change { yellow: Seconds, red: Seconds }
-
-// What an approach has to be given. The crosswalk on its right opens with its through green.
-pub data Needs {
-  walk: Seconds,
-  flashing: Seconds,  // Flashing don't-walk, which ends with the green.
-  through_change: Change,
-  left_turn: LeftTurn,
-  arrow: Seconds,  // This and `arrow_change` are zero unless the left turn is protected.
-  arrow_change: Change,
-  arrow_order: ArrowOrder? = none,  // This is none if the arrow is free.
-} where left_turn == :protected or arrow + arrow_change.yellow + arrow_change.red == 0
-
-// The least time for the through phase, from the start of its green to the end of its red.
-pub fn Needs.through_split(self) -> Int {
-  @walk + @flashing + @through_change.yellow + @through_change.red
-}
-
-pub fn Needs.left_split(self) -> Int { @arrow + @arrow_change.yellow + @arrow_change.red }
 
 // Braking is in feet or metres a second, each second.
 table braking(units: Units) -> Int {
@@ -67,8 +44,8 @@ fn red_time(width: Width, speed: Speed, units: Units) -> Seconds {
   ((width.units + car_length(units).units) * 36).ceil_div(speed * units.per_speed_unit)
 }
 
-// The needs of each approach, in the order of `Side.all`.
-pub fn needs_at(road: Avenue, index: Int) -> [Needs; 4] {
+// What each approach has to be given, in the order of `Side.all`.
+pub fn needs_at(road: Avenue, index: Int) -> [ApproachTimes; 4] {
   claim are_enough(result, road, index)
 
   [
@@ -81,7 +58,7 @@ pub fn needs_at(road: Avenue, index: Int) -> [Needs; 4] {
 
 // Both directions of a street get the same yellow and red, each for the worse of their speeds. So
 // their greens can end together, and a driver who is waiting to turn left isn't caught out.
-pub fn needs_of(road: Avenue, index: Int, side: Side) -> Needs {
+pub fn needs_of(road: Avenue, index: Int, side: Side) -> ApproachTimes {
   claim is_enough(result, road, index, side)
 
   site = road.intersections[index]
@@ -97,12 +74,12 @@ pub fn needs_of(road: Avenue, index: Int, side: Side) -> Needs {
   turn_width = max(site.avenue_width, site.cross_width)
   turn_red = red_time(turn_width, min(slowest, turning_speed(road.units)), road.units)
 
-  Needs {
+  ApproachTimes {
     walk: max(shortest_walk, site.min_walk),
     flashing: flashing_time(crossed, site.walking_speed else road.units.usual_pace),
     through_change: Change { yellow, red },
     left_turn,
-    arrow: if has_arrow { shortest_arrow } else { 0 },
+    arrow_green: if has_arrow { shortest_arrow } else { 0 },
     arrow_change: if has_arrow {
       Change { yellow, red: max(turn_red, site.min_red) }
     } else {

@@ -14,12 +14,12 @@ test "the widest street at the slowest speeds still has a time" {
 }
 
 test "a school crossing gets its longer walk and slower pace" {
-  expect needs_of(alder(), 2, :leftward) == Needs {
+  expect needs_of(alder(), 2, :leftward) == ApproachTimes {
     walk: 10,
     flashing: 20,
     through_change: Change { yellow: 3, red: 3 },
     left_turn: :permitted,
-    arrow: 0,
+    arrow_green: 0,
     arrow_change: Change { yellow: 0, red: 0 },
   }
 }
@@ -53,12 +53,12 @@ test "metric times agree with ones worked out by hand" {
 
   // At 1.06 m/s, 21.2 m take just 20 s. A car needs 1 + 2.78 s to stop from 60 km/h, 1.64 s to
   // clear 27.3 m at that speed, and 3.61 s to clear 30.1 m at 30 km/h.
-  expect needs_of(road, 1, :outbound) == Needs {
+  expect needs_of(road, 1, :outbound) == ApproachTimes {
     walk: 7,
     flashing: 20,
     through_change: Change { yellow: 4, red: 2 },
     left_turn: :protected,
-    arrow: 5,
+    arrow_green: 5,
     arrow_change: Change { yellow: 4, red: 4 },
   }
 }

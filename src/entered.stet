@@ -2,10 +2,9 @@
 // shortfall. It goes by the file's own words, and knows nothing of how they're turned into a
 // Timing.
 import ./avenue { Avenue, Intersection }
-import ./clearance { Needs }
 import ./phases { Phase, Side }
 import ./present { Entry, Present }
-import ./timing { Timing }
+import ./timing { ApproachTimes, Timing }
 import ./wave { Signal }
 
 spec fn runs_row(timing: Timing, phase: Phase, entry: Entry) -> Bool {
@@ -81,21 +80,21 @@ pub spec fn traps_left_turns(timing: Timing, road: Avenue, site: Intersection, s
     and oncoming.start + oncoming.green > own.start + own.green
 }
 
-spec fn gives_enough(timing: Timing, needs: Needs, side: Side) -> Bool {
+spec fn gives_enough(timing: Timing, needs: ApproachTimes, side: Side) -> Bool {
   through = timing.slot(Phase { side, turn: :through })
   arrow = timing.slot(Phase { side, turn: :left })
   through.walk >= needs.walk
     and through.flashing >= needs.flashing
     and through.yellow >= needs.through_change.yellow
     and through.red >= needs.through_change.red
-    and arrow.green >= needs.arrow
+    and arrow.green >= needs.arrow_green
     and arrow.yellow >= needs.arrow_change.yellow
     and arrow.red >= needs.arrow_change.red
 }
 
 pub spec fn has_no_shortfall(
   timing: Timing,
-  needs: [Needs; 4],
+  needs: [ApproachTimes; 4],
   road: Avenue,
   site: Intersection,
 ) -> Bool {

@@ -43,7 +43,7 @@ spec fn is_safe_at(signal: Signal, road: Avenue, index: Int, cycle: Int) -> Bool
     and if site.keep {
       runs_as_entered(signal, site) and has_no_shortfall(signal.timing, needs, road, site)
     } else {
-      signal.timing.needs == needs and lags_safely(signal.timing)
+      signal.timing.times == needs and lags_safely(signal.timing)
     }
 }
 

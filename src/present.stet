@@ -1,9 +1,8 @@
 // The timing that a controller runs now, as a technician enters it from its sheet.
 import ./avenue { Avenue, Intersection }
-import ./clearance { Change, Needs }
 import ./entered { runs_rows }
 import ./phases { Phase, Side, in_number_order }
-import ./timing { Division, Timing, TurnOrder }
+import ./timing { ApproachTimes, Change, Division, Timing, TurnOrder }
 import ./wave { Signal }
 
 const longest_cycle = 600
@@ -150,17 +149,17 @@ pub fn Present.lags(self, side: Side) -> Bool {
   @entry(Phase { side, turn: :left })?.lagging else false
 }
 
-// What the approach is given now.
-fn Present.times(self, road: Avenue, site: Intersection, side: Side) -> Needs {
+// What the approach is given now, which may be less than it needs.
+fn Present.times(self, road: Avenue, site: Intersection, side: Side) -> ApproachTimes {
   through = @entry(Phase { side, turn: :through }) else panic("every through phase is listed")
   flashing = through.flashing else panic("a through phase has its flashing")
   arrow = @entry(Phase { side, turn: :left })
-  Needs {
+  ApproachTimes {
     walk: through.green - flashing,
     flashing,
     through_change: Change { yellow: through.yellow, red: through.red },
     left_turn: road.approach(site, side)?.left_turn else :banned,
-    arrow: arrow?.green else 0,
+    arrow_green: arrow?.green else 0,
     arrow_change: Change { yellow: arrow?.yellow else 0, red: arrow?.red else 0 },
   }
 }

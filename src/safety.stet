@@ -3,8 +3,8 @@
 // both.
 import ./avenue { Avenue, Intersection, Speed, Units, Width }
 import ./bands { wave_speed_at }
-import ./clearance { Change, Needs }
 import ./phases { Side }
+import ./timing { ApproachTimes, Change }
 
 // Feet in a mile, or metres in a kilometre.
 pub spec fn lengths_per_speed_unit(units: Units) -> Int {
@@ -38,17 +38,22 @@ spec fn keeps_minimums(change: Change, site: Intersection) -> Bool {
 }
 
 // A turning car slows to 20 mph or 30 km/h, and may have either street to clear.
-spec fn is_arrow_enough(needs: Needs, site: Intersection, speed: Speed, units: Units) -> Bool {
+spec fn is_arrow_enough(
+  times: ApproachTimes,
+  site: Intersection,
+  speed: Speed,
+  units: Units,
+) -> Bool {
   turning = min(speed, if units == :us { 20 } else { 30 })
-  needs.arrow >= 5
-    and lets_driver_stop(needs.arrow_change.yellow, speed, units)
-    and lets_car_clear(needs.arrow_change.red, site.avenue_width, turning, units)
-    and lets_car_clear(needs.arrow_change.red, site.cross_width, turning, units)
-    and keeps_minimums(needs.arrow_change, site)
+  times.arrow_green >= 5
+    and lets_driver_stop(times.arrow_change.yellow, speed, units)
+    and lets_car_clear(times.arrow_change.red, site.avenue_width, turning, units)
+    and lets_car_clear(times.arrow_change.red, site.cross_width, turning, units)
+    and keeps_minimums(times.arrow_change, site)
 }
 
 // Whether these times are enough for this approach, at the speed of its own block.
-pub spec fn is_enough(needs: Needs, road: Avenue, index: Int, side: Side) -> Bool {
+pub spec fn is_enough(times: ApproachTimes, road: Avenue, index: Int, side: Side) -> Bool {
   site = road.intersections.get(index) else return false
   (crossed, speed) = match side {
     :outbound => (site.cross_width, site.speed else road.speed)
@@ -56,20 +61,20 @@ pub spec fn is_enough(needs: Needs, road: Avenue, index: Int, side: Side) -> Boo
     :rightward | :leftward => (site.avenue_width, site.cross_speed)
   }
 
-  needs.walk >= max(7, site.min_walk)
-    and lets_walker_cross(needs.flashing, crossed, walking_pace(site, road.units))
-    and lets_driver_stop(needs.through_change.yellow, speed, road.units)
-    and lets_car_clear(needs.through_change.red, crossed, speed, road.units)
-    and keeps_minimums(needs.through_change, site)
-    and needs.left_turn == (road.approach(site, side)?.left_turn else :banned)
-    and needs.arrow_order == road.approach(site, side)?.arrow
-    and (needs.left_turn != :protected or is_arrow_enough(needs, site, speed, road.units))
+  times.walk >= max(7, site.min_walk)
+    and lets_walker_cross(times.flashing, crossed, walking_pace(site, road.units))
+    and lets_driver_stop(times.through_change.yellow, speed, road.units)
+    and lets_car_clear(times.through_change.red, crossed, speed, road.units)
+    and keeps_minimums(times.through_change, site)
+    and times.left_turn == (road.approach(site, side)?.left_turn else :banned)
+    and times.arrow_order == road.approach(site, side)?.arrow
+    and (times.left_turn != :protected or is_arrow_enough(times, site, speed, road.units))
 }
 
-pub spec fn are_enough(needs: [Needs; 4], road: Avenue, index: Int) -> Bool {
+pub spec fn are_enough(times: [ApproachTimes; 4], road: Avenue, index: Int) -> Bool {
   every side: Side {
-    is_enough(needs[Int(side)], road, index, side)
-      and needs[Int(side)].through_change == needs[Int(side.opposite())].through_change
+    is_enough(times[Int(side)], road, index, side)
+      and times[Int(side)].through_change == times[Int(side.opposite())].through_change
   }
 }
 

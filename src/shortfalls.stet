@@ -1,9 +1,9 @@
 // Where a timing gives less than a plan needs.
 import ./avenue { Avenue, Intersection }
-import ./clearance { Needs, needs_at }
+import ./clearance { needs_at }
 import ./entered { has_no_shortfall }
 import ./phases { Phase, Turn, in_number_order }
-import ./timing { Slot, Timing }
+import ./timing { ApproachTimes, Slot, Timing }
 
 // These are in the order that they're listed.
 pub type Interval = walk | flashing | green | yellow | red
@@ -46,12 +46,12 @@ fn time_given(slot: Slot, interval: Interval) -> Int {
 }
 
 // A through phase's green is judged by its walk and its flashing, and an arrow has neither.
-fn time_needed(needs: Needs, turn: Turn, interval: Interval) -> Int {
+fn time_needed(needs: ApproachTimes, turn: Turn, interval: Interval) -> Int {
   change = if turn == :left { needs.arrow_change } else { needs.through_change }
   match (turn, interval) {
     (:through, :walk) => needs.walk
     (:through, :flashing) => needs.flashing
-    (:left, :green) => needs.arrow
+    (:left, :green) => needs.arrow_green
     (_, :yellow) => change.yellow
     (_, :red) => change.red
     (:through, :green) | (:left, :walk | :flashing) => 0

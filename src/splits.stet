@@ -1,11 +1,10 @@
 // Divides one intersection's cycle among its movements, for the least estimated delay.
-import ./clearance { Change, Needs }
 import ./phases { Phase, Side }
-import ./timing { Cycle, Division, Timing, fits, fits_pair }
+import ./timing { ApproachTimes, Change, Cycle, Division, Timing, fits, fits_pair }
 import ./traffic { LaneGroup }
 
 // The shortest cycle that has room for every pedestrian and clearance time.
-pub fn shortest_cycle(needs: [Needs; 4]) -> Int {
+pub fn shortest_cycle(needs: [ApproachTimes; 4]) -> Int {
   claim every division: Division {
     if fits(needs, division) { division.cycle >= result }
   }
@@ -13,7 +12,7 @@ pub fn shortest_cycle(needs: [Needs; 4]) -> Int {
   shortest_street(needs, :outbound) + shortest_street(needs, :rightward)
 }
 
-fn shortest_street(needs: [Needs; 4], side: Side) -> Int {
+fn shortest_street(needs: [ApproachTimes; 4], side: Side) -> Int {
   one = needs[Int(side)]
   other = needs[Int(side.opposite())]
   max(one.through_split() + other.left_split(), other.through_split() + one.left_split())
@@ -22,9 +21,9 @@ fn shortest_street(needs: [Needs; 4], side: Side) -> Int {
 // If some division carries all the traffic, only such divisions are tried. Otherwise the least
 // delay could come from letting a small movement's queue grow all hour, to save a busy one a few
 // seconds.
-pub fn divide(needs: [Needs; 4], groups: [LaneGroup], cycle: Cycle) -> Timing? {
+pub fn divide(needs: [ApproachTimes; 4], groups: [LaneGroup], cycle: Cycle) -> Timing? {
   claim (result is none) == (cycle < shortest_cycle(needs))
-  claim if result is some(timing) { timing.needs == needs and timing.cycle() == cycle }
+  claim if result is some(timing) { timing.times == needs and timing.cycle() == cycle }
 
   division = try (best_division(needs, groups, cycle, carries_all: true)
     else best_division(needs, groups, cycle, carries_all: false))
@@ -41,7 +40,7 @@ fn Choices.delay(self, split: Int) -> F64 { @delays[split - @least] }
 
 fn choices(
   phase: Phase,
-  needs: Needs,
+  needs: ApproachTimes,
   groups: [LaneGroup],
   cycle: Cycle,
   carries_all: Bool,
@@ -93,7 +92,7 @@ fn Pair.best_split(self, street_split: Int) -> (Int, F64) {
 
 fn pair_for(
   side: Side,
-  needs: [Needs; 4],
+  needs: [ApproachTimes; 4],
   groups: [LaneGroup],
   cycle: Cycle,
   carries_all: Bool,
@@ -125,7 +124,7 @@ fn pair_for(
 // each such division, with each pair's best split, finds the least delay of all. A tie favors the
 // avenue's through traffic.
 fn best_division(
-  needs: [Needs; 4],
+  needs: [ApproachTimes; 4],
   groups: [LaneGroup],
   cycle: Cycle,
   carries_all: Bool,

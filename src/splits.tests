@@ -21,7 +21,7 @@ test "with no traffic, the spare time goes to the avenue" {
 }
 
 // Scores one division from its greens alone. It's none if a time is too short.
-fn score(needs: [Needs; 4], groups: [LaneGroup], division: Division) -> (Bool, F64)? {
+fn score(needs: [ApproachTimes; 4], groups: [LaneGroup], division: Division) -> (Bool, F64)? {
   var is_overloaded = false, delay = 0.0
   for side in Side.all {
     own = needs[Int(side)]
@@ -36,7 +36,7 @@ fn score(needs: [Needs; 4], groups: [LaneGroup], division: Division) -> (Bool, F
       - own.through_change.yellow
       - own.through_change.red
     left = division.left_splits[Int(side)] - own.arrow_change.yellow - own.arrow_change.red
-    if through < own.walk + own.flashing or left < own.arrow { return none }
+    if through < own.walk + own.flashing or left < own.arrow_green { return none }
 
     for group in groups.filter(group => group.phase.side == side) {
       green = if group.phase.turn == :left { left } else { through }

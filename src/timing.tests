@@ -44,9 +44,9 @@ test "an arrow lags only if no oncoming driver can be waiting for a gap" {
   school = timing_at(2, [0, 0, 14, 0])
   expect allowed_orders(school) == [:both_lead, :inbound_lags]
 
-  var needs = copy school.needs
-  needs[Int(Side.outbound)].left_turn = :permitted
-  expect allowed_orders(Timing.new(needs, school.division)) == [:both_lead]
+  var times = copy school.times
+  times[Int(Side.outbound)].left_turn = :permitted
+  expect allowed_orders(Timing.new(times, school.division)) == [:both_lead]
 }
 
 test "a fixed arrow leaves only the orders that run it so" {
@@ -63,10 +63,10 @@ test "a fixed arrow leaves only the orders that run it so" {
   ]
 
   for (outbound, inbound, expected) in cases {
-    var needs = copy market.needs
-    needs[Int(Side.outbound)].arrow_order = outbound
-    needs[Int(Side.inbound)].arrow_order = inbound
-    fixed = Timing.new(needs, market.division)
+    var times = copy market.times
+    times[Int(Side.outbound)].arrow_order = outbound
+    times[Int(Side.inbound)].arrow_order = inbound
+    fixed = Timing.new(times, market.division)
     expect allowed_orders(fixed) == expected
     expect fixed.with_free_arrows_leading().order == expected[0]
   }

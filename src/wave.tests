@@ -1,18 +1,17 @@
 import random
 import ./avenue { ArrowOrder, LeftTurn }
-import ./clearance { Change, Needs }
 import ./model
-import ./timing { Division }
+import ./timing { ApproachTimes, Change, Division }
 
 // Tiny times keep the cycle short enough to try every offset.
-fn tiny_needs(left_split: Int) -> Needs {
+fn tiny_times(left_split: Int) -> ApproachTimes {
   left_turn: LeftTurn = if left_split > 0 { :protected } else { :permitted }
-  Needs {
+  ApproachTimes {
     walk: 1,
     flashing: 0,
     through_change: Change { yellow: 1, red: 0 },
     left_turn,
-    arrow: if left_turn == :protected { 1 } else { 0 },
+    arrow_green: if left_turn == :protected { 1 } else { 0 },
     arrow_change: Change { yellow: 0, red: 0 },
   }
 }
@@ -23,8 +22,8 @@ fn tiny_timing(cycle: Int, avenue_split: Int, outbound_left: Int, inbound_left: 
   require max(outbound_left, inbound_left) + 2 <= avenue_split <= cycle - 2
 
   left_splits = [outbound_left, 0, inbound_left, 0]
-  needs = [tiny_needs(outbound_left), tiny_needs(0), tiny_needs(inbound_left), tiny_needs(0)]
-  Timing.new(needs, Division { cycle, avenue_split, left_splits })
+  times = [tiny_times(outbound_left), tiny_times(0), tiny_times(inbound_left), tiny_times(0)]
+  Timing.new(times, Division { cycle, avenue_split, left_splits })
 }
 
 fn wave_through(signals: [Signal], busier: Side = :outbound) -> Wave {
@@ -123,12 +122,12 @@ fn measure(signals: [Signal], busier: Side) -> (Int, Int, Int, Int) {
 // The orders that a free signal may take, worked out without the search's `with_order`. Here an
 // arrow can lag only if both left turns have one.
 fn open_timings(timing: Timing) -> List<Timing> {
-  (outbound, inbound) = (timing.needs[Int(Side.outbound)], timing.needs[Int(Side.inbound)])
+  (outbound, inbound) = (timing.times[Int(Side.outbound)], timing.times[Int(Side.inbound)])
   TurnOrder.all
-    .filter(order => order == :both_lead or (outbound.arrow > 0 and inbound.arrow > 0))
+    .filter(order => order == :both_lead or (outbound.arrow_green > 0 and inbound.arrow_green > 0))
     .filter(order => outbound.arrow_order != if order.lags_outbound { :leading } else { :lagging })
     .filter(order => inbound.arrow_order != if order.lags_inbound { :leading } else { :lagging })
-    .map(order => Timing.new(timing.needs, timing.division, order))
+    .map(order => Timing.new(timing.times, timing.division, order))
 }
 
 fn best_by_brute_force(
@@ -167,15 +166,15 @@ data Crossing {
 
 // Fixes the outbound and the inbound arrow, as far as a file could.
 fn with_fixed(timing: Timing, fixed: [ArrowOrder?; 2]) -> Timing {
-  var needs = copy timing.needs
+  var times = copy timing.times
   for at, side in [Side.outbound, Side.inbound] {
-    if needs[Int(side)].arrow > 0
-        and (fixed[at] != :lagging or needs[Int(side.opposite())].arrow > 0) {
-      needs[Int(side)].arrow_order = fixed[at]
+    if times[Int(side)].arrow_green > 0
+        and (fixed[at] != :lagging or times[Int(side.opposite())].arrow_green > 0) {
+      times[Int(side)].arrow_order = fixed[at]
     }
   }
 
-  Timing.new(needs, timing.division)
+  Timing.new(times, timing.division)
 }
 
 fn tiny_signals(cycle: Int, crossings: [Crossing]) -> List<Signal> {
@@ -325,7 +324,7 @@ fn Keeping.applied_to(self, take signals: List<Signal>) -> List<Signal> {
     if ((@which >> i) & 1) == 0 { continue }
     timing = signals[i].timing
     signals[i] = Signal {
-      timing: Timing.new(timing.needs, timing.division, @orders[i]),
+      timing: Timing.new(timing.times, timing.division, @orders[i]),
       offset: Int(@offsets[i]) % timing.cycle(),
       travel_time: signals[i].travel_time,
       is_kept: true,
@@ -418,7 +417,7 @@ test "a band is one unbroken run, where two kept greens overlap at both ends" {
 test "where kept signals allow no band, the others get offset 0 and leading arrows" {
   timing = tiny_timing(60, 21, 5, 5)
   free = Signal {
-    timing: Timing.new(timing.needs, timing.division, :both_lag),
+    timing: Timing.new(timing.times, timing.division, :both_lag),
     offset: 7,
     travel_time: 20,
   }

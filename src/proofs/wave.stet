@@ -76,7 +76,7 @@ proof fn green_bands_have_room(
   inbound: Band,
 ) {
   require is_gate_for(gate, timing, signal.travel_time)
-  require signal.timing.needs == timing.needs, signal.timing.division == timing.division
+  require signal.timing.times == timing.times, signal.timing.division == timing.division
   require lags_safely(signal.timing), follows_fixed_arrows(signal.timing)
   require outbound.side == :outbound, outbound.width >= 0, stays_green(signal, outbound)
   require inbound.side == :inbound, inbound.width >= 0, stays_green(signal, inbound)
