@@ -61,6 +61,23 @@ pub proof fn no_car_in_a_band_has_to_stop(signal: Signal, band: Band, second: In
   claim slot.start <= clock_at(signal, band.side, second) < slot.start + slot.green
 }
 
+pub proof fn a_band_repeats_each_cycle(signal: Signal, band: Band) {
+  require stays_green(signal, band)
+  claim stays_green(signal, Band {
+    ..band,
+    start: band.start.floor_mod(signal.timing.division.cycle),
+  })
+}
+
+// Whether no band from this second that passes all the signals is wider than `limit`.
+pub spec fn is_limit(limit: Int, signals: [Signal], side: Side, start: Int, cycle: Int) -> Bool {
+  every width in 0..=cycle {
+    if (every signal in signals { stays_green(signal, Band { side, start, width }) }) {
+      width <= limit
+    }
+  }
+}
+
 pub spec fn share_a_cycle(signals: [Signal]) -> Bool {
   every signal in signals {
     signal.timing.division.cycle == signals[0].timing.division.cycle

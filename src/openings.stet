@@ -1,20 +1,11 @@
 // What the kept signals let through. Their offsets are fixed, so unlike the others, they limit when
 // on the master clock a band can start.
-import ./bands { stays_green }
+import ./bands { a_band_repeats_each_cycle, is_limit, stays_green }
 import ./phases { Side }
-import ./wave { Band, Signal }
+import ./wave { Band, Signal, widest_from }
 
 // For each second of the master cycle, the widest band from then that passes all those signals.
 pub data Openings { outbound: List<Int>, inbound: List<Int> }
-
-// Whether no band from this second that passes all the signals is wider than `limit`.
-pub spec fn is_limit(limit: Int, kept: [Signal], side: Side, start: Int, cycle: Int) -> Bool {
-  every width in 0..=cycle {
-    if (every signal in kept { stays_green(signal, Band { side, start, width }) }) {
-      width <= limit
-    }
-  }
-}
 
 pub spec fn are_openings_for(openings: Openings, kept: [Signal], cycle: Int) -> Bool {
   openings.outbound.size == openings.inbound.size == cycle and every start in 0..cycle {
@@ -32,20 +23,13 @@ pub spec fn lets_through(openings: Openings, gap: Int, outbound: Int, inbound: I
 }
 
 pub fn Openings.new(kept: [Signal], cycle: Int) -> Openings {
+  proved require cycle > 0, every signal in kept { signal.timing.division.cycle == cycle }
   claim are_openings_for(result, kept, cycle)
 
   Openings {
     outbound: List.filled_by(cycle, start => widest_from(kept, :outbound, start, cycle)),
     inbound: List.filled_by(cycle, start => widest_from(kept, :inbound, start, cycle)),
   }
-}
-
-fn widest_from(kept: [Signal], side: Side, start: Int, cycle: Int) -> Int {
-  claim is_limit(result, kept, side, start, cycle)
-
-  var width = cycle
-  for signal in kept { width = min(width, signal.green_left(side, start)) }
-  width
 }
 
 // The widest inbound band that can start `gap` seconds after an outbound band of this width.
@@ -94,12 +78,4 @@ pub proof fn green_bands_get_through(
   }
 
   prove outbound.width <= openings.outbound[start]
-}
-
-proof fn a_band_repeats_each_cycle(signal: Signal, band: Band) {
-  require stays_green(signal, band)
-  claim stays_green(signal, Band {
-    ..band,
-    start: band.start.floor_mod(signal.timing.division.cycle),
-  })
 }

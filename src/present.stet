@@ -116,9 +116,9 @@ fn Entry.mistake(self) -> Text? {
   none
 }
 
-// The controller just as it runs now, so it's kept from the wave's search.
+// The controller just as it runs now.
 pub fn Present.signal(self, road: Avenue, site: Intersection, travel_time: Int) -> Signal {
-  Signal { timing: @timing(road, site), offset: @offset, travel_time, is_kept: true }
+  Signal { timing: @timing(road, site), offset: @offset, travel_time, is_kept: site.keep }
 }
 
 pub fn Present.timing(self, road: Avenue, site: Intersection) -> Timing {

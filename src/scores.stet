@@ -1,13 +1,11 @@
 // Scores the timings that the controllers run now, in the same way as a plan's.
 import ./avenue { Avenue }
-import ./bands {
-  is_driving_time, is_fully_measured, is_green_wave, the_widest_wave_is_fully_measured,
-}
+import ./bands { is_driving_time, is_fully_measured, is_green_wave }
 import ./entered { runs_as_entered }
 import ./splits
 import ./timing { Timing }
 import ./traffic { lane_groups }
-import ./wave { Signal, Wave }
+import ./wave { Signal, Wave, widest_band }
 
 // One intersection's part of a plan's delay and excess, in the same units.
 pub data Score { delay: F64, excess: Int }
@@ -18,7 +16,7 @@ pub fn score(road: Avenue, index: Int, timing: Timing) -> Score {
 }
 
 // `index` is the intersection's place along the avenue.
-pub data Before { index: Size, signal: Signal, score: Score } where signal.is_kept
+pub data Before { index: Size, signal: Signal, score: Score }
 
 // Intersections with no present timing are left out.
 pub fn score_present(road: Avenue) -> List<Before> {
@@ -53,9 +51,9 @@ pub fn present_wave(present: [Before]) -> Wave? {
 
   signals = present.map(before => before.signal)
   if signals.any(signal => signal.timing.cycle() != signals[0].timing.cycle()) { return none }
-
-  // With every signal kept, the two bands don't compete, so it doesn't matter which side is busier.
-  bands = wave.widest_wave(signals, :outbound)
-  proof the_widest_wave_is_fully_measured(bands, signals, :outbound)
-  bands
+  Wave {
+    signals,
+    outbound: widest_band(signals, :outbound),
+    inbound: widest_band(signals, :inbound),
+  }
 }

@@ -2,7 +2,8 @@
 part proofs/wave
 
 import ./bands {
-  is_better, is_setting_of, is_wave_for, is_widest, none_is_better, share_a_cycle, stays_green,
+  a_band_repeats_each_cycle, is_better, is_limit, is_setting_of, is_wave_for, is_widest,
+  none_is_better, share_a_cycle, stays_green,
 }
 import ./openings { Openings, are_openings_for, green_bands_get_through, lets_through }
 import ./phases { Phase, Side }
@@ -50,6 +51,47 @@ pub fn Signal.passes(self, band: Band) -> Bool {
   claim if band.width >= 0 { result == stays_green(self, band) }
 
   band.width <= @green_left(band.side, band.start)
+}
+
+// The width of the widest band from this second that passes all the signals, as they're set.
+pub fn widest_from(signals: [Signal], side: Side, start: Int, cycle: Int) -> Int {
+  proved require cycle > 0, every signal in signals { signal.timing.division.cycle == cycle }
+  claim is_limit(result, signals, side, start, cycle)
+  claim every signal in signals { stays_green(signal, Band { side, start, width: result }) }
+
+  var width = cycle
+  for signal in signals { width = min(width, signal.green_left(side, start)) }
+  width
+}
+
+// The widest band on this side that passes all the signals, as they're set.
+pub fn widest_band(signals: [Signal], side: Side) -> Band {
+  require signals.size > 0
+  proved require share_a_cycle(signals)
+  claim result.side == side and every signal in signals { stays_green(signal, result) }
+  claim every band: Band {
+    if band.side == side and (every signal in signals { stays_green(signal, band) }) {
+      band.width <= result.width
+    }
+  }
+
+  cycle = signals[0].timing.cycle()
+  widths = List.filled_by(cycle, start => widest_from(signals, side, start, cycle))
+  start = widths.find_max_by(width => width) else panic("a cycle has at least one second")
+  prove every band: Band {
+    if band.side == side and (every signal in signals { stays_green(signal, band) }) {
+      band.width <= widths[start]
+    }
+  } by {
+    spec repeat = Band { ..band, start: band.start.floor_mod(cycle) }
+    prove every signal in signals { stays_green(signal, repeat) } by {
+      a_band_repeats_each_cycle(signal, band)
+    }
+
+    prove band.width <= widths[repeat.start]
+  }
+
+  Band { side, start, width: widths[start] }
 }
 
 const usable_width = 5  // Seconds. A narrower band hardly carries a car or two.
