@@ -147,14 +147,14 @@ pub spec fn busier_side(road: Avenue) -> Side {
 }
 
 // No wave with the same green times, driving times, fixed arrows and kept signals has better bands.
-pub spec fn is_widest(wave: Wave, busier: Side) -> Bool {
+pub spec fn ranks_highest(wave: Wave, busier: Side) -> Bool {
   none_is_better((wave.outbound.width, wave.inbound.width), wave.signals, busier)
 }
 
 // Nothing is bought by taking a usable band from the busier direction, and no band is narrowed for
 // the sake of one that's too narrow to use.
 pub proof fn no_usable_band_is_thrown_away(wave: Wave, rival: Wave, busier: Side) {
-  require is_widest(wave, busier), is_wave_for(rival, wave.signals)
+  require ranks_highest(wave, busier), is_wave_for(rival, wave.signals)
 
   spec busy = if busier == :outbound { wave.outbound.width } else { wave.inbound.width }
   spec light = if busier == :outbound { wave.inbound.width } else { wave.outbound.width }
@@ -175,8 +175,8 @@ pub spec fn is_fully_measured(wave: Wave) -> Bool {
   }
 }
 
-pub proof fn the_widest_wave_is_fully_measured(wave: Wave, given: [Signal], busier: Side) {
-  require is_wave_for(wave, given), is_widest(wave, busier)
+pub proof fn the_best_wave_is_fully_measured(wave: Wave, given: [Signal], busier: Side) {
+  require is_wave_for(wave, given), ranks_highest(wave, busier)
   claim is_fully_measured(wave)
 
   prove every band: Band {

@@ -198,7 +198,7 @@ test "a kept controller keeps its times, even those that overload an approach" w
   })
 }
 
-test "a controller between two kept ones gets the widest bands that they allow" with scenarios {
+test "a controller between two kept ones gets the best bands that they allow" with scenarios {
   with_tool(() => {
     input = cedar_json(kept(12, mill_rows), present_json(33, quarry_rows), kept(39, tanner_rows))
     options = each("", "--min-cycle 80 --max-cycle 80")

@@ -1,6 +1,6 @@
 // Times the whole avenue at each cycle length, and chooses one.
 import ./avenue { Avenue }
-import ./bands { busier_side, is_driving_time, is_green_wave, is_widest, wave_speed_at }
+import ./bands { busier_side, is_driving_time, is_green_wave, ranks_highest, wave_speed_at }
 import ./clearance { needs_at }
 import ./entered { are_arrows_possible, has_no_shortfall, runs_arrow_as_given, runs_as_entered }
 import ./keeping { can_keep, kept_cycle }
@@ -115,7 +115,7 @@ pub proof fn a_driver_on_the_wave_can_stop(plan: Plan, road: Avenue, block: Int,
 // others are better.
 pub spec fn has_best_bands(plan: Plan, road: Avenue) -> Bool {
   is_green_wave(plan.wave)
-    and is_widest(plan.wave, busier_side(road))
+    and ranks_highest(plan.wave, busier_side(road))
     and every i, signal in plan.wave.signals { is_driving_time(signal.travel_time, road, i) }
 }
 
@@ -173,7 +173,7 @@ pub fn study(road: Avenue, shortest: Cycle, longest: Cycle, extra_delay: Percent
   chosen = if road.intersections.size == 1 {
     baseline
   } else {
-    find_best_wave(plans, plans[baseline], extra_delay, find_busier(road))
+    choose_cycle(plans, plans[baseline], extra_delay, find_busier(road))
   }
 
   Study { plans, baseline, chosen }
@@ -208,7 +208,7 @@ pub fn plan_for(road: Avenue, cycle: Cycle) -> Plan {
     signals.push(signal)
   }
 
-  best = wave.widest_wave(signals, find_busier(road))
+  best = wave.best_wave(signals, find_busier(road))
   prove every i, signal in best.signals {
     is_safe_at(signal, road, i, cycle) and (signal.is_kept or follows_fixed_arrows(signal.timing))
   }
@@ -229,7 +229,8 @@ fn find_baseline(plans: [Plan]) -> Size {
   plans.find_min_by(plan => (plan.excess > 0, plan.delay)) else panic("some cycle fits")
 }
 
-fn find_best_wave(plans: [Plan], baseline: Plan, extra_delay: Percent, busier: Side) -> Size {
+// The plan whose bands rank highest, among those that cost little enough beside the baseline.
+fn choose_cycle(plans: [Plan], baseline: Plan, extra_delay: Percent, busier: Side) -> Size {
   claim result < plans.size and plans[result].excess <= baseline.excess
 
   allowed = baseline.delay * (1.0 + F64(extra_delay) / 100.0)

@@ -15,7 +15,7 @@ fn sketch(cycle: Cycle, outbound: Int, inbound: Int, delay: F64, excess: Int = 0
 }
 
 fn choice(plans: [Plan], extra_delay: Percent, busier: Side = :outbound) -> Int {
-  plans[find_best_wave(plans, plans[find_baseline(plans)], extra_delay, busier)].cycle
+  plans[choose_cycle(plans, plans[find_baseline(plans)], extra_delay, busier)].cycle
 }
 
 test "a better wave wins only within the allowed delay" {

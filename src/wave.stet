@@ -1,8 +1,8 @@
-// Finds the offsets and turn orders that give the widest bands of green. It changes no split.
+// Finds the offsets and turn orders that give the highest ranked bands. It changes no split.
 part proofs/wave
 
 import ./bands {
-  a_band_repeats_each_cycle, is_better, is_limit, is_setting_of, is_wave_for, is_widest,
+  a_band_repeats_each_cycle, is_better, is_limit, is_setting_of, is_wave_for, ranks_highest,
   none_is_better, share_a_cycle, stays_green,
 }
 import ./openings { Openings, are_openings_for, green_bands_get_through, lets_through }
@@ -120,21 +120,21 @@ pub fn Rank.new(outbound: Int, inbound: Int, busier: Side) -> Rank {
 
 // Sets the offsets and free arrows of the signals that aren't kept, for the bands of the highest
 // rank. The signals all share one cycle.
-pub fn widest_wave(signals: [Signal], busier: Side) -> Wave {
+pub fn best_wave(signals: [Signal], busier: Side) -> Wave {
   require signals.size > 0
   proved require share_a_cycle(signals)
   claim is_wave_for(result, signals)
-  claim is_widest(result, busier)
+  claim ranks_highest(result, busier)
 
   kept = signals.filter(signal => signal.is_kept)
-  bands = widest_bands(signals, kept, busier)
-  if bands.widths == (0, 0) { return wave_without_bands(signals) }
+  best = best_widths(signals, kept, busier)
+  if best.widths == (0, 0) { return wave_without_bands(signals) }
 
   // Gaps that tie on widths can still differ in lagging arrows, and in how the bands are centered.
   // Most of a cycle's gaps may tie, so trying one mustn't take a search at each signal.
-  anchor = Anchor.around(kept, bands.widths)
-  waves = bands.gaps.map(gap => wave_for(signals, anchor, bands.widths, gap))
-  waves.min_by(wave => wave.cost()) else panic("the widest bands have room with some gap")
+  anchor = Anchor.around(kept, best.widths)
+  waves = best.gaps.map(gap => wave_for(signals, anchor, best.widths, gap))
+  waves.min_by(wave => wave.cost()) else panic("the best widths have room with some gap")
 }
 
 // Only kept signals can leave no room for a band in either direction.
@@ -223,15 +223,14 @@ fn Anchor.best_start(self, gap: Int) -> Int {
 type Gate {
   outbound_green: Int,
   inbound_green: Int,
-  // For each turn order, the inbound band's start that meets the start of its green here, when an
-  // outbound band that starts at zero meets the start of its own.
-  ideal_starts: List<Int>,
+  // For each turn order, the gap with which each band meets the start of its own green here.
+  ideal_gaps: List<Int>,
 }
 
 fn Gate.new(timing: Timing, travel_time: Int) -> Gate {
   claim is_gate_for(result, timing, travel_time)
 
-  ideal_starts = TurnOrder.all.filter_map(order => {
+  ideal_gaps = TurnOrder.all.filter_map(order => {
     ordered = try timing.with_order(order)
     stagger = through(ordered, :inbound).start - through(ordered, :outbound).start
     (2 * travel_time + stagger).floor_mod(timing.cycle())
@@ -240,23 +239,23 @@ fn Gate.new(timing: Timing, travel_time: Int) -> Gate {
   Gate {
     outbound_green: through(timing, :outbound).green,
     inbound_green: through(timing, :inbound).green,
-    ideal_starts,
+    ideal_gaps,
   }
 }
 
-// The widest inbound band from `start` that can pass along with this outbound band.
-fn Gate.inbound_room(self, start: Int, outbound_width: Int, cycle: Int) -> Int {
+// The widest inbound band that can pass here, `gap` seconds after an outbound band of this width.
+fn Gate.inbound_room(self, gap: Int, outbound_width: Int, cycle: Int) -> Int {
   claim every width: Int {
-    if has_room(self, start, outbound_width, width, cycle) { result >= width }
+    if has_room(self, gap, outbound_width, width, cycle) { result >= width }
   }
 
   if outbound_width == 0 { return @inbound_green }
 
   var room = 0
-  for ideal in @ideal_starts {
+  for ideal in @ideal_gaps {
     // The offset can only move earlier from there, by the outbound green that the band doesn't use.
     // That helps if it brings the next inbound green forward to meet the inbound band.
-    late = (start - ideal).floor_mod(cycle)
+    late = (gap - ideal).floor_mod(cycle)
     if cycle - late <= @outbound_green - outbound_width { return @inbound_green }
     room = max(room, @inbound_green - late)
   }
@@ -265,12 +264,12 @@ fn Gate.inbound_room(self, start: Int, outbound_width: Int, cycle: Int) -> Int {
 }
 
 // The outbound and inbound widths, and each gap between the bands' starts that has room for them.
-type WidestBands { widths: (Int, Int), gaps: List<Int> }
+type BestWidths { widths: (Int, Int), gaps: List<Int> }
 
 // Once the bands are fixed, each free signal can be fitted to them without regard to the others,
 // and the kept ones only decide when the pair starts. So trying every outbound width and every gap
 // between the bands covers all offsets and turn orders.
-fn widest_bands(signals: [Signal], kept: [Signal], busier: Side) -> WidestBands {
+fn best_widths(signals: [Signal], kept: [Signal], busier: Side) -> BestWidths {
   proved require share_a_cycle(signals),
     every signal in kept { signal.is_kept and signals.has(signal) }
   claim none_is_better(result.widths, signals, busier)
@@ -282,36 +281,34 @@ fn widest_bands(signals: [Signal], kept: [Signal], busier: Side) -> WidestBands 
     .map(signal => Gate(signal.timing, signal.travel_time))
   openings = Openings(kept, cycle)
   greens = signals.map(signal => through(signal.timing, :outbound).green)
-  widest = greens.min() else panic("there's an intersection")
+  shortest_green = greens.min() else panic("there's an intersection")
 
   var best = (0, 0), best_rank = Rank(0, 0, busier), gaps = List<Int>()
-  for start in 0..cycle {
+  for gap in 0..cycle {
     invariant best.0 >= 0 and best.1 >= 0 and best_rank == Rank(best.0, best.1, busier)
 
     // Nothing that has room, with a gap that's been tried, is better than `best`.
-    invariant every tried in 0..start {
-      is_unbeaten(best, gates, openings, tried, widest + 1, cycle, busier)
+    invariant every tried in 0..gap {
+      is_unbeaten(best, gates, openings, tried, shortest_green + 1, cycle, busier)
     }
 
-    for outbound in 0..widest + 1 {
+    for outbound in 0..shortest_green + 1 {
       invariant best.0 >= 0 and best.1 >= 0 and best_rank == Rank(best.0, best.1, busier)
-      invariant every tried in 0..start {
-        is_unbeaten(best, gates, openings, tried, widest + 1, cycle, busier)
+      invariant every tried in 0..gap {
+        is_unbeaten(best, gates, openings, tried, shortest_green + 1, cycle, busier)
       }
 
-      invariant is_unbeaten(best, gates, openings, start, outbound, cycle, busier)
+      invariant is_unbeaten(best, gates, openings, gap, outbound, cycle, busier)
 
       var inbound = cycle
-      if not kept.is_empty() {
-        inbound = openings.inbound_room(start, outbound) else continue
-      }
+      if not kept.is_empty() { inbound = openings.inbound_room(gap, outbound) else continue }
 
       for gate in gates {
         invariant every width in 0..=cycle {
-          if all_have_room(gates, openings, start, outbound, width, cycle) { inbound >= width }
+          if all_have_room(gates, openings, gap, outbound, width, cycle) { inbound >= width }
         }
 
-        inbound = min(inbound, gate.inbound_room(start, outbound, cycle))
+        inbound = min(inbound, gate.inbound_room(gap, outbound, cycle))
       }
 
       // Most pairs are plainly worse, and ranking them would slow the search.
@@ -321,15 +318,15 @@ fn widest_bands(signals: [Signal], kept: [Signal], busier: Side) -> WidestBands 
       if rank > best_rank {
         best = (outbound, inbound)
         best_rank = rank
-        gaps = [start]
+        gaps = [gap]
       } else if rank == best_rank and outbound > 0 and inbound > 0 {
-        gaps.push(start)  // A band on its own has no gap to choose.
+        gaps.push(gap)  // A band on its own has no gap to choose.
       }
     }
   }
 
-  proof search_covers_every_wave(best, gates, openings, widest, signals, kept, busier)
-  WidestBands { widths: best, gaps }
+  proof search_covers_every_wave(best, gates, openings, shortest_green, signals, kept, busier)
+  BestWidths { widths: best, gaps }
 }
 
 // Of the settings that pass both bands, picks the one that costs least.
@@ -350,8 +347,12 @@ fn place(given: Signal, outbound: Band, inbound: Band) -> Signal {
 
     // Counting from the band makes a tie fall the same way wherever the master clock starts.
     latest = outbound.arrival(travel_time) - through(ordered, :outbound).start
-    for lead in best_leads(Signal { ..given, timing: ordered, offset: latest }, outbound, inbound) {
-      offset = (latest - lead).floor_mod(timing.cycle())
+    for margin in best_margins(
+      Signal { ..given, timing: ordered, offset: latest },
+      outbound,
+      inbound,
+    ) {
+      offset = (latest - margin).floor_mod(timing.cycle())
       signal = Signal { timing: ordered, offset, travel_time }
       if not (signal.passes(outbound) and signal.passes(inbound)) { continue }
 
@@ -366,9 +367,10 @@ fn place(given: Signal, outbound: Band, inbound: Band) -> Signal {
   best else panic("the search found room for both bands at every signal")
 }
 
-// The signal's outbound green begins just as that band arrives. If any offset passes both bands,
-// the one that centers them best is earlier by one of these. Of two that tie, the less comes first.
-fn best_leads(signal: Signal, outbound: Band, inbound: Band) -> [Int; 2] {
+// A margin is the green that comes before the outbound band, and the given signal has none. If any
+// offset passes both bands, the one that centers them best has one of these margins. Of two that
+// tie, the smaller comes first.
+fn best_margins(signal: Signal, outbound: Band, inbound: Band) -> [Int; 2] {
   cycle = signal.timing.cycle()
   outbound_spare = through(signal.timing, :outbound).green - outbound.width
   inbound_spare = through(signal.timing, :inbound).green - inbound.width
@@ -383,14 +385,14 @@ fn best_leads(signal: Signal, outbound: Band, inbound: Band) -> [Int; 2] {
 
   // The inbound band can pass in the green that last began, or in the next.
   [
-    balanced_lead(outbound_spare, inbound_spare, late),
-    balanced_lead(outbound_spare, inbound_spare, late - cycle),
+    balanced_margin(outbound_spare, inbound_spare, late),
+    balanced_margin(outbound_spare, inbound_spare, late - cycle),
   ]
 }
 
-// The outbound band is `lead` seconds into its green, and the inbound one `lead + late`. The cost
-// is least halfway between the two leads that would each center one, and grows from there.
-fn balanced_lead(outbound_spare: Int, inbound_spare: Int, late: Int) -> Int {
+// With a margin, the inbound band is `margin + late` seconds into its green. The cost is least
+// halfway between the two margins that would each center one band, and grows from there.
+fn balanced_margin(outbound_spare: Int, inbound_spare: Int, late: Int) -> Int {
   halfway = (outbound_spare + inbound_spare - 2 * late + 1).floor_div(4)  // A half rounds down.
   (least, most) = (max(0, -late), min(outbound_spare, inbound_spare - late))
   max(least, min(halfway, most))

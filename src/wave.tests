@@ -29,7 +29,7 @@ fn tiny_timing(cycle: Int, avenue_split: Int, outbound_left: Int, inbound_left: 
 fn wave_through(signals: [Signal], busier: Side = :outbound) -> Wave {
   require signals.all(signal => signal.timing.cycle() == signals[0].timing.cycle())
 
-  widest_wave(signals, busier)
+  best_wave(signals, busier)
 }
 
 fn wave_along(timings: [Timing], travel_times: [Int], busier: Side) -> Wave {
@@ -285,10 +285,10 @@ fn first_of_the_best_settings(given: Signal, outbound: Band, inbound: Band) -> S
   cycle = given.timing.cycle()
   settings = open_timings(given.timing).flat_map(timing => {
     latest = outbound.start + given.travel_time - through(timing, :outbound).start
-    List.filled_by(cycle, lead => Signal {
+    List.filled_by(cycle, margin => Signal {
       ..given,
       timing,
-      offset: (latest - lead).floor_mod(cycle),
+      offset: (latest - margin).floor_mod(cycle),
     })
   })
 

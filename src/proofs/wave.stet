@@ -2,20 +2,20 @@
 // openings, and the search tries every pair of bands that does.
 part of wave
 
-spec fn ideal_start(timing: Timing, travel_time: Int) -> Int {
+spec fn ideal_gap(timing: Timing, travel_time: Int) -> Int {
   stagger = timing.slot(Phase { side: :inbound, turn: :through }).start
     - timing.slot(Phase { side: :outbound, turn: :through }).start
   (2 * travel_time + stagger).floor_mod(timing.division.cycle)
 }
 
-// Whether the gate holds this timing's greens, and the ideal start of each turn order that it
+// Whether the gate holds this timing's greens, and the ideal gap of each turn order that it
 // allows.
 spec fn is_gate_for(gate: Gate, timing: Timing, travel_time: Int) -> Bool {
   gate.outbound_green == timing.slot(Phase { side: :outbound, turn: :through }).green
     and gate.inbound_green == timing.slot(Phase { side: :inbound, turn: :through }).green
     and every order: TurnOrder {
       if timing.with_order(order) is some(ordered) {
-        gate.ideal_starts.has(ideal_start(ordered, travel_time))
+        gate.ideal_gaps.has(ideal_gap(ordered, travel_time))
       }
     }
 }
@@ -31,7 +31,7 @@ spec fn has_room(gate: Gate, gap: Int, outbound: Int, inbound: Int, cycle: Int) 
   cycle > 0
     and 0 <= outbound <= gate.outbound_green
     and 0 <= inbound <= gate.inbound_green
-    and (outbound == 0 or inbound == 0 or any ideal in gate.ideal_starts {
+    and (outbound == 0 or inbound == 0 or any ideal in gate.ideal_gaps {
       fits_when_late(gate, (gap - ideal).floor_mod(cycle), outbound, inbound, cycle)
     })
 }
@@ -87,8 +87,8 @@ proof fn green_bands_have_room(
 
   spec out_slot = signal.timing.slot(Phase { side: :outbound, turn: :through })
   spec in_slot = signal.timing.slot(Phase { side: :inbound, turn: :through })
-  spec ideal = ideal_start(signal.timing, signal.travel_time)
-  prove gate.ideal_starts.has(ideal)
+  spec ideal = ideal_gap(signal.timing, signal.travel_time)
+  prove gate.ideal_gaps.has(ideal)
   prove gate.outbound_green == out_slot.green and gate.inbound_green == in_slot.green
   if outbound.width > 0 and inbound.width > 0 {
     spec out_clock = outbound.start + signal.travel_time - signal.offset
@@ -106,7 +106,7 @@ proof fn search_covers_every_wave(
   best: (Int, Int),
   gates: [Gate],
   openings: Openings,
-  widest: Int,
+  shortest_green: Int,
   signals: [Signal],
   kept: [Signal],
   busier: Side,
@@ -125,11 +125,11 @@ proof fn search_covers_every_wave(
   require every signal in kept { signal.is_kept and signals.has(signal) }
   require are_openings_for(openings, kept, cycle)
   require any signal in signals {
-    signal.timing.slot(Phase { side: :outbound, turn: :through }).green == widest
+    signal.timing.slot(Phase { side: :outbound, turn: :through }).green == shortest_green
   }
 
   require every gap in 0..cycle {
-    is_unbeaten(best, gates, openings, gap, widest + 1, cycle, busier)
+    is_unbeaten(best, gates, openings, gap, shortest_green + 1, cycle, busier)
   }
 
   claim none_is_better(best, signals, busier)
