@@ -5,11 +5,12 @@ import ./clearance { needs_at }
 import ./entered { are_arrows_possible, has_no_shortfall, runs_arrow_as_given, runs_as_entered }
 import ./keeping { can_keep, kept_cycle }
 import ./phases { Phase, Side }
+import ./ranking { Rank }
 import ./safety { are_enough, differ_only_in_wave_speeds, invites_no_speeding, lets_driver_stop }
 import ./splits
 import ./timing { Cycle, follows_fixed_arrows, lags_safely, there_is_no_yellow_trap }
 import ./traffic { lane_groups }
-import ./wave { Rank, Signal, Wave }
+import ./wave { Signal, Wave }
 
 pub type Percent = Int where it >= 0
 
@@ -245,7 +246,8 @@ fn choose_cycle(plans: [Plan], baseline: Plan, extra_delay: Percent, busier: Sid
 }
 
 // Widths are compared as shares of the cycle, since a longer cycle has fewer bands in an hour.
-fn Plan.merit(self, busier: Side) -> (Int, F64, F64, F64) {
+fn Plan.merit(self, busier: Side) -> (Bool, Bool, F64, F64, F64) {
   rank = Rank(@wave.outbound.width, @wave.inbound.width, busier)
-  (rank.tier, F64(rank.first) / F64(@cycle), F64(rank.second) / F64(@cycle), -@delay)
+  (first, second) = (F64(rank.first) / F64(@cycle), F64(rank.second) / F64(@cycle))
+  (rank.is_busy_usable, rank.is_light_usable, first, second, -@delay)
 }

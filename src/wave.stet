@@ -7,6 +7,7 @@ import ./bands {
 }
 import ./openings { Openings, are_openings_for, green_bands_get_through, lets_through }
 import ./phases { Phase, Side }
+import ./ranking { Rank }
 import ./timing { Slot, Timing, TurnOrder, follows_fixed_arrows, lags_safely }
 
 // The controller's own cycle starts `offset` seconds into the master cycle. If it's kept, the
@@ -92,30 +93,6 @@ pub fn widest_band(signals: [Signal], side: Side) -> Band {
   }
 
   Band { side, start, width: widths[start] }
-}
-
-const usable_width = 5  // Seconds. A narrower band hardly carries a car or two.
-
-// Where a pair of bands stands. Higher is better, and each field settles a tie in those before it.
-pub data Rank {
-  tier: Int,    // Which of the bands are usable.
-  first: Int,   // The width of the only usable band, or else of the narrower.
-  second: Int,  // The other's width.
-  busy: Int,    // The busier side's width.
-}
-
-Rank is Ordered
-
-pub fn Rank.new(outbound: Int, inbound: Int, busier: Side) -> Rank {
-  (busy, light) = if busier == :outbound { (outbound, inbound) } else { (inbound, outbound) }
-  (tier, first, second) = match (busy >= usable_width, light >= usable_width) {
-    (true, true) => (3, min(busy, light), max(busy, light))
-    (true, false) => (2, busy, light)
-    (false, true) => (1, light, busy)
-    (false, false) => (0, min(busy, light), max(busy, light))
-  }
-
-  Rank { tier, first, second, busy }
 }
 
 // Sets the offsets and free arrows of the signals that aren't kept, for the bands of the highest
