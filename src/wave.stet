@@ -5,7 +5,7 @@ import ./bands {
   a_band_repeats_each_cycle, is_better, is_limit, is_setting_of, is_wave_for, ranks_highest,
   none_is_better, share_a_cycle, stays_green,
 }
-import ./openings { Openings, are_openings_for, green_bands_get_through, lets_through }
+import ./kept_signals { Anchor, Openings, are_openings_for, green_bands_get_through, lets_through }
 import ./phases { Phase, Side }
 import ./ranking { Rank }
 import ./timing { Slot, Timing, TurnOrder, follows_fixed_arrows, lags_safely }
@@ -52,6 +52,14 @@ pub fn Signal.passes(self, band: Band) -> Bool {
   claim if band.width >= 0 { result == stays_green(self, band) }
 
   band.width <= @green_left(band.side, band.start)
+}
+
+// The square of the difference between the spare green before the band and after it.
+pub fn Signal.off_center(self, band: Band) -> Int {
+  if band.width == 0 { return 0 }
+  before = @since_green(band.side, band.arrival(@travel_time))
+  after = through(@timing, band.side).green - band.width - before
+  (before - after).pow(2)
 }
 
 // The width of the widest band from this second that passes all the signals, as they're set.
@@ -149,51 +157,6 @@ fn wave_for(signals: [Signal], anchor: Anchor?, widths: (Int, Int), gap: Int) ->
   outbound = outbound.later(shift, cycle)
   inbound = inbound.later(shift, cycle)
   Wave { signals: signals.map(signal => place(signal, outbound, inbound)), outbound, inbound }
-}
-
-// How well the kept signals suit bands of given widths. For each second of the master cycle, the
-// lists say how far off center a band from then would be in them all, or none if one would stop it.
-type Anchor {
-  outbound: List<Int?>,
-  inbound: List<Int?>,
-  earliest: Int,  // The outbound band's start that meets the start of the first one's green.
-}
-
-// Returns none if no signal is kept.
-fn Anchor.around(kept: [Signal], widths: (Int, Int)) -> Anchor? {
-  first = try kept.first()
-  Anchor {
-    outbound: off_center_by_start(kept, :outbound, widths.0),
-    inbound: off_center_by_start(kept, :inbound, widths.1),
-    earliest: -first.since_green(:outbound, first.travel_time),
-  }
-}
-
-fn off_center_by_start(kept: [Signal], side: Side, width: Int) -> List<Int?> {
-  List.filled_by(kept[0].timing.cycle(), start => {
-    band = Band { side, start, width }
-    if not kept.all(signal => signal.passes(band)) { return none }
-    some(kept.sum(signal => signal.off_center(band)))
-  })
-}
-
-// When the outbound band should start, for both to pass the kept signals and be best centered in
-// them. It makes no difference to the others, whose offsets move with the bands.
-fn Anchor.best_start(self, gap: Int) -> Int {
-  cycle = @outbound.size
-
-  // Counting from the start of a green makes a tie fall as it does in `place`.
-  var best: Int? = none, least_cost = Int.max_value()
-  for start in @earliest..@earliest + cycle {
-    outbound = @outbound[start.floor_mod(cycle)] else continue
-    inbound = @inbound[(start + gap).floor_mod(cycle)] else continue
-    if outbound + inbound < least_cost {
-      best = start
-      least_cost = outbound + inbound
-    }
-  }
-
-  best else panic("the search found room for both bands at the kept signals")
 }
 
 // What the search needs to know of a signal that it's free to set.
@@ -384,12 +347,4 @@ fn Signal.cost(self, outbound: Band, inbound: Band) -> (Int, Int) {
 fn Wave.cost(self) -> (Int, Int) {
   costs = @signals.map(signal => signal.cost(@outbound, @inbound))
   (costs.sum(cost => cost.0), costs.sum(cost => cost.1))
-}
-
-// The square of the difference between the spare green before the band and after it.
-fn Signal.off_center(self, band: Band) -> Int {
-  if band.width == 0 { return 0 }
-  before = @since_green(band.side, band.arrival(@travel_time))
-  after = through(@timing, band.side).green - band.width - before
-  (before - after).pow(2)
 }

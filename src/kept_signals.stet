@@ -1,5 +1,10 @@
-// What the kept signals let through. Their offsets are fixed, so unlike the others, they limit when
-// on the master clock a band can start.
+// Two tables of the kept signals. Their offsets are fixed, so unlike the others, they limit when on
+// the master clock a band can start.
+//
+// `Openings` says how wide a band can be, and serves the search for widths. `Anchor` says how well
+// centered a band is, and serves the placing that follows. Centering depends on the band's width,
+// so that table can't be made until the search is over. Each is made once for a cycle, so that
+// trying a gap between the bands takes no longer for having many kept signals.
 import ./bands { a_band_repeats_each_cycle, is_limit, stays_green }
 import ./phases { Side }
 import ./wave { Band, Signal, widest_from }
@@ -46,6 +51,51 @@ pub fn Openings.inbound_room(self, gap: Int, outbound_width: Int) -> Int? {
   }
 
   room
+}
+
+// How well the kept signals suit bands of given widths. For each second of the master cycle, the
+// lists say how far off center a band from then would be in them all, or none if one would stop it.
+pub type Anchor {
+  outbound: List<Int?>,
+  inbound: List<Int?>,
+  earliest: Int,  // The outbound band's start that meets the start of the first one's green.
+}
+
+// Returns none if no signal is kept.
+pub fn Anchor.around(kept: [Signal], widths: (Int, Int)) -> Anchor? {
+  first = try kept.first()
+  Anchor {
+    outbound: off_center_by_start(kept, :outbound, widths.0),
+    inbound: off_center_by_start(kept, :inbound, widths.1),
+    earliest: -first.since_green(:outbound, first.travel_time),
+  }
+}
+
+fn off_center_by_start(kept: [Signal], side: Side, width: Int) -> List<Int?> {
+  List.filled_by(kept[0].timing.cycle(), start => {
+    band = Band { side, start, width }
+    if not kept.all(signal => signal.passes(band)) { return none }
+    some(kept.sum(signal => signal.off_center(band)))
+  })
+}
+
+// When the outbound band should start, for both to pass the kept signals and be best centered in
+// them. It makes no difference to the others, whose offsets move with the bands.
+pub fn Anchor.best_start(self, gap: Int) -> Int {
+  cycle = @outbound.size
+
+  // Counting from the start of a green makes a tie fall as it does for a free signal.
+  var best: Int? = none, least_cost = Int.max_value()
+  for start in @earliest..@earliest + cycle {
+    outbound = @outbound[start.floor_mod(cycle)] else continue
+    inbound = @inbound[(start + gap).floor_mod(cycle)] else continue
+    if outbound + inbound < least_cost {
+      best = start
+      least_cost = outbound + inbound
+    }
+  }
+
+  best else panic("the search found room for both bands at the kept signals")
 }
 
 pub proof fn green_bands_get_through(
