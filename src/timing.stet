@@ -194,6 +194,8 @@ pub fn Timing.slot(self, phase: Phase) -> Slot {
   }
 }
 
+pub fn Timing.through(self, side: Side) -> Slot { @slot(Phase { side, turn: :through }) }
+
 pub spec fn is_not_shortened(slot: Slot, phase: Phase, times: ApproachTimes) -> Bool {
   match phase.turn {
     :left => slot.green >= times.arrow_green

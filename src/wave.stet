@@ -1,13 +1,11 @@
 // Finds the offsets and turn orders that give the highest ranked bands. It changes no split.
-part proofs/wave
-
 import ./bands {
   a_band_repeats_each_cycle, is_better, is_limit, is_setting_of, is_wave_for, ranks_highest,
   none_is_better, share_a_cycle, stays_green,
 }
 import ./kept_signals { Anchor, Openings, are_openings_for, green_bands_get_through, lets_through }
 import ./phases { Phase, Side }
-import ./ranking { Rank }
+import ./widths { best_widths }
 import ./timing { Slot, Timing, TurnOrder, follows_fixed_arrows, lags_safely }
 
 // The controller's own cycle starts `offset` seconds into the master cycle. If it's kept, the
@@ -29,11 +27,9 @@ fn Band.later(self, seconds: Int, cycle: Int) -> Band {
   Band { ..self, start: (@start + seconds).floor_mod(cycle) }
 }
 
-fn through(timing: Timing, side: Side) -> Slot { timing.slot(Phase { side, turn: :through }) }
-
 // How long before this second of the master clock the side's through green last began.
 pub fn Signal.since_green(self, side: Side, second: Int) -> Int {
-  (second - @offset - through(@timing, side).start).floor_mod(@timing.cycle())
+  (second - @offset - @timing.through(side).start).floor_mod(@timing.cycle())
 }
 
 // The green that remains here for a car that passes the first intersection at this second.
@@ -44,7 +40,7 @@ pub fn Signal.green_left(self, side: Side, second: Int) -> Int {
   }
 
   arrival = Band { side, start: second, width: 0 }.arrival(@travel_time)
-  max(through(@timing, side).green - @since_green(side, arrival), 0)
+  max(@timing.through(side).green - @since_green(side, arrival), 0)
 }
 
 // Whether the whole band passes within one green.
@@ -58,7 +54,7 @@ pub fn Signal.passes(self, band: Band) -> Bool {
 pub fn Signal.off_center(self, band: Band) -> Int {
   if band.width == 0 { return 0 }
   before = @since_green(band.side, band.arrival(@travel_time))
-  after = through(@timing, band.side).green - band.width - before
+  after = @timing.through(band.side).green - band.width - before
   (before - after).pow(2)
 }
 
@@ -159,116 +155,6 @@ fn wave_for(signals: [Signal], anchor: Anchor?, widths: (Int, Int), gap: Int) ->
   Wave { signals: signals.map(signal => place(signal, outbound, inbound)), outbound, inbound }
 }
 
-// What the search needs to know of a signal that it's free to set.
-type Gate {
-  outbound_green: Int,
-  inbound_green: Int,
-  // For each turn order, the gap with which each band meets the start of its own green here.
-  ideal_gaps: List<Int>,
-}
-
-fn Gate.new(timing: Timing, travel_time: Int) -> Gate {
-  claim is_gate_for(result, timing, travel_time)
-
-  ideal_gaps = TurnOrder.all.filter_map(order => {
-    ordered = try timing.with_order(order)
-    stagger = through(ordered, :inbound).start - through(ordered, :outbound).start
-    (2 * travel_time + stagger).floor_mod(timing.cycle())
-  })
-
-  Gate {
-    outbound_green: through(timing, :outbound).green,
-    inbound_green: through(timing, :inbound).green,
-    ideal_gaps,
-  }
-}
-
-// The widest inbound band that can pass here, `gap` seconds after an outbound band of this width.
-fn Gate.inbound_room(self, gap: Int, outbound_width: Int, cycle: Int) -> Int {
-  claim every width: Int {
-    if has_room(self, gap, outbound_width, width, cycle) { result >= width }
-  }
-
-  if outbound_width == 0 { return @inbound_green }
-
-  var room = 0
-  for ideal in @ideal_gaps {
-    // The offset can only move earlier from there, by the outbound green that the band doesn't use.
-    // That helps if it brings the next inbound green forward to meet the inbound band.
-    late = (gap - ideal).floor_mod(cycle)
-    if cycle - late <= @outbound_green - outbound_width { return @inbound_green }
-    room = max(room, @inbound_green - late)
-  }
-
-  room
-}
-
-// The outbound and inbound widths, and each gap between the bands' starts that has room for them.
-type BestWidths { widths: (Int, Int), gaps: List<Int> }
-
-// Once the bands are fixed, each free signal can be fitted to them without regard to the others,
-// and the kept ones only decide when the pair starts. So trying every outbound width and every gap
-// between the bands covers all offsets and turn orders.
-fn best_widths(signals: [Signal], kept: [Signal], busier: Side) -> BestWidths {
-  proved require share_a_cycle(signals),
-    every signal in kept { signal.is_kept and signals.has(signal) }
-  claim none_is_better(result.widths, signals, busier)
-  claim result.widths.0 >= 0 and result.widths.1 >= 0
-
-  cycle = signals[0].timing.cycle()
-  gates = signals
-    .filter(signal => not signal.is_kept)
-    .map(signal => Gate(signal.timing, signal.travel_time))
-  openings = Openings(kept, cycle)
-  greens = signals.map(signal => through(signal.timing, :outbound).green)
-  shortest_green = greens.min() else panic("there's an intersection")
-
-  var best = (0, 0), best_rank = Rank(0, 0, busier), gaps = List<Int>()
-  for gap in 0..cycle {
-    invariant best.0 >= 0 and best.1 >= 0 and best_rank == Rank(best.0, best.1, busier)
-
-    // Nothing that has room, with a gap that's been tried, is better than `best`.
-    invariant every tried in 0..gap {
-      is_unbeaten(best, gates, openings, tried, shortest_green + 1, cycle, busier)
-    }
-
-    for outbound in 0..shortest_green + 1 {
-      invariant best.0 >= 0 and best.1 >= 0 and best_rank == Rank(best.0, best.1, busier)
-      invariant every tried in 0..gap {
-        is_unbeaten(best, gates, openings, tried, shortest_green + 1, cycle, busier)
-      }
-
-      invariant is_unbeaten(best, gates, openings, gap, outbound, cycle, busier)
-
-      var inbound = cycle
-      if not kept.is_empty() { inbound = openings.inbound_room(gap, outbound) else continue }
-
-      for gate in gates {
-        invariant every width in 0..=cycle {
-          if all_have_room(gates, openings, gap, outbound, width, cycle) { inbound >= width }
-        }
-
-        inbound = min(inbound, gate.inbound_room(gap, outbound, cycle))
-      }
-
-      // Most pairs are plainly worse, and ranking them would slow the search.
-      if outbound < best.0 and inbound <= best.1 { continue }
-
-      rank = Rank(outbound, inbound, busier)
-      if rank > best_rank {
-        best = (outbound, inbound)
-        best_rank = rank
-        gaps = [gap]
-      } else if rank == best_rank and outbound > 0 and inbound > 0 {
-        gaps.push(gap)  // A band on its own has no gap to choose.
-      }
-    }
-  }
-
-  proof search_covers_every_wave(best, gates, openings, shortest_green, signals, kept, busier)
-  BestWidths { widths: best, gaps }
-}
-
 // Of the settings that pass both bands, picks the one that costs least.
 fn place(given: Signal, outbound: Band, inbound: Band) -> Signal {
   proved require outbound.width >= 0 and inbound.width >= 0
@@ -286,7 +172,7 @@ fn place(given: Signal, outbound: Band, inbound: Band) -> Signal {
     ordered = timing.with_order(order) else continue
 
     // Counting from the band makes a tie fall the same way wherever the master clock starts.
-    latest = outbound.arrival(travel_time) - through(ordered, :outbound).start
+    latest = outbound.arrival(travel_time) - ordered.through(:outbound).start
     for margin in best_margins(
       Signal { ..given, timing: ordered, offset: latest },
       outbound,
@@ -312,8 +198,8 @@ fn place(given: Signal, outbound: Band, inbound: Band) -> Signal {
 // tie, the smaller comes first.
 fn best_margins(signal: Signal, outbound: Band, inbound: Band) -> [Int; 2] {
   cycle = signal.timing.cycle()
-  outbound_spare = through(signal.timing, :outbound).green - outbound.width
-  inbound_spare = through(signal.timing, :inbound).green - inbound.width
+  outbound_spare = signal.timing.through(:outbound).green - outbound.width
+  inbound_spare = signal.timing.through(:inbound).green - inbound.width
   if inbound.width == 0 { return [outbound_spare / 2; 2] }
 
   late = signal.since_green(:inbound, inbound.arrival(signal.travel_time))

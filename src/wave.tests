@@ -284,7 +284,7 @@ test "no plan with the same bands lags fewer arrows, or as few and centers the b
 fn first_of_the_best_settings(given: Signal, outbound: Band, inbound: Band) -> Signal? {
   cycle = given.timing.cycle()
   settings = open_timings(given.timing).flat_map(timing => {
-    latest = outbound.start + given.travel_time - through(timing, :outbound).start
+    latest = outbound.start + given.travel_time - timing.through(:outbound).start
     List.filled_by(cycle, margin => Signal {
       ..given,
       timing,
@@ -306,7 +306,7 @@ test "for any bands that can pass it, a signal gets the first of its best settin
   [outbound, inbound] = [Side.outbound, Side.inbound].map(side => Band {
     side,
     start: rng.below(cycle),
-    width: rng.below(through(timing, side).green + 1),
+    width: rng.below(timing.through(side).green + 1),
   }) else panic("there are two")
 
   if outbound.width + inbound.width == 0 { return }  // With no band, nothing is placed.

@@ -1,6 +1,6 @@
 // Why no wave beats the search's: any wave's bands have room at every gate and get through the
 // openings, and the search tries every pair of bands that does.
-part of wave
+part of widths
 
 spec fn ideal_gap(timing: Timing, travel_time: Int) -> Int {
   stagger = timing.slot(Phase { side: :inbound, turn: :through }).start
