@@ -3,8 +3,8 @@
 //
 // `Openings` says how wide a band can be, and serves the search for widths. `Anchor` says how well
 // centered a band is, and serves the placing that follows. Centering depends on the band's width,
-// so that table can't be made until the search is over. Each is made once for a cycle, so that
-// trying a gap between the bands takes no longer for having many kept signals.
+// so that table can't be made until the search is over. Each is made once for a cycle, and then
+// serves every gap between the bands.
 import ./bands { a_band_repeats_each_cycle, is_limit, stays_green }
 import ./phases { Side }
 import ./wave { Band, Signal, widest_from }

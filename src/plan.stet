@@ -7,6 +7,7 @@ import ./keeping { can_keep, kept_cycle }
 import ./phases { Phase, Side }
 import ./ranking { Rank }
 import ./safety { are_enough, differ_only_in_wave_speeds, invites_no_speeding, lets_driver_stop }
+import ./search { best_wave }
 import ./splits
 import ./timing { Cycle, follows_fixed_arrows, lags_safely, there_is_no_yellow_trap }
 import ./traffic { lane_groups }
@@ -209,7 +210,7 @@ pub fn plan_for(road: Avenue, cycle: Cycle) -> Plan {
     signals.push(signal)
   }
 
-  best = wave.best_wave(signals, find_busier(road))
+  best = best_wave(signals, find_busier(road))
   prove every i, signal in best.signals {
     is_safe_at(signal, road, i, cycle) and (signal.is_kept or follows_fixed_arrows(signal.timing))
   }

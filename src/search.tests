@@ -1,7 +1,9 @@
+// These tests try the whole search, with its widths, its kept signals and its placing.
 import random
 import ./avenue { ArrowOrder, LeftTurn }
 import ./model
-import ./timing { ApproachTimes, Change, Division }
+import ./phases { Phase }
+import ./timing { ApproachTimes, Change, Division, Timing, TurnOrder }
 
 // Tiny times keep the cycle short enough to try every offset.
 fn tiny_times(left_split: Int) -> ApproachTimes {
