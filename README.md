@@ -153,7 +153,7 @@ A file that's accepted gets a plan, unless a kept timing has a shortfall, or no 
 
 The claims have their own copies of the numbers, in src/safety.stet, src/demand.stet and src/bands.stet, so a rule has to be changed there as well as in the code. src/entered.stet says what they mean by a present timing, a fixed arrow and a shortfall.
 
-Four tests read back the printed reports of generated avenues, and compare them with a model that calls none of the program's code (src/model.tests). They check each sheet's sums, conflicts, labels, safe times, yellow traps, fixed arrows, loads and delays, the overload list, and the diagram's lights and bands, and drive cars through the sheets to measure the bands. Two of them add wave speeds, and also compare the report with the one for the same avenue without them. In the table of cycles, they read back only the chosen one's excess, and the rest is compared with the examples' saved output.
+Four tests read back the printed reports of generated avenues, and compare them with a model that calls none of the program's code (src/testing/model.tests). They check each sheet's sums, conflicts, labels, safe times, yellow traps, fixed arrows, loads and delays, the overload list, and the diagram's lights and bands, and drive cars through the sheets to measure the bands. Two of them add wave speeds, and also compare the report with the one for the same avenue without them. In the table of cycles, they read back only the chosen one's excess, and the rest is compared with the examples' saved output.
 
 Four more add present timings. Two enter a printed plan and keep any of its controllers, and expect the same plan and scores. Two draw timings at random, check their scores, shortfalls and bands against the model, and read back the report with some of them kept.
 

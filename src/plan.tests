@@ -1,7 +1,7 @@
 import random
 import ./avenue { Approach, Count, Intersection, Length }
-import ./model
 import ./samples { alder }
+import ./testing/model
 import ./wave { Band }
 
 fn sketch(cycle: Cycle, outbound: Int, inbound: Int, delay: F64, excess: Int = 0) -> Plan {

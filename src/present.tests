@@ -1,6 +1,6 @@
 import ./avenue
-import ./timing { Slot }
 import ./samples { cedar_json, mill_rows, present_json, quarry_rows, tanner_rows }
+import ./timing { Slot }
 
 fn complaint(source: Str) -> Text {
   _ = avenue.read(source) catch e { return e.message }

@@ -7,68 +7,11 @@ import ./avenue {
   Units, Width,
 }
 import ./keeping
-import ./model { approach_of, direction, initials, oncoming_phase, through_phase }
-import ./present { Entry, Present }
 import ./samples { alder }
-
-// A row of a timing sheet.
-data Row {
-  ring: Int,
-  phase: Int,
-  movement: Text,
-  start: Int,
-  green: Int,
-  yellow: Int,
-  red: Int,
-  split: Int,
-  crosswalk: List<Int>,
-}
-
-data Sheet { title: Text, cycle: Int, offset: Int, phase_2_start: Int, rows: List<Row> }
-
-fn numbers_in(line: Str) -> List<Int> { line.words().filter_map(word => word.to_int()) }
-
-// A table's columns are at least two spaces apart.
-fn cells_in(line: Str) -> List<Text> {
-  line.split_text("  ").filter(cell => not cell.is_blank()).map(cell => "{cell.trim()}")
-}
-
-fn read_sheet(text: Str) -> Sheet {
-  lines = text.lines()
-  [cycle, offset, 2, phase_2_start] =
-    numbers_in(lines[1]) else panic("a sheet begins with its cycle and offset")
-  var rows = List<Row>()
-  for line in lines[2..] {
-    numbers = numbers_in(line)
-    [ring, phase, start, green, yellow, red, split, ..] = numbers else continue
-    rows.push(Row {
-      ring,
-      phase,
-      movement: cells_in(line)[2],
-      start,
-      green,
-      yellow,
-      red,
-      split,
-      crosswalk: numbers[7..],
-    })
-  }
-
-  Sheet { title: lines[0], cycle, offset, phase_2_start, rows }
-}
-
-fn sheets_in(report: Str) -> List<Sheet> {
-  report.split_text("CONTROLLER ").list()[1..].map(text => read_sheet(text))
-}
-
-fn Sheet.row(self, phase: Int) -> Row {
-  @rows.first_where(row => row.phase == phase) else panic("there's no phase {phase}")
-}
-
-fn Sheet.is_green(self, phase: Int, second: Int) -> Bool {
-  @rows.any(
-    row => row.phase == phase and 0 <= (second - @offset).floor_mod(@cycle) - row.start < row.green
-  )
+import ./testing/model { approach_of, direction, initials, oncoming_phase, through_phase }
+import ./testing/reader {
+  Row, Sheet, band_in, band_width, bands_in, diagram_in, estimated_delay_in, intervals_in,
+  marked_seconds, number_after, numbers_in, plan_in, sheets_in, table_under, traffic_in,
 }
 
 fn check_sheet(sheet: Sheet, cycle: Int) {
@@ -206,24 +149,10 @@ fn driven_band(sheets: [Sheet], phase: Int, arrivals: [Int]) -> Int {
   longest
 }
 
-fn printed_number(report: Str, label: Str) -> Int {
-  line = report.lines().first_where(line => line.starts_with(label)) else panic("no {label}")
-  if line.ends_with("none") { 0 } else { numbers_in(line)[0] }
-}
-
-// The busier direction's band, and the lighter one's.
-fn bands_in(report: Str, road: Avenue) -> (Int, Int) {
-  (busy, light) = model.phases_by_traffic(road)
-  (
-    printed_number(report, "Band {direction(road, busy)}bound"),
-    printed_number(report, "Band {direction(road, light)}bound"),
-  )
-}
-
 fn check_bands(road: Avenue, sheets: [Sheet], report: Str) {
   times = model.driving_times(road)
-  outbound = printed_number(report, "Band {direction(road, 2)}bound")
-  inbound = printed_number(report, "Band {direction(road, 6)}bound")
+  outbound = band_in(report, road, 2)
+  inbound = band_in(report, road, 6)
   expect driven_band(sheets, 2, times) == outbound
   expect driven_band(sheets, 6, times.map(time => -time)) == inbound
   if road.intersections.any(site => site.keep) { return }
@@ -242,13 +171,11 @@ fn check_bands(road: Avenue, sheets: [Sheet], report: Str) {
 // Each direction's row in the diagram shows the sheet's lights, and marks only cars that never
 // stop.
 fn check_diagram(road: Avenue, sheets: [Sheet], report: Str, phase: Int, mark: u8) {
-  step = printed_number(report, "Each column is")
-  width = printed_number(report, "Band {direction(road, phase)}bound")
+  step = number_after(report, "Each column is")
+  width = band_in(report, road, phase)
   times = model.driving_times(road).map(time => if phase == 2 { time } else { -time })
 
-  // With no band in either direction, the lines between the signals are blank.
-  (_, some(rest)) = report.cut_text("X both\n\n") else panic("no diagram")
-  diagram = rest.cut_text("\n\nCONTROLLER 1").0
+  diagram = diagram_in(report)
   rows = diagram.lines().filter(line => line.starts_with(initials(road, phase)))
   expect rows.size == sheets.size
   if width == 0 { expect not diagram.has(mark) and not diagram.has('X') }
@@ -284,16 +211,6 @@ fn check_diagram(road: Avenue, sheets: [Sheet], report: Str, phase: Int, mark: u
   }
 }
 
-// The columns begin after a margin of three.
-fn marked_seconds(line: Str, mark: u8, step: Int) -> List<Int> {
-  var seconds = List<Int>()
-  for at, drawn in line.bytes {
-    if drawn == mark or drawn == 'X' { seconds.push((at - 3) * step) }
-  }
-
-  seconds
-}
-
 // The lines between two signals are evenly spaced along the block. Each shows the band, and marks
 // only cars that never stop.
 fn check_block(sheets: [Sheet], phase: Int, times: [Int], index: Int, marks: [List<Int>]) {
@@ -305,12 +222,6 @@ fn check_block(sheets: [Sheet], phase: Int, times: [Int], index: Int, marks: [Li
       expect seconds.all(second => sheet.is_green(phase, second - driven + times[other]))
     }
   }
-}
-
-// The rows of the table under this title, without the names of its columns.
-fn table_under(report: Str, title: Str) -> List<List<Text>> {
-  section = report.split_text("\n\n").first_where(text => text.starts_with(title)) else return []
-  section.lines()[2..].map(line => cells_in(line))
 }
 
 fn check_overloads(road: Avenue, sheets: [Sheet], report: Str) {
@@ -342,28 +253,26 @@ fn is_rounded(cell: Str, number: F64, places: Int) -> Bool {
 
 fn check_delays(road: Avenue, sheets: [Sheet], report: Str) {
   var seconds = 0.0
-  for index, text in report.split_text("CONTROLLER ").list()[1..] {
-    rows = text.lines().filter(line => line.contains(" lanes")).map(line => cells_in(line))
+  for index, sheet in sheets {
     queues = model.queues_at(road, road.intersections[index])
-    expect rows.map(row => (row[0], row[1]))
+    expect sheet.traffic.map(row => (row[0], row[1]))
       == queues.map(queue => (queue.name, "{queue.vehicles}"))
     for at, queue in queues {
-      (green, cycle) = (sheets[index].row(queue.phase).green, sheets[index].cycle)
-      expect is_rounded(rows[at][2], queue.load(green, cycle), 2)
-      expect is_rounded(rows[at][3], queue.delay(green, cycle), 1)
+      (green, cycle) = (sheet.row(queue.phase).green, sheet.cycle)
+      expect is_rounded(sheet.traffic[at][2], queue.load(green, cycle), 2)
+      expect is_rounded(sheet.traffic[at][3], queue.delay(green, cycle), 1)
       seconds += F64(queue.vehicles) * queue.delay(green, cycle)
     }
   }
 
-  total = report.lines().first_where(line => line.starts_with("Estimated")) else panic("no delay")
-  expect is_rounded(total.words().list()[2], seconds / 3600.0, 1)
+  expect is_rounded(estimated_delay_in(report), seconds / 3600.0, 1)
 }
 
 fn check_report(road: Avenue, report: Str) {
   sheets = sheets_in(report)
   expect sheets.size == road.intersections.size
   for index, sheet in sheets {
-    check_sheet(sheet, printed_number(report, "Cycle"))
+    check_sheet(sheet, number_after(report, "Cycle"))
     check_times(sheet, road, index)
     check_no_yellow_trap(sheet, road, road.intersections[index])
     check_labels(sheet, road, index)
@@ -551,20 +460,6 @@ fn with_wave_speeds(take road: Avenue, seed: u64) -> Avenue {
   road
 }
 
-// A sheet's rows by phase, without what a turn order can change.
-fn intervals_in(report: Str) -> List<List<Row>> {
-  report.split_text("CONTROLLER ").list()[1..].map(text => {
-    read_sheet(text).rows
-      .map(row => Row { ..row, movement: "", start: 0 })
-      .sorted_by(row => row.phase)
-  })
-}
-
-// The loads, the delays and the overloads.
-fn traffic_in(report: Str) -> List<Str> {
-  report.lines().filter(line => line.contains(" lanes") or line.starts_with("Estimated delay"))
-}
-
 fn check_wave_speeds(road: Avenue, seed: u64, spare: u8) {
   slowed = with_wave_speeds(road, seed)
   expect shortest_cycle(slowed) == shortest_cycle(road)
@@ -672,7 +567,7 @@ test "a flood of traffic takes nothing from the pedestrians" {
   road.intersections[0].eastbound = Approach { through: 100_000, lanes: 20 }
   report = render(road, plan.study(road, 100, 100, 10))
   check_report(road, report)
-  expect read_sheet(report.split_text("CONTROLLER ").list()[1]).rows[1] == Row {
+  expect sheets_in(report)[0].rows[1] == Row {
     ring: 1,
     phase: 4,
     movement: "SB through, west crosswalk",
@@ -714,32 +609,6 @@ test "shortfalls are listed by intersection, and a yellow trap has no times" {
     Tanner Lane   flashing         8       12      14
 
     """
-}
-
-// What a technician would enter from this sheet.
-fn Sheet.as_present(self) -> Present {
-  phases = @rows.map(row => Entry {
-    phase: row.phase,
-    green: row.green,
-    yellow: row.yellow,
-    red: row.red,
-    flashing: row.crosswalk.get(1),
-    lagging: row.movement.ends_with("lagging"),
-  })
-
-  Present { offset: @offset, phases }
-}
-
-// The sections that only a present timing adds are left out, and so is its row of the cycles.
-fn plan_in(report: Str) -> List<List<List<Text>>> {
-  added = ["BEFORE AND AFTER", "SHORTFALLS IN", "The present timing"]
-  report.split_text("\n\n")
-    .filter(section => not added.any(title => section.starts_with(title)))
-    .map(
-      section => section.lines()
-        .filter(line => not line.starts_with("present "))
-        .map(line => cells_in(line))
-    )
 }
 
 // `keeps` has a bit for each intersection.
@@ -887,8 +756,8 @@ fn check_before_and_after(road: Avenue, entered: [Sheet], report: Str) {
 
   times = model.driving_times(road)
   expect row[1] == "{entered[0].cycle}"
-  expect printed_number(row[4], "") == driven_band(entered, 2, times)
-  expect printed_number(row[5], "") == driven_band(entered, 6, times.map(time => -time))
+  expect band_width(row[4]) == driven_band(entered, 2, times)
+  expect band_width(row[5]) == driven_band(entered, 6, times.map(time => -time))
 }
 
 fn check_present_timings(take road: Avenue, seed: u64) {

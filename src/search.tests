@@ -1,8 +1,8 @@
 // These tests try the whole search, with its widths, its kept signals and its placing.
 import random
 import ./avenue { ArrowOrder, LeftTurn }
-import ./model
 import ./phases { Phase }
+import ./testing/model
 import ./timing { ApproachTimes, Change, Division, Timing, TurnOrder }
 
 // Tiny times keep the cycle short enough to try every offset.

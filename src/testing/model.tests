@@ -1,6 +1,6 @@
 // What README.md and NOTES.md say that a report should hold, worked out slowly from the file. It
 // goes by phase numbers and the compass, and calls none of the program's code.
-import ./avenue { Approach, Avenue, Intersection, Width }
+import ../avenue { Approach, Avenue, Intersection, Width }
 
 const compass: List<Text> = ["north", "east", "south", "west"]
 
