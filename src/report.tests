@@ -1,13 +1,13 @@
 // These tests read the printed report as a technician would, and check it with no help from the
 // code.
-import json
-import random { Rng }
-import ./avenue {
-  Approach, ArrowOrder, Distance, Heading, Intersection, LeftTurn, Length, Minimum, Pace, Speed,
-  Units, Width,
-}
+import random
+import ./avenue { Approach, Intersection }
 import ./keeping
 import ./samples { alder }
+import ./testing/generators {
+  Layout, drawn_sheet, set_arrow, town_avenue, with_fixed_arrows, with_wave_speeds,
+  without_refused_arrows,
+}
 import ./testing/model { approach_of, direction, initials, oncoming_phase, through_phase }
 import ./testing/reader {
   Row, Sheet, band_in, band_width, bands_in, diagram_in, estimated_delay_in, intervals_in,
@@ -292,100 +292,6 @@ test "the example's sheets keep the rules, and give the printed bands" {
   }
 }
 
-// With these, some cycle of up to ten minutes always fits.
-type Across = Width where it <= 90
-type Driving = Speed where it >= 10
-type Walking = Pace where 0.8 <= it <= 1.22
-type Longer = Minimum where it <= 20
-
-data Crossing {
-  block: Distance,
-  speed: Driving?,
-  cross_speed: Driving,
-  widths: [Across; 2],
-  walking_speed: Walking?,
-  minimums: [Longer; 3]?,
-  along: [Approach; 2],
-  across: [Approach?; 2],
-}
-
-type Crossings = List<Crossing> where 1 <= it.size <= 8
-data Layout { units: Units, heading: Heading, speed: Driving, crossings: Crossings }
-
-fn Layout.with_any_arrows(self) -> Avenue {
-  intersections = List.filled_by(@crossings.size, index => {
-    crossing = @crossings[index]
-    minimums = crossing.minimums else [0, 0, 0]
-    along: [Approach?; 2] = [crossing.along[0], crossing.along[1]]
-    (north_south, east_west) = if @heading is :northbound | :southbound {
-      (along, crossing.across)
-    } else {
-      (crossing.across, along)
-    }
-
-    Intersection {
-      name: "Street-{index}",
-      distance: if index == 0 { none } else { crossing.block },
-      speed: if index == 0 { none } else { crossing.speed },
-      cross_speed: crossing.cross_speed,
-      avenue_width: crossing.widths[0],
-      cross_width: crossing.widths[1],
-      walking_speed: crossing.walking_speed,
-      min_walk: minimums[0],
-      min_yellow: minimums[1],
-      min_red: minimums[2],
-      northbound: north_south[0],
-      southbound: north_south[1],
-      eastbound: east_west[0],
-      westbound: east_west[1],
-    }
-  })
-
-  Avenue { name: "Avenue", units: @units, heading: @heading, speed: @speed, intersections }
-}
-
-fn set_arrow(edit road: Avenue, index: Int, phase: Int, order: ArrowOrder?) {
-  heading = direction(road, phase)
-  edit site = road.intersections[index]
-  edit place = match heading {
-    "north" => site.northbound
-    "east" => site.eastbound
-    "south" => site.southbound
-    else => site.westbound
-  }
-
-  if edit place is some(approach) { approach.arrow = order }
-}
-
-// Takes out each `arrow` that's a mistake, and checks that the program refuses just those.
-fn without_refused_arrows(drawn: Avenue) -> Avenue {
-  var road = copy drawn, refused = List<(Int, Int)>()
-  for index, site in drawn.intersections {
-    for phase in [1, 3, 5, 7] {
-      if model.is_arrow_allowed(drawn, site, phase) { continue }
-      set_arrow(edit road, index, phase, none)
-      refused.push((index, phase))
-    }
-  }
-
-  expect avenue.read(json.encode(road)) == road
-  for (index, phase) in refused {
-    var wrong = copy road
-    site = drawn.intersections[index]
-    set_arrow(edit wrong, index, phase, approach_of(drawn, site, phase)?.arrow)
-    _ = avenue.read(json.encode(wrong)) catch e {
-      expect e.message.starts_with("{site.name}: the {direction(road, phase)}bound arrow ")
-      continue
-    }
-
-    panic("a mistaken arrow was accepted")
-  }
-
-  road
-}
-
-fn Layout.avenue(self) -> Avenue { without_refused_arrows(@with_any_arrows()) }
-
 fn shortest_cycle(road: Avenue) -> Int {
   _ = plan.study(road, 1, 1, 10) catch plan.NoRoom(lack) { return lack.needed }
   panic("a cycle of one second can't fit")
@@ -397,67 +303,10 @@ test "so do any avenue's" (layout: Layout, spare: u8) {
   check_report(road, render(road, plan.study(road, cycle, cycle, 10)))
 }
 
-// Generated numbers lean toward their extremes. These are like a town's, where an approach is often
-// near its capacity and the bands are seldom whole greens.
-fn town_approach(edit rng: Rng) -> Approach {
-  left_turn = LeftTurn.all[rng.below(3)]
-  Approach {
-    left: if left_turn == :banned { 0 } else { rng.below(150) },
-    through: rng.below(1100),
-    right: rng.below(150),
-    lanes: 2 + rng.below(2),
-    left_lanes: match left_turn {
-      :banned => 0
-      :permitted => rng.below(2)
-      :protected => 1 + rng.below(2)
-    },
-    lane_capacity: 1500 + rng.below(500),
-    left_turn,
-  }
-}
-
-fn town_avenue(seed: u64) -> Avenue {
-  var rng = random.new(seed)
-  units = Units.all[rng.below(2)]
-  scale = if units == :us { 3 } else { 1 }
-  crossings = List.filled_by(1 + rng.below(8), _ => Crossing {
-    block: Length(scale * (80 + rng.below(600))),
-    speed: if rng.below(3) == 0 { 25 + rng.below(40) } else { none },
-    cross_speed: 20 + rng.below(40),
-    widths: [Length(scale * (12 + rng.below(15))), Length(scale * (6 + rng.below(15)))],
-    walking_speed: none,
-    minimums: none,
-    along: [town_approach(edit rng), town_approach(edit rng)],
-    across: [
-      town_approach(edit rng),
-      if rng.below(4) == 0 { none } else { town_approach(edit rng) },
-    ],
-  })
-
-  Layout {
-    units,
-    heading: Heading.all[rng.below(4)],
-    speed: 25 + rng.below(40),
-    crossings,
-  }.avenue()
-}
-
 test "so do a town's, with a choice of cycles" (seed: u64, spare: u8) {
   road = town_avenue(seed)
   shortest = shortest_cycle(road) + spare / 8
   check_report(road, render(road, plan.study(road, shortest, shortest + 2, 10)))
-}
-
-// Gives the avenue, and some of its blocks, any wave_speed that a file could.
-fn with_wave_speeds(take road: Avenue, seed: u64) -> Avenue {
-  var rng = random.new(seed)
-  if rng.below(3) > 0 { road.wave_speed = 1 + rng.below(road.speed) }
-  for index in 1..road.intersections.size {
-    speed = road.intersections[index].speed else road.speed
-    if rng.below(2) == 0 { road.intersections[index].wave_speed = 1 + rng.below(speed) }
-  }
-
-  road
 }
 
 fn check_wave_speeds(road: Avenue, seed: u64, spare: u8) {
@@ -484,25 +333,13 @@ test "the same goes for a town's wave speeds" (town: u64, seed: u64, spare: u8) 
   check_wave_speeds(town_avenue(town), seed, spare)
 }
 
-// Fixes some of the avenue's arrows, in any order that a file could.
-fn with_arrows(take road: Avenue, seed: u64) -> Avenue {
-  var rng = random.new(seed)
-  for index in 0..road.intersections.size {
-    for phase in [1, 5] {
-      set_arrow(edit road, index, phase, ArrowOrder.all.get(rng.below(3)))
-    }
-  }
-
-  without_refused_arrows(road)
-}
-
 test "fixed arrows change no interval, load or delay, and never give better bands" (
   town: u64,
   seed: u64,
   spare: u8,
 ) {
   road = town_avenue(town)
-  fixed = with_arrows(road, seed)
+  fixed = with_fixed_arrows(road, seed)
   cycle = shortest_cycle(road) + spare / 8
   free = render(road, plan.study(road, cycle, cycle, 10))
   report = render(fixed, plan.study(fixed, cycle, cycle, 10))
@@ -647,71 +484,6 @@ test "so can a town's" (town: u64, spare: u8, keeps: u8) {
   check_round_trip(town_avenue(town), spare, keeps)
 }
 
-// A phase whose times are each what's needed or a little more, or with `may_skimp`, a second less.
-fn drawn_row(edit rng: Rng, road: Avenue, index: Int, phase: Int, may_skimp: Bool) -> Row {
-  needed = model.times_for(road, index, phase)
-  least = [
-    max(7, road.intersections[index].min_walk),
-    needed.flashing,
-    needed.yellow,
-    needed.red,
-    5,
-  ]
-  [walk, flashing, yellow, red, arrow] = least.map(seconds => {
-    seconds + [0, 0, 0, 0, 1, 3, -1][rng.below(if may_skimp { 7 } else { 6 })]
-  }) else panic("there are five")
-
-  green = if phase % 2 == 0 { walk + flashing } else { arrow }
-  Row {
-    ring: if phase <= 4 { 1 } else { 2 },
-    phase,
-    movement: if phase is 1 | 5 and rng.below(2) == 0 { "lagging" } else { "" },
-    start: 0,
-    green,
-    yellow,
-    red,
-    split: green + yellow + red,
-    crosswalk: if phase % 2 == 0 { [walk, flashing] } else { [] },
-  }
-}
-
-// A sheet as another agency might have set it. Its cycle is `cycle`, or longer if that has no room.
-fn drawn_sheet(edit rng: Rng, road: Avenue, index: Int, cycle: Int) -> Sheet {
-  may_skimp = rng.below(4) == 0
-  var pairs = [2, 4, 6, 8].map(phase => {
-    var pair: List<Row> = [drawn_row(edit rng, road, index, phase, may_skimp)]
-    if approach_of(road, road.intersections[index], phase - 1)?.left_turn == :protected {
-      arrow = drawn_row(edit rng, road, index, phase - 1, may_skimp)
-      pair.insert(if arrow.movement == "lagging" { 1 } else { 0 }, arrow)
-    }
-
-    pair
-  })
-
-  taken = pairs.map(pair => pair.sum(row => row.split))
-  (least_avenue, least_cross) = (max(taken[0], taken[2]), max(taken[1], taken[3]))
-  total = max(cycle, least_avenue + least_cross)
-  avenue_split = least_avenue + rng.below(total - least_avenue - least_cross + 1)
-
-  // Each through phase takes up what's left of its street's time.
-  var rows = List<Row>(), clock = 0
-  for at in 0..4 {
-    spare = (if at % 2 == 0 { avenue_split } else { total - avenue_split }) - taken[at]
-    for edit row in pairs[at] {
-      if row.phase % 2 == 0 {
-        row.green += spare
-        row.split += spare
-        row.crosswalk[0] += spare
-      }
-
-      rows.push(Row { ..row, start: clock % total })
-      clock += row.split
-    }
-  }
-
-  Sheet { title: "", cycle: total, offset: rng.below(total), phase_2_start: 0, rows }
-}
-
 // The sheet's vehicle-hours of delay and its excess.
 fn score_of(sheet: Sheet, road: Avenue, index: Int) -> (F64, Int) {
   var hours = 0.0, excess = 0
@@ -805,5 +577,5 @@ test "the same goes for a town's present timings" (town: u64, seed: u64) {
 }
 
 test "and for a town's with fixed arrows" (town: u64, arrows: u64, seed: u64) {
-  check_present_timings(with_arrows(town_avenue(town), arrows), seed)
+  check_present_timings(with_fixed_arrows(town_avenue(town), arrows), seed)
 }
