@@ -137,7 +137,7 @@ test "a wrong wave_speed on the avenue ends with 2, and prints no plan" with sce
   })
 }
 
-test "so does a wrong wave_speed on an intersection" with scenarios {
+test "a wrong wave_speed on an intersection ends with 2, and names it" with scenarios {
   with_tool(() => {
     speeds = `"speed": 45, "wave_speed": 25,`
     too_fast = `"distance": 1100, "speed": 30, "wave_speed": 31,`
@@ -305,7 +305,7 @@ test "an arrow that no sheet could run ends with 2, and names the intersection" 
   })
 }
 
-test "so does an arrow that would set a yellow trap, or any other value" with scenarios {
+test "an arrow that would set a yellow trap, or has any other value, ends with 2" with scenarios {
   with_tool(() => {
     expect run_command("-", input: with_arrow(cedar_json(), 620, lagging)) == refusal(
       "Mill Street: the westbound arrow can't be lagging unless the eastbound left turn is protected or banned: it would set a yellow trap"

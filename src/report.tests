@@ -1,5 +1,5 @@
-// These tests read the printed report as a technician would, and check it with no help from the
-// code.
+// These tests print reports and read them back. The reader, the checks and the generators that they
+// use are in testing/.
 import random
 import ./avenue { Approach }
 import ./keeping
@@ -14,94 +14,24 @@ import ./testing/reader {
   Row, bands_in, intervals_in, numbers_in, plan_in, sheets_in, table_under, traffic_in,
 }
 
-test "the example's sheets keep the rules, and give the printed bands" {
-  for cycle in [87, 100, 125, 150] {
-    check_report(alder(), render(alder(), plan.study(alder(), cycle, cycle, 10)))
-  }
-}
+const extra_delay = 10  // The command's default.
+
+// The seconds by which a test's cycle is above the shortest. Half a minute is enough for the splits
+// to differ, and a longer cycle would only slow the search.
+type Spare = Int where 0 <= it <= 31
 
 fn shortest_cycle(road: Avenue) -> Int {
-  _ = plan.study(road, 1, 1, 10) catch plan.NoRoom(lack) { return lack.needed }
+  _ = plan.study(road, 1, 1, extra_delay) catch plan.NoRoom(lack) { return lack.needed }
   panic("a cycle of one second can't fit")
 }
 
-test "so do any avenue's" (layout: Layout, spare: u8) {
-  road = layout.avenue()
-  cycle = shortest_cycle(road) + spare / 8
-  check_report(road, render(road, plan.study(road, cycle, cycle, 10)))
+fn report_between(road: Avenue, shortest: Int, longest: Int) -> Text {
+  render(road, plan.study(road, shortest, longest, extra_delay))
 }
 
-test "so do a town's, with a choice of cycles" (seed: u64, spare: u8) {
-  road = town_avenue(seed)
-  shortest = shortest_cycle(road) + spare / 8
-  check_report(road, render(road, plan.study(road, shortest, shortest + 2, 10)))
-}
+fn report_at(road: Avenue, cycle: Int) -> Text { report_between(road, cycle, cycle) }
 
-fn check_wave_speeds(road: Avenue, seed: u64, spare: u8) {
-  slowed = with_wave_speeds(road, seed)
-  expect shortest_cycle(slowed) == shortest_cycle(road)
-
-  cycle = shortest_cycle(road) + spare / 8
-  usual = render(road, plan.study(road, cycle, cycle, 10))
-  report = render(slowed, plan.study(slowed, cycle, cycle, 10))
-  check_report(slowed, report)
-  expect intervals_in(report) == intervals_in(usual)
-  expect traffic_in(report) == traffic_in(usual)
-}
-
-test "wave speeds move any avenue's bands, and change no interval, load or delay" (
-  layout: Layout,
-  seed: u64,
-  spare: u8,
-) {
-  check_wave_speeds(layout.avenue(), seed, spare)
-}
-
-test "the same goes for a town's wave speeds" (town: u64, seed: u64, spare: u8) {
-  check_wave_speeds(town_avenue(town), seed, spare)
-}
-
-test "fixed arrows change no interval, load or delay, and never give better bands" (
-  town: u64,
-  seed: u64,
-  spare: u8,
-) {
-  road = town_avenue(town)
-  fixed = with_fixed_arrows(road, seed)
-  cycle = shortest_cycle(road) + spare / 8
-  free = render(road, plan.study(road, cycle, cycle, 10))
-  report = render(fixed, plan.study(fixed, cycle, cycle, 10))
-  check_report(fixed, report)
-  expect intervals_in(report) == intervals_in(free)
-  expect traffic_in(report) == traffic_in(free)
-
-  (bands, free_bands) = (bands_in(report, road), bands_in(free, road))
-  expect model.standing(bands.0, bands.1) <= model.standing(free_bands.0, free_bands.1)
-}
-
-// This is so only if every tie falls the same way with fixed arrows as without them.
-test "fixing some arrows as a plan runs them gives that report again" (
-  town: u64,
-  seed: u64,
-  spare: u8,
-) {
-  var road = town_avenue(town), rng = random.new(seed)
-  cycle = shortest_cycle(road) + spare / 8
-  printed = render(road, plan.study(road, cycle, cycle, 10))
-  for index, sheet in sheets_in(printed) {
-    for row in sheet.rows {
-      if row.phase is not 1 | 5 or rng.below(3) == 0 { continue }
-      set_arrow(
-        edit road,
-        index,
-        row.phase,
-        if row.movement.ends_with("lagging") { :lagging } else { :leading },
-      )
-    }
-  }
-
-  expect render(road, plan.study(road, cycle, cycle, 10)) == printed
-}
+// ---- Cases that were worked out by hand
 
 test "each overloaded approach is listed with its excess" {
   // Market Street's arrows get 5 s of 87, which carry 1800 × 5 / 87 / 1.05 = 98.5 cars an hour.
@@ -130,7 +60,7 @@ test "an approach is listed from its first vehicle over capacity" {
 test "a flood of traffic takes nothing from the pedestrians" {
   var road = alder()
   road.intersections[0].eastbound = Approach { through: 100_000, lanes: 20 }
-  report = render(road, plan.study(road, 100, 100, 10))
+  report = report_at(road, 100)
   check_report(road, report)
   expect sheets_in(report)[0].rows[1] == Row {
     ring: 1,
@@ -176,16 +106,112 @@ test "shortfalls are listed by intersection, and a yellow trap has no times" {
     """
 }
 
+// ---- Whole reports
+
+test "the example's sheets keep the rules, and give the printed bands" {
+  for cycle in [87, 100, 125, 150] { check_report(alder(), report_at(alder(), cycle)) }
+}
+
+test "any avenue's report keeps the rules, and gives the printed bands" (
+  layout: Layout,
+  spare: Spare,
+) {
+  road = layout.avenue()
+  check_report(road, report_at(road, shortest_cycle(road) + spare))
+}
+
+test "a town's report keeps the rules, with a choice of cycles" (seed: u64, spare: Spare) {
+  road = town_avenue(seed)
+  shortest = shortest_cycle(road) + spare
+  check_report(road, report_between(road, shortest, shortest + 2))
+}
+
+// ---- Wave speeds
+
+fn check_wave_speeds(road: Avenue, seed: u64, spare: Spare) {
+  slowed = with_wave_speeds(road, seed)
+  expect shortest_cycle(slowed) == shortest_cycle(road)
+
+  cycle = shortest_cycle(road) + spare
+  usual = report_at(road, cycle)
+  report = report_at(slowed, cycle)
+  check_report(slowed, report)
+  expect intervals_in(report) == intervals_in(usual)
+  expect traffic_in(report) == traffic_in(usual)
+}
+
+test "wave speeds move any avenue's bands, and change no interval, load or delay" (
+  layout: Layout,
+  seed: u64,
+  spare: Spare,
+) {
+  check_wave_speeds(layout.avenue(), seed, spare)
+}
+
+test "wave speeds move a town's bands, and change no interval, load or delay" (
+  town: u64,
+  seed: u64,
+  spare: Spare,
+) {
+  check_wave_speeds(town_avenue(town), seed, spare)
+}
+
+// ---- Fixed arrows
+
+test "fixed arrows change no interval, load or delay, and never give better bands" (
+  town: u64,
+  seed: u64,
+  spare: Spare,
+) {
+  road = town_avenue(town)
+  fixed = with_fixed_arrows(road, seed)
+  cycle = shortest_cycle(road) + spare
+  free = report_at(road, cycle)
+  report = report_at(fixed, cycle)
+  check_report(fixed, report)
+  expect intervals_in(report) == intervals_in(free)
+  expect traffic_in(report) == traffic_in(free)
+
+  (bands, free_bands) = (bands_in(report, road), bands_in(free, road))
+  expect model.standing(bands.0, bands.1) <= model.standing(free_bands.0, free_bands.1)
+}
+
+// This is so only if every tie falls the same way with fixed arrows as without them.
+test "fixing some arrows as a plan runs them gives that report again" (
+  town: u64,
+  seed: u64,
+  spare: Spare,
+) {
+  var road = town_avenue(town), rng = random.new(seed)
+  cycle = shortest_cycle(road) + spare
+  printed = report_at(road, cycle)
+  for index, sheet in sheets_in(printed) {
+    for row in sheet.rows {
+      if row.phase is not 1 | 5 or rng.below(3) == 0 { continue }
+      set_arrow(
+        edit road,
+        index,
+        row.phase,
+        if row.movement.ends_with("lagging") { :lagging } else { :leading },
+      )
+    }
+  }
+
+  expect report_at(road, cycle) == printed
+}
+
+// ---- Present timings and kept controllers
+
 // `keeps` has a bit for each intersection.
-fn check_round_trip(take road: Avenue, spare: u8, keeps: u8) {
-  cycle = shortest_cycle(road) + spare / 8
-  printed = render(road, plan.study(road, cycle, cycle, 10))
+fn check_round_trip(take road: Avenue, spare: Spare, keeps: u8) {
+  cycle = shortest_cycle(road) + spare
+  printed = report_at(road, cycle)
   for index, sheet in sheets_in(printed) {
     road.intersections[index].present = sheet.as_present()
     road.intersections[index].keep = ((keeps >> index) & 1) == 1
   }
 
-  report = render(road, plan.study(road, cycle, cycle, 10))
+  report = report_at(road, cycle)
   expect plan_in(report.replace(" (kept)", "")) == plan_in(printed)
   expect report.contains("\nThe present timing has no shortfall.\n")
 
@@ -202,27 +228,31 @@ fn check_round_trip(take road: Avenue, spare: u8, keeps: u8) {
 test "any avenue's plan, entered as the present timing, scores the same and can be kept" (
   layout: Layout,
   seed: u64,
-  spare: u8,
+  spare: Spare,
   keeps: u8,
 ) {
   check_round_trip(with_wave_speeds(layout.avenue(), seed), spare, keeps)
 }
 
-test "so can a town's" (town: u64, spare: u8, keeps: u8) {
+test "a town's plan, entered as the present timing, scores the same and can be kept" (
+  town: u64,
+  spare: Spare,
+  keeps: u8,
+) {
   check_round_trip(town_avenue(town), spare, keeps)
 }
 
 fn check_present_timings(take road: Avenue, seed: u64) {
   var rng = random.new(seed)
   cycle = shortest_cycle(road) + rng.below(50)
-  untouched = render(road, plan.study(road, cycle, cycle, 10))
+  untouched = report_at(road, cycle)
   entered = List.filled_by(road.intersections.size, i => drawn_sheet(edit rng, road, i, cycle))
   has_all = rng.below(3) > 0
   for index, sheet in entered {
     if has_all or rng.below(2) == 0 { road.intersections[index].present = sheet.as_present() }
   }
 
-  scored = render(road, plan.study(road, cycle, cycle, 10))
+  scored = report_at(road, cycle)
   expect plan_in(scored) == plan_in(untouched)
   check_before_and_after(road, entered, scored)
 
@@ -233,13 +263,13 @@ fn check_present_timings(take road: Avenue, seed: u64) {
     road.intersections[index].keep = true
     road = without_refused_arrows(road)
     if sheet.cycle != cycle or shortfalls_on(sheet, road, index) != [] {
-      expect plan.study(road, cycle, cycle, 10) fails keeping.CantKeep { .. }
+      expect plan.study(road, cycle, cycle, extra_delay) fails keeping.CantKeep { .. }
       road.intersections[index].keep = false
     }
   }
 
   if not road.intersections.any(site => site.keep) { return }
-  report = render(road, plan.study(road, 1, 600, 10))
+  report = report_between(road, 1, 600)
   expect table_under(report, "CYCLES COMPARED").count(row => row[0] != "present") == 1
   check_report(road, report)
   check_before_and_after(road, entered, report)
@@ -252,10 +282,17 @@ test "any avenue's present timings are scored, and those with no shortfall can b
   check_present_timings(with_wave_speeds(layout.avenue(), seed), seed)
 }
 
-test "the same goes for a town's present timings" (town: u64, seed: u64) {
+test "a town's present timings are scored, and those with no shortfall can be kept" (
+  town: u64,
+  seed: u64,
+) {
   check_present_timings(town_avenue(town), seed)
 }
 
-test "and for a town's with fixed arrows" (town: u64, arrows: u64, seed: u64) {
+test "present timings are scored and kept in a town with fixed arrows" (
+  town: u64,
+  arrows: u64,
+  seed: u64,
+) {
   check_present_timings(with_fixed_arrows(town_avenue(town), arrows), seed)
 }

@@ -45,7 +45,7 @@ test "a lagging arrow traps the oncoming left turn, unless the two greens still 
   expect at_mill(lagging.replace("6 45 4 2", "6 30 4 17")) == []
 }
 
-test "so does a yellow or a red that's longer than the oncoming one, on either street" {
+test "a yellow or a red that's longer than the oncoming one sets a trap, on either street" {
   longer = each("2 43 5 1", "2 43 4 2")
   expect listed(cedar_json(tanner: present_json(0, tanner_rows.replace("2 44 4 1", longer))))
     == ["2 trap"]
