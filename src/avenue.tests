@@ -1,12 +1,10 @@
-import ./samples { alder, alder_json, cedar_json, mill_rows, present_json, quarry_rows, with_arrow }
-
-fn verdict(source: Str) -> Text {
-  _ = read(source) catch e { return e.message }
-  "accepted"
+import ./testing/samples {
+  alder, alder_json, cedar_json, kept_json, lagging, leading, mill_rows, present_json, quarry_rows,
+  verdict, with_arrow,
 }
 
-// What's wrong with the sample after a piece of its text is replaced.
-fn complaint(before: Str, after: Str) -> Text { verdict(alder_json.replace(before, after)) }
+// The verdict on Alder Avenue after a piece of its text is replaced.
+fn alder_verdict(before: Str, after: Str) -> Text { verdict(alder_json.replace(before, after)) }
 
 test "approaches are found by the avenue's heading" {
   eastward = alder()
@@ -46,7 +44,7 @@ test "the avenue's wave_speed is a whole speed, up to the avenue's own" {
     ("201", `"wave_speed": must be 1 to 200`),
     ("25.5", `"wave_speed": must be a whole number`),
   )
-  expect complaint(`"heading"`, "\"wave_speed\": {wave}, \"heading\"") == expected
+  expect alder_verdict(`"heading"`, "\"wave_speed\": {wave}, \"heading\"") == expected
 }
 
 test "a block's own wave_speed sets that block alone, even above the avenue's" {
@@ -70,41 +68,41 @@ test "an intersection's wave_speed is a whole speed, up to that of the block tha
     ("Orchard Road", "0", `"intersections[4].wave_speed": must be 1 to 200`),
     ("Orchard Road", "25.5", `"intersections[4].wave_speed": must be a whole number`),
   )
-  expect complaint("\"{name}\"", "\"{name}\", \"wave_speed\": {wave}") == expected
+  expect alder_verdict("\"{name}\"", "\"{name}\", \"wave_speed\": {wave}") == expected
 }
 
 test "a wave_speed on the first intersection is named, even beside a distance or a speed" {
   others = each("", `, "distance": 5`, `, "speed": 30`)
-  expect complaint(`"Mill Street"`, `"Mill Street", "wave_speed": 25` + others)
+  expect alder_verdict(`"Mill Street"`, `"Mill Street", "wave_speed": 25` + others)
     == "Mill Street: the first intersection takes no wave_speed, since none comes before it"
 }
 
 test "a mistake in the file is refused, with its place" {
-  expect complaint(`"through": 880`, `"through": -1`)
+  expect alder_verdict(`"through": 880`, `"through": -1`)
     == `"intersections[0].eastbound.through": must be 0 to 100000`
-  expect complaint(`"min_walk"`, `"min_wlak"`)
+  expect alder_verdict(`"min_walk"`, `"min_wlak"`)
     == `"intersections[2]": line 22: min_wlak isn't allowed here. Did you mean min_walk?`
-  expect complaint(`"cross_width": 36`, `"cross_width": 0`)
+  expect alder_verdict(`"cross_width": 36`, `"cross_width": 0`)
     == `"intersections[0].cross_width": must be 1 to 1000`
-  expect complaint(`"speed": 40`, `"speed": 0`) == `"intersections[4].speed": must be 1 to 200`
-  expect complaint(`Mill Street`, `Mill\nStreet`)
+  expect alder_verdict(`"speed": 40`, `"speed": 0`) == `"intersections[4].speed": must be 1 to 200`
+  expect alder_verdict(`Mill Street`, `Mill\nStreet`)
     == `"intersections[0].name": can't hold control characters`
-  expect complaint(`"left_lanes": 1, "left_turn"`, `"left_turn"`)
+  expect alder_verdict(`"left_lanes": 1, "left_turn"`, `"left_turn"`)
     == `"intersections[1].eastbound": a protected left turn needs left_lanes`
-  expect complaint(`"protected"`, `"banned"`)
+  expect alder_verdict(`"protected"`, `"banned"`)
     == `"intersections[1].eastbound": a banned left turn can't have a count or lanes`
 }
 
 // The oncoming arrow may lag, so drivers who did turn there would meet a yellow trap.
 test "a banned left turn is refused with either a count or a lane" {
   extra = each(`"left": 1`, `"left_lanes": 1`)
-  expect complaint(`"left_turn": "banned"`, "{extra}, " + `"left_turn": "banned"`)
+  expect alder_verdict(`"left_turn": "banned"`, "{extra}, " + `"left_turn": "banned"`)
     == `"intersections[2].eastbound": a banned left turn can't have a count or lanes`
 }
 
 test "a name can't hold anything that would disturb a sheet" {
   escape = each(`\t`, `\r`, `\u001b`, `\u007f`, `\u009b`, `\u202e`)
-  expect complaint("Mill Street", "Mill{escape}Street")
+  expect alder_verdict("Mill Street", "Mill{escape}Street")
     == `"intersections[0].name": can't hold control characters`
 }
 
@@ -134,13 +132,13 @@ test "a repeated name comes before a mistake that would be given under that name
 }
 
 test "an intersection has to fit its place in the avenue" {
-  expect complaint(`, "distance": 900`, "")
+  expect alder_verdict(`, "distance": 900`, "")
     == "School Lane: needs its distance from the intersection before"
-  expect complaint(`"Mill Street"`, `"Mill Street", "distance": 5`)
+  expect alder_verdict(`"Mill Street"`, `"Mill Street", "distance": 5`)
     == "Mill Street: the first intersection takes no distance or speed, since none comes before it"
-  expect complaint(`"heading": "eastbound"`, `"heading": "northbound"`)
+  expect alder_verdict(`"heading": "eastbound"`, `"heading": "northbound"`)
     == "School Lane: needs its southbound approach"
-  expect complaint(`"us"`, `"metric"`)
+  expect alder_verdict(`"us"`, `"metric"`)
     == "School Lane: walking_speed can't be above 1.22 m a second"
 }
 
@@ -153,13 +151,10 @@ test "a walking speed is accepted up to its limit" {
   }
 }
 
-const leading = `"leading"`
-const lagging = `"lagging"`
-
 test "each of the avenue's arrows may be fixed in either order" {
   (eastbound, westbound) = (each(ArrowOrder.all), each(ArrowOrder.all))
-  source = with_arrow(cedar_json(), 880, "\"{eastbound.name}\"")
-  road = read(with_arrow(source, 640, "\"{westbound.name}\""))
+  source = with_arrow(cedar_json(), "Quarry Road", :eastbound, "\"{eastbound.name}\"")
+  road = read(with_arrow(source, "Quarry Road", :westbound, "\"{westbound.name}\""))
   expect road.intersections.map(site => (site.eastbound?.arrow, site.westbound?.arrow))
     == [(none, none), (some(eastbound), some(westbound)), (none, none)]
 }
@@ -176,7 +171,7 @@ test "an arrow takes no other value" {
     `["leading"]`,
     `{"leading": null}`,
   )
-  expect verdict(with_arrow(cedar_json(), 880, value))
+  expect verdict(with_arrow(cedar_json(), "Quarry Road", :eastbound, value))
     .starts_with(`"intersections[1].eastbound.arrow"`)
 }
 
@@ -186,36 +181,40 @@ test "an approach that doesn't exist may still be null" {
 
 test "only the avenue's protected left turns take an arrow" {
   order = each(leading, lagging)
-  expect verdict(with_arrow(cedar_json(), 860, order))
+  expect verdict(with_arrow(cedar_json(), "Tanner Lane", :eastbound, order))
     == "Tanner Lane: the eastbound arrow needs a protected left turn"
-  expect verdict(with_arrow(cedar_json(), 660, order + `, "left_turn": "banned"`))
+
+  banned = order + `, "left_turn": "banned"`
+  expect verdict(with_arrow(cedar_json(), "Tanner Lane", :westbound, banned))
     == "Tanner Lane: the westbound arrow needs a protected left turn"
 
   protected = order + `, "left_lanes": 1, "left_turn": "protected"`
-  expect verdict(with_arrow(cedar_json(), 210, protected))
+  expect verdict(with_arrow(cedar_json(), "Mill Street", :southbound, protected))
     == "Mill Street: the southbound arrow can't be fixed, since it's on the cross street"
-  expect verdict(with_arrow(cedar_json(), 170, protected))
+  expect verdict(with_arrow(cedar_json(), "Tanner Lane", :northbound, protected))
     == "Tanner Lane: the northbound arrow can't be fixed, since it's on the cross street"
 }
 
 test "an arrow can't be fixed to lag against a permitted left turn, even with none counted" {
   source = cedar_json(mill: each("", present_json(12, mill_rows)))
     .replace(`"left": 43`, each(`"left": 43`, `"left": 0`))
-  expect verdict(with_arrow(source, 620, leading)) == "accepted"
-  expect verdict(with_arrow(source, 620, lagging))
+  expect verdict(with_arrow(source, "Mill Street", :westbound, leading)) == "accepted"
+  expect verdict(with_arrow(source, "Mill Street", :westbound, lagging))
     == "Mill Street: the westbound arrow can't be lagging unless the eastbound left turn is protected or banned: it would set a yellow trap"
 }
 
 // Quarry Road's present timing leads the eastbound arrow, and lags the westbound one.
 test "an arrow has to agree with a present timing only if that's kept" {
   present = present_json(33, quarry_rows)
-  expect verdict(with_arrow(cedar_json(quarry: present), each(880, 640), each(leading, lagging)))
+  (heading, order) = (each(Heading.eastbound, Heading.westbound), each(leading, lagging))
+  expect verdict(with_arrow(cedar_json(quarry: present), "Quarry Road", heading, order))
     == "accepted"
 
-  kept = cedar_json(quarry: present + `"keep": true,`)
-  expect verdict(with_arrow(with_arrow(kept, 880, leading), 640, lagging)) == "accepted"
-  expect verdict(with_arrow(kept, 880, lagging))
+  kept = cedar_json(quarry: kept_json(33, quarry_rows))
+  one_fixed = with_arrow(kept, "Quarry Road", :eastbound, leading)
+  expect verdict(with_arrow(one_fixed, "Quarry Road", :westbound, lagging)) == "accepted"
+  expect verdict(with_arrow(kept, "Quarry Road", :eastbound, lagging))
     == "Quarry Road: the eastbound arrow is lagging, but the kept timing runs it in the other order"
-  expect verdict(with_arrow(kept, 640, leading))
+  expect verdict(with_arrow(kept, "Quarry Road", :westbound, leading))
     == "Quarry Road: the westbound arrow is leading, but the kept timing runs it in the other order"
 }

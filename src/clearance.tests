@@ -1,4 +1,4 @@
-import ./samples { alder }
+import ./testing/samples { alder }
 
 test "times agree with ones worked out by hand" {
   expect [20, 25, 30, 35, 40, 45, 55].map(mph => yellow_time(mph, :us)) == [3, 3, 4, 4, 4, 5, 6]

@@ -1,4 +1,4 @@
-import ./samples { alder }
+import ./testing/samples { alder }
 
 // The lights in one direction's row at a signal, without the labels on either side.
 fn lights(diagram: Str, heading: Str, index: Int) -> Text {

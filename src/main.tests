@@ -1,9 +1,9 @@
 // These tests run the real main on a simulated machine.
 import json
 import server/scenarios { CommandResult, run_command, start_command, write_file }
-import ./samples {
-  alder, alder_json, cedar_json, mill_rows, present_json, quarry_rows, rowan_json, short_cedar_json,
-  tanner_rows, with_arrow,
+import ./testing/samples {
+  alder, alder_json, cedar_json, kept_json, lagging, leading, mill_rows, present_json, quarry_rows,
+  quick_tanner_rows, replace_in_approach, rowan_json, short_cedar_json, tanner_rows, with_arrow,
 }
 
 const alder_report: Str = embed "../examples/alder.txt"
@@ -160,9 +160,6 @@ test "a mistake in a present timing ends with 2, and names the intersection" wit
 const cedar_shortfalls: Str = embed "golden/cedar-shortfalls.txt"
 const cedar_mixed_cycles: Str = embed "golden/cedar-mixed-cycles.txt"
 
-// Tanner Lane with a cycle of 60 s, and no shortfall.
-const quick_tanner_rows = "2 26 4 1 9, 6 26 4 1 9, 4 24 3 2 14, 8 24 3 2 14"
-
 test "a present timing is scored, with its shortfalls and its bands" with scenarios {
   with_tool(() => {
     expect run_command("- --min-cycle 70 --max-cycle 80", input: short_cedar_json())
@@ -188,11 +185,9 @@ const cedar_no_bands: Str = embed "golden/cedar-no-bands.txt"
 const cedar_narrow_band: Str = embed "golden/cedar-narrow-band.txt"
 const cedar_uneven_yellows: Str = embed "golden/cedar-kept-uneven-yellows.txt"
 
-fn kept(offset: Int, rows: Str) -> Text { present_json(offset, rows) + `"keep": true,` }
-
 test "a kept controller keeps its times, even those that overload an approach" with scenarios {
   with_tool(() => {
-    quarry = kept(33, quarry_rows.replace("5 9 4 3, 6 27", "5 5 4 3, 6 31"))
+    quarry = kept_json(33, quarry_rows.replace("5 9 4 3, 6 27", "5 5 4 3, 6 31"))
     expect run_command("-", input: cedar_json(quarry: quarry))
       == CommandResult { stdout: cedar_one_kept }
   })
@@ -200,7 +195,11 @@ test "a kept controller keeps its times, even those that overload an approach" w
 
 test "a controller between two kept ones gets the best bands that they allow" with scenarios {
   with_tool(() => {
-    input = cedar_json(kept(12, mill_rows), present_json(33, quarry_rows), kept(39, tanner_rows))
+    input = cedar_json(
+      kept_json(12, mill_rows),
+      present_json(33, quarry_rows),
+      kept_json(39, tanner_rows),
+    )
     options = each("", "--min-cycle 80 --max-cycle 80")
     expect run_command("- {options}", input: input) == CommandResult { stdout: cedar_two_kept }
   })
@@ -208,8 +207,8 @@ test "a controller between two kept ones gets the best bands that they allow" wi
 
 test "kept controllers may leave no band at all" with scenarios {
   with_tool(() => {
-    tanner = kept(0, "2 30 4 1 9, 6 30 4 1 9, 4 40 3 2 14, 8 40 3 2 14")
-    expect run_command("-", input: cedar_json("", kept(33, quarry_rows), tanner))
+    tanner = kept_json(0, "2 30 4 1 9, 6 30 4 1 9, 4 40 3 2 14, 8 40 3 2 14")
+    expect run_command("-", input: cedar_json("", kept_json(33, quarry_rows), tanner))
       == CommandResult { stdout: cedar_no_bands }
   })
 }
@@ -217,14 +216,18 @@ test "kept controllers may leave no band at all" with scenarios {
 test "where a band of 1 s shares a column with a yellow, the diagram shows the light"
     with scenarios {
   with_tool(() => {
-    input = cedar_json(kept(12, mill_rows), present_json(33, quarry_rows), kept(28, tanner_rows))
+    input = cedar_json(
+      kept_json(12, mill_rows),
+      present_json(33, quarry_rows),
+      kept_json(28, tanner_rows),
+    )
     expect run_command("-", input: input) == CommandResult { stdout: cedar_narrow_band }
   })
 }
 
 test "a one-way cross street's uneven yellows set no trap, and can be kept" with scenarios {
   with_tool(() => {
-    input = cedar_json(kept(12, mill_rows.replace("4 24 3 2", "4 23 4 2")))
+    input = cedar_json(kept_json(12, mill_rows.replace("4 24 3 2", "4 23 4 2")))
     expect run_command("-", input: input) == CommandResult { stdout: cedar_uneven_yellows }
   })
 }
@@ -233,12 +236,12 @@ fn no_plan(message: Str) -> CommandResult { CommandResult { ..refusal(message), 
 
 test "a timing with a shortfall can't be kept" with scenarios {
   with_tool(() => {
-    tanner = kept(39, tanner_rows.replace("4 26 3 2 14", "4 26 3 2 17"))
+    tanner = kept_json(39, tanner_rows.replace("4 26 3 2 14", "4 26 3 2 17"))
     expect run_command("-", input: cedar_json(present_json(12, mill_rows), "", tanner)) == no_plan(
       "Tanner Lane can't be kept with a shortfall: phase 4's walk is 9 s, but needs 10 s"
     )
 
-    mill = kept(12, mill_rows.replace("1 8 4 3", "1 9 4 2 lagging"))
+    mill = kept_json(12, mill_rows.replace("1 8 4 3", "1 9 4 2 lagging"))
     expect run_command("-", input: cedar_json(mill)) == no_plan(
       "Mill Street can't be kept with a shortfall: phase 1's red is 2 s, but needs 3 s; phase 2 has a yellow trap"
     )
@@ -247,16 +250,20 @@ test "a timing with a shortfall can't be kept" with scenarios {
 
 test "the kept cycles have to agree, and be within the options" with scenarios {
   with_tool(() => {
-    input = cedar_json(kept(12, mill_rows), kept(33, quarry_rows), kept(10, quick_tanner_rows))
+    input = cedar_json(
+      kept_json(12, mill_rows),
+      kept_json(33, quarry_rows),
+      kept_json(10, quick_tanner_rows),
+    )
     expect run_command("-", input: input)
       == no_plan("the kept cycles differ: Mill Street runs 80 s, and Tanner Lane runs 60 s")
 
-    tanner = kept(39, tanner_rows.replace(" 44 ", " 45 "))
-    one_second_apart = cedar_json(kept(12, mill_rows), present_json(33, quarry_rows), tanner)
+    tanner = kept_json(39, tanner_rows.replace(" 44 ", " 45 "))
+    one_second_apart = cedar_json(kept_json(12, mill_rows), present_json(33, quarry_rows), tanner)
     expect run_command("-", input: one_second_apart)
       == no_plan("the kept cycles differ: Mill Street runs 80 s, and Tanner Lane runs 81 s")
 
-    quarry = cedar_json(quarry: kept(33, quarry_rows))
+    quarry = cedar_json(quarry: kept_json(33, quarry_rows))
     expect run_command("- --min-cycle 81", input: quarry)
       == no_plan("Quarry Road is kept with a cycle of 80 s, but --min-cycle is 81")
     expect run_command("- --max-cycle 79", input: quarry)
@@ -266,10 +273,9 @@ test "the kept cycles have to agree, and be within the options" with scenarios {
 
 test "the other intersections need room in the kept cycle" with scenarios {
   with_tool(() => {
-    input = cedar_json(tanner: kept(10, quick_tanner_rows)).replace(
-      `"left": 83, "left_lanes": 1, "left_turn": "protected"`,
-      `"left": 83, "left_lanes": 1`,
-    )
+    // Without its arrow, Mill Street has room.
+    source = cedar_json(tanner: kept_json(10, quick_tanner_rows))
+    input = replace_in_approach(source, "Mill Street", :westbound, "protected", "permitted")
     expect run_command("-", input: input) == no_plan(
       "Quarry Road needs a cycle of 68 s for its pedestrian and clearance times, but the kept cycle is 60 s"
     )
@@ -278,39 +284,38 @@ test "the other intersections need room in the kept cycle" with scenarios {
 
 test "a mistake in the file comes before a timing that can't be kept" with scenarios {
   with_tool(() => {
-    mill = kept(12, mill_rows.replace("1 8 4 3", "1 9 4 2"))
+    mill = kept_json(12, mill_rows.replace("1 8 4 3", "1 9 4 2"))
     expect run_command("-", input: cedar_json(mill, tanner: `"keep": true,`))
       == refusal("Tanner Lane: keep needs present, the timing to keep")
   })
 }
 
-const leading = `"leading"`
-const lagging = `"lagging"`
-
 test "an arrow that no sheet could run ends with 2, and names the intersection" with scenarios {
   with_tool(() => {
-    protected = cedar_json().replace(
-      `560, "lanes": 2, "left_turn": "banned"`,
-      `560, "lanes": 2, "left": 60, "left_lanes": 1, "left_turn": "protected"`,
-    )
-    expect run_command("-", input: with_arrow(protected, 560, leading))
+    arrow = `"left": 60, "left_lanes": 1, "left_turn": "protected"`
+    protected =
+      replace_in_approach(cedar_json(), "Quarry Road", :northbound, `"left_turn": "banned"`, arrow)
+    expect run_command("-", input: with_arrow(protected, "Quarry Road", :northbound, leading))
       == refusal("Quarry Road: the northbound arrow can't be fixed, since it's on the cross street")
-    expect run_command("-", input: with_arrow(cedar_json(), 860, leading))
+    expect run_command("-", input: with_arrow(cedar_json(), "Tanner Lane", :eastbound, leading))
       == refusal("Tanner Lane: the eastbound arrow needs a protected left turn")
 
-    all_kept = cedar_json(kept(12, mill_rows), kept(33, quarry_rows), kept(39, tanner_rows))
-    expect run_command("-", input: with_arrow(all_kept, 640, leading)) == refusal(
-      "Quarry Road: the westbound arrow is leading, but the kept timing runs it in the other order"
-    )
+    all_kept =
+      cedar_json(kept_json(12, mill_rows), kept_json(33, quarry_rows), kept_json(39, tanner_rows))
+    expect run_command("-", input: with_arrow(all_kept, "Quarry Road", :westbound, leading))
+      == refusal(
+        "Quarry Road: the westbound arrow is leading, but the kept timing runs it in the other order"
+      )
   })
 }
 
 test "an arrow that would set a yellow trap, or has any other value, ends with 2" with scenarios {
   with_tool(() => {
-    expect run_command("-", input: with_arrow(cedar_json(), 620, lagging)) == refusal(
-      "Mill Street: the westbound arrow can't be lagging unless the eastbound left turn is protected or banned: it would set a yellow trap"
-    )
-    expect run_command("-", input: with_arrow(cedar_json(), 620, `"late"`))
+    expect run_command("-", input: with_arrow(cedar_json(), "Mill Street", :westbound, lagging))
+      == refusal(
+        "Mill Street: the westbound arrow can't be lagging unless the eastbound left turn is protected or banned: it would set a yellow trap"
+      )
+    expect run_command("-", input: with_arrow(cedar_json(), "Mill Street", :westbound, `"late"`))
       == refusal(`"intersections[0].westbound.arrow": must be leading or lagging`)
   })
 }
@@ -318,15 +323,16 @@ test "an arrow that would set a yellow trap, or has any other value, ends with 2
 test "a kept arrow may lag against a permitted left turn if its times set no trap" with scenarios {
   with_tool(() => {
     // Phase 6's long yellow and red end its green along with phase 2's.
-    safe =
-      cedar_json(kept(12, "2 30 4 2 11, 1 5 4 3 lagging, 6 30 6 12 11, 4 27 3 2 14, 8 27 3 2 14"))
+    safe = cedar_json(
+      kept_json(12, "2 30 4 2 11, 1 5 4 3 lagging, 6 30 6 12 11, 4 27 3 2 14, 8 27 3 2 14")
+    )
     report = run_command("-", input: safe).stdout
     expect report.contains("WB left arrow, lagging")
-    expect run_command("-", input: with_arrow(safe, 620, lagging))
+    expect run_command("-", input: with_arrow(safe, "Mill Street", :westbound, lagging))
       == CommandResult { stdout: report }
 
-    trap = cedar_json(kept(12, mill_rows.replace("1 8 4 3", "1 8 4 3 lagging")))
-    expect run_command("-", input: with_arrow(trap, 620, lagging))
+    trap = cedar_json(kept_json(12, mill_rows.replace("1 8 4 3", "1 8 4 3 lagging")))
+    expect run_command("-", input: with_arrow(trap, "Mill Street", :westbound, lagging))
       == no_plan("Mill Street can't be kept with a shortfall: phase 2 has a yellow trap")
   })
 }
@@ -338,12 +344,15 @@ const cedar_arrow_beside_kept: Str = embed "golden/cedar-arrow-beside-kept.txt"
 const cedar_no_bands_lagging: Str = embed "golden/cedar-no-bands-lagging.txt"
 
 fn with_quarry_leading(source: Str) -> Text {
-  with_arrow(with_arrow(source, 880, leading), 640, leading)
+  one_fixed = with_arrow(source, "Quarry Road", :eastbound, leading)
+  with_arrow(one_fixed, "Quarry Road", :westbound, leading)
 }
 
 // Mill Street's eastbound left turn is banned, so that its westbound arrow can be fixed to lag.
 fn with_mill_lagging(source: Str) -> Text {
-  with_arrow(source, 620, lagging).replace(`"left": 43, "left_lanes": 1`, `"left_turn": "banned"`)
+  (permitted, banned) = (`"left": 43, "left_lanes": 1`, `"left_turn": "banned"`)
+  safe = replace_in_approach(source, "Mill Street", :eastbound, permitted, banned)
+  with_arrow(safe, "Mill Street", :westbound, lagging)
 }
 
 test "arrows that are fixed to lead do, though the bands are narrower" with scenarios {
@@ -355,7 +364,7 @@ test "arrows that are fixed to lead do, though the bands are narrower" with scen
 
 test "an arrow that's fixed to lag leaves the oncoming one free" with scenarios {
   with_tool(() => {
-    input = with_arrow(cedar_json(), 880, lagging)
+    input = with_arrow(cedar_json(), "Quarry Road", :eastbound, lagging)
     expect run_command("- --min-cycle 90 --max-cycle 90", input: input)
       == CommandResult { stdout: cedar_one_lags }
   })
@@ -371,16 +380,21 @@ test "the cycle is chosen from the bands that the fixed arrows allow" with scena
 
 test "a present timing is scored as entered, though the plan follows its arrow" with scenarios {
   with_tool(() => {
-    input = cedar_json(kept(12, mill_rows), present_json(33, quarry_rows), kept(39, tanner_rows))
-    expect run_command("-", input: with_arrow(input, 640, leading))
+    input = cedar_json(
+      kept_json(12, mill_rows),
+      present_json(33, quarry_rows),
+      kept_json(39, tanner_rows),
+    )
+    expect run_command("-", input: with_arrow(input, "Quarry Road", :westbound, leading))
       == CommandResult { stdout: cedar_arrow_beside_kept }
   })
 }
 
 test "an arrow that's fixed to lag does, even with no band at all" with scenarios {
   with_tool(() => {
-    tanner = kept(0, "2 30 4 1 9, 6 30 4 1 9, 4 40 3 2 14, 8 40 3 2 14")
-    input = with_arrow(cedar_json("", kept(33, quarry_rows), tanner), 640, lagging)
+    tanner = kept_json(0, "2 30 4 1 9, 6 30 4 1 9, 4 40 3 2 14, 8 40 3 2 14")
+    source = cedar_json("", kept_json(33, quarry_rows), tanner)
+    input = with_arrow(source, "Quarry Road", :westbound, lagging)
     expect run_command("-", input: with_mill_lagging(input))
       == CommandResult { stdout: cedar_no_bands_lagging }
   })
@@ -454,7 +468,7 @@ fn fir(northbound: [Int; 3], blocks: [Int; 2], mill: (Int, Int), tanner: (Int, I
 
   ends = [mill, tanner].map(((offset, green)) => {
     (along, across) = ("{green} 4 2 11", "{69 - green} 3 2 14")
-    kept(offset, "2 {along}, 4 {across}, 6 {along}, 8 {across}")
+    kept_json(offset, "2 {along}, 4 {across}, 6 {along}, 8 {across}")
   })
 
   """

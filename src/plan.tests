@@ -1,7 +1,7 @@
 import random
 import ./avenue { Approach, Count, Intersection, Length }
-import ./samples { alder }
 import ./testing/model
+import ./testing/samples { alder }
 import ./wave { Band }
 
 fn sketch(cycle: Cycle, outbound: Int, inbound: Int, delay: F64, excess: Int = 0) -> Plan {

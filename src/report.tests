@@ -3,7 +3,6 @@
 import random
 import ./avenue { Approach }
 import ./keeping
-import ./samples { alder }
 import ./testing/checks { check_before_and_after, check_report, shortfalls_on }
 import ./testing/generators {
   Layout, drawn_sheet, set_arrow, town_avenue, with_fixed_arrows, with_wave_speeds,
@@ -13,6 +12,7 @@ import ./testing/model
 import ./testing/reader {
   Row, bands_in, intervals_in, numbers_in, plan_in, sheets_in, table_under, traffic_in,
 }
+import ./testing/samples { alder }
 
 const extra_delay = 10  // The command's default.
 

@@ -1,5 +1,7 @@
 import ./avenue
-import ./samples { alder_json, cedar_json, mill_rows, present_json, quarry_rows, tanner_rows }
+import ./testing/samples {
+  alder_json, cedar_json, mill_rows, present_json, quarry_rows, tanner_rows,
+}
 
 // Each shortfall of the one intersection that has a present timing.
 fn listed(source: Str) -> List<Text> {

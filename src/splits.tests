@@ -1,6 +1,6 @@
 import ./avenue { Avenue }
 import ./clearance { needs_at }
-import ./samples { alder }
+import ./testing/samples { alder }
 import ./traffic { lane_groups }
 
 fn divided(road: Avenue, index: Int, cycle: Cycle) -> Timing? {

@@ -1,6 +1,6 @@
 import ./avenue { ArrowOrder }
 import ./clearance { needs_at }
-import ./samples { alder }
+import ./testing/samples { alder }
 
 fn division_with(left_splits: [Int; 4]) -> Division {
   Division { cycle: 100, avenue_split: 55, left_splits }

@@ -1,5 +1,5 @@
 import ./avenue { Approach }
-import ./samples { alder }
+import ./testing/samples { alder }
 
 fn one_lane(vehicles: Int) -> LaneGroup {
   LaneGroup {

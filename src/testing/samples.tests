@@ -1,10 +1,16 @@
-// Avenues that the tests share.
-import ./avenue { Avenue }
+// The tests' sample files, and ways to vary them.
+import ../avenue { Avenue, Heading }
 
-pub const alder_json: Str = embed "../examples/alder.json"
+pub const alder_json: Str = embed "../../examples/alder.json"
 
 pub fn alder() -> Avenue {
   avenue.read(alder_json) catch e { panic("{e.message}") }
+}
+
+// Why the file is refused, or else "accepted".
+pub fn verdict(source: Str) -> Text {
+  _ = avenue.read(source) catch e { return e.message }
+  "accepted"
 }
 
 // Three signals. Each parameter holds more fields for one of them.
@@ -40,9 +46,31 @@ pub fn cedar_json(mill: Str = "", quarry: Str = "", tanner: Str = "") -> Text {
     """
 }
 
-// Gives an `arrow` to the approach that has this much through traffic. `value` is JSON.
-pub fn with_arrow(source: Str, through: Int, value: Str) -> Text {
-  source.replace("\"through\": {through},", "\"through\": {through}, \"arrow\": {value},")
+// Replaces a piece of one approach's text, which runs from its opening brace to its closing one.
+pub fn replace_in_approach(
+  source: Str,
+  name: Str,
+  heading: Heading,
+  before: Str,
+  after: Str,
+) -> Text {
+  (_, some(rest)) = source.cut_text("\"name\": \"{name}\"") else panic("there's no {name}")
+  (between, some(from_approach)) = rest.cut_text("\"{heading.name}\":") else panic("no approach")
+  if between.contains(`"name"`) { panic("{name} has no {heading.name} approach") }
+
+  approach = from_approach.cut('}').0
+  if not approach.contains(before) { panic("the approach doesn't have {before}") }
+
+  start = source.size - from_approach.size
+  source[..start] + approach.replace(before, after) + source[start + approach.size..]
+}
+
+pub const leading = `"leading"`
+pub const lagging = `"lagging"`
+
+// Gives one approach an `arrow`. `value` is JSON, such as `leading` or `lagging`.
+pub fn with_arrow(source: Str, name: Str, heading: Heading, value: Str) -> Text {
+  replace_in_approach(source, name, heading, `{`, "\{\"arrow\": {value}, ")
 }
 
 // The field `present`. `rows` has a phase, green, yellow and red between each pair of commas, and
@@ -61,6 +89,9 @@ pub fn present_json(offset: Int, rows: Str) -> Text {
   "\"present\": \{\"offset\": {offset}, \"phases\": [{entries.join(", ")}]},"
 }
 
+// The fields of a controller that's kept with this timing.
+pub fn kept_json(offset: Int, rows: Str) -> Text { present_json(offset, rows) + `"keep": true,` }
+
 // Timings for Cedar Avenue with a cycle of 80 s, and no shortfall.
 pub const mill_rows = "1 8 4 3, 2 30 4 2 11, 6 45 4 2 11, 4 24 3 2 14, 8 24 3 2 14"
 
@@ -68,6 +99,9 @@ pub const quarry_rows =
   "2 28 5 2 16, 1 7 4 3 lagging, 5 9 4 3, 6 27 4 2 18, 4 24 5 2 15, 8 24 5 2 15"
 
 pub const tanner_rows = "2 44 4 1 9, 6 44 4 1 9, 4 26 3 2 14, 8 26 3 2 14"
+
+// Tanner Lane with a cycle of 60 s, and no shortfall.
+pub const quick_tanner_rows = "2 26 4 1 9, 6 26 4 1 9, 4 24 3 2 14, 8 24 3 2 14"
 
 // Cedar Avenue with a cycle of 70 s, and a shortfall of every kind.
 pub fn short_cedar_json() -> Text {
