@@ -2,8 +2,9 @@
 import json
 import server/scenarios { CommandResult, run_command, start_command, write_file }
 import ./testing/samples {
-  alder, alder_json, cedar_json, kept_json, lagging, leading, mill_rows, present_json, quarry_rows,
-  quick_tanner_rows, replace_in_approach, rowan_json, short_cedar_json, tanner_rows, with_arrow,
+  alder, alder_json, birch_json, canal_json, cedar_json, elm_json, fir_json, kept_json, lagging,
+  leading, mill_rows, oak_json, pine_json, present_json, quarry_rows, quick_tanner_rows,
+  replace_in_approach, rowan_json, short_cedar_json, tanner_rows, with_arrow,
 }
 
 const alder_report: Str = embed "../examples/alder.txt"
@@ -69,30 +70,14 @@ test "a reader that goes away, as head does, ends the tool with 141" with scenar
   })
 }
 
-// Two like signals. Each parameter holds more fields, for the avenue or for one intersection.
-fn birch(avenue: Str, mill: Str = "", quarry: Str = `"distance": 1100,`) -> Text {
-  crossing = """
-    "cross_speed": 25, "avenue_width": 48, "cross_width": 40,
-    "eastbound": \{"through": 800, "lanes": 2}, "westbound": \{"through": 600, "lanes": 2},
-    "southbound": \{"through": 200, "lanes": 1}
-    """
-
-  """
-    \{"name": "Birch Avenue", "units": "us", "heading": "eastbound", {avenue} "intersections": [
-      \{"name": "Mill Street", {mill} {crossing}}, \{"name": "Quarry Road", {quarry} {crossing}}
-    ]}
-    """
-}
-
 const birch_slow_wave: Str = embed "golden/birch-slow-wave.txt"
 const birch_fast_block: Str = embed "golden/birch-fast-block.txt"
 const birch_equal_speeds: Str = embed "golden/birch-equal-speeds.txt"
-const canal_json: Str = embed "golden/canal.json"
 const canal_report: Str = embed "golden/canal.txt"
 
 test "a wave of 25 mph keeps the yellows for drivers at 45" with scenarios {
   with_tool(() => {
-    input = birch(`"speed": 45, "wave_speed": 25,`)
+    input = birch_json(`"speed": 45, "wave_speed": 25,`)
     expect run_command("- --min-cycle 60 --max-cycle 60", input: input)
       == CommandResult { stdout: birch_slow_wave }
   })
@@ -101,14 +86,14 @@ test "a wave of 25 mph keeps the yellows for drivers at 45" with scenarios {
 test "a block's wave takes its own wave_speed, or the lower of its speed and the avenue's wave"
     with scenarios {
   with_tool(() => {
-    expect run_command("- --min-cycle 60 --max-cycle 70", input: canal_json)
+    expect run_command("- --min-cycle 60 --max-cycle 70", input: canal_json())
       == CommandResult { stdout: canal_report }
   })
 }
 
 test "a fast block's wave may run above the avenue's speed" with scenarios {
   with_tool(() => {
-    input = birch(`"speed": 35,`, quarry: `"distance": 1600, "speed": 50, "wave_speed": 40,`)
+    input = birch_json(`"speed": 35,`, quarry: `"distance": 1600, "speed": 50, "wave_speed": 40,`)
     expect run_command("- --min-cycle 55 --max-cycle 65", input: input)
       == CommandResult { stdout: birch_fast_block }
   })
@@ -116,8 +101,9 @@ test "a fast block's wave may run above the avenue's speed" with scenarios {
 
 test "a wave_speed that equals the speed gives the same report as none" with scenarios {
   with_tool(() => {
-    equal = birch(`"speed": 45, "wave_speed": 45,`, quarry: `"distance": 1100, "wave_speed": 45,`)
-    for input in [equal, birch(`"speed": 45,`)] {
+    equal =
+      birch_json(`"speed": 45, "wave_speed": 45,`, quarry: `"distance": 1100, "wave_speed": 45,`)
+    for input in [equal, birch_json(`"speed": 45,`)] {
       expect run_command("- --min-cycle 60 --max-cycle 60", input: input)
         == CommandResult { stdout: birch_equal_speeds }
     }
@@ -130,9 +116,9 @@ fn refusal(message: Str) -> CommandResult {
 
 test "a wrong wave_speed on the avenue ends with 2, and prints no plan" with scenarios {
   with_tool(() => {
-    expect run_command("-", input: birch(`"speed": 45, "wave_speed": 46,`))
+    expect run_command("-", input: birch_json(`"speed": 45, "wave_speed": 46,`))
       == refusal("wave_speed can't be above the avenue's speed of 45 mph")
-    expect run_command("-", input: birch(`"speed": 45, "wave_speed": 0,`))
+    expect run_command("-", input: birch_json(`"speed": 45, "wave_speed": 0,`))
       == refusal(`"wave_speed": must be 1 to 200`)
   })
 }
@@ -141,9 +127,9 @@ test "a wrong wave_speed on an intersection ends with 2, and names it" with scen
   with_tool(() => {
     speeds = `"speed": 45, "wave_speed": 25,`
     too_fast = `"distance": 1100, "speed": 30, "wave_speed": 31,`
-    expect run_command("-", input: birch(speeds, quarry: too_fast))
+    expect run_command("-", input: birch_json(speeds, quarry: too_fast))
       == refusal("Quarry Road: wave_speed can't be above its block's speed of 30 mph")
-    expect run_command("-", input: birch(speeds, mill: `"wave_speed": 25,`)) == refusal(
+    expect run_command("-", input: birch_json(speeds, mill: `"wave_speed": 25,`)) == refusal(
       "Mill Street: the first intersection takes no wave_speed, since none comes before it"
     )
   })
@@ -406,36 +392,15 @@ const oak_report: Str = embed "golden/oak.txt"
 const fir_lighter_usable: Str = embed "golden/fir-lighter-usable.txt"
 const fir_busier_usable: Str = embed "golden/fir-busier-usable.txt"
 
-// Two like signals whose busy cross streets leave the avenue little green.
-fn short_greens(name: Str, heading: Str, distance: Int, approaches: Str) -> Text {
-  crossing = """
-    "cross_speed": 25, "avenue_width": 60, "cross_width": 36,
-    "northbound": \{"through": 900, "lanes": 1}, {approaches}
-    """
-
-  """
-    \{"name": "{name}", "units": "us", "heading": "{heading}", "speed": 35, "intersections": [
-      \{"name": "Mill Street", {crossing}},
-      \{"name": "Quarry Road", "distance": {distance}, {crossing}}
-    ]}
-    """
-}
-
-fn elm() -> Text {
-  approaches =
-    `"eastbound": {"through": 500, "lanes": 2}, "westbound": {"through": 100, "lanes": 2}`
-  short_greens("Elm Avenue", "eastbound", 900, approaches)
-}
-
 test "one usable band beats two that aren't" with scenarios {
   with_tool(() => {
-    expect run_command("-", input: elm()) == CommandResult { stdout: elm_report }
+    expect run_command("-", input: elm_json()) == CommandResult { stdout: elm_report }
   })
 }
 
 test "two bands of 5 s are usable, and beat a wide one on its own" with scenarios {
   with_tool(() => {
-    expect run_command("- --min-cycle 100 --max-cycle 104", input: elm())
+    expect run_command("- --min-cycle 100 --max-cycle 104", input: elm_json())
       == CommandResult { stdout: elm_just_usable }
   })
 }
@@ -443,54 +408,22 @@ test "two bands of 5 s are usable, and beat a wide one on its own" with scenario
 test "a one-way band goes to the busier direction, though the other's would be wider"
     with scenarios {
   with_tool(() => {
-    approaches = """
-      "eastbound": \{"through": 400, "lanes": 2},
-      "westbound":
-        \{"through": 100, "lanes": 2, "left": 20, "left_lanes": 1, "left_turn": "protected"}
-      """
-
-    oak = short_greens("Oak Avenue", "westbound", 1400, approaches)
-    expect run_command("- --min-cycle 120 --max-cycle 120", input: oak)
+    expect run_command("- --min-cycle 120 --max-cycle 120", input: oak_json())
       == CommandResult { stdout: oak_report }
   })
-}
-
-// Three signals with this much northbound traffic. The two at the ends are kept, each with an
-// offset and the avenue's green in a cycle of 80 s.
-fn fir(northbound: [Int; 3], blocks: [Int; 2], mill: (Int, Int), tanner: (Int, Int)) -> Text {
-  crossings = northbound.map(through => {
-    """
-      "cross_speed": 25, "avenue_width": 48, "cross_width": 36,
-      "eastbound": \{"through": 520, "lanes": 2}, "westbound": \{"through": 210, "lanes": 2},
-      "northbound": \{"through": {through}, "lanes": 1}
-      """
-  })
-
-  ends = [mill, tanner].map(((offset, green)) => {
-    (along, across) = ("{green} 4 2 11", "{69 - green} 3 2 14")
-    kept_json(offset, "2 {along}, 4 {across}, 6 {along}, 8 {across}")
-  })
-
-  """
-    \{"name": "Fir Avenue", "units": "us", "heading": "eastbound", "speed": 35, "intersections": [
-      \{"name": "Mill Street", {ends[0]} {crossings[0]}},
-      \{"name": "Quarry Road", "distance": {blocks[0]}, {crossings[1]}},
-      \{"name": "Tanner Lane", "distance": {blocks[1]}, {ends[1]} {crossings[2]}}
-    ]}
-    """
 }
 
 test "the lighter direction gets a usable band if kept controllers allow the busier none"
     with scenarios {
   with_tool(() => {
-    input = fir([780, 420, 520], [1100, 1500], mill: (26, 21), tanner: (50, 31))
+    input = fir_json([780, 420, 520], [1100, 1500], mill: (26, 21), tanner: (50, 31))
     expect run_command("-", input: input) == CommandResult { stdout: fir_lighter_usable }
   })
 }
 
 test "a band under 5 s is still printed and drawn beside a usable one" with scenarios {
   with_tool(() => {
-    input = fir([750, 620, 780], [600, 1450], mill: (36, 21), tanner: (11, 21))
+    input = fir_json([750, 620, 780], [600, 1450], mill: (36, 21), tanner: (11, 21))
     expect run_command("-", input: input) == CommandResult { stdout: fir_busier_usable }
   })
 }
@@ -519,25 +452,8 @@ test "two intersections with one name end with 2, and the message gives it" with
 
 const pine_report: Str = embed "golden/pine.txt"
 
-// Heavy left turns, one each way, leave many ways to place the same bands.
 test "an avenue with a freeway's ramps gets its best centered bands" with scenarios {
   with_tool(() => {
-    light = `{"left": 60, "through": 700, "lanes": 2, "left_lanes": 1, "left_turn": "protected"}`
-    heavy = `{"left": 1000, "through": 700, "lanes": 2, "left_lanes": 2, "left_turn": "protected"}`
-    rest = """
-      "cross_speed": 25, "avenue_width": 48, "cross_width": 30,
-      "northbound": \{"through": 100, "lanes": 1}
-      """
-
-    pine = """
-      \{"name": "Pine Avenue", "units": "us", "heading": "eastbound", "speed": 35, "intersections": [
-        \{"name": "Mill Street", "eastbound": {light}, "westbound": {light}, {rest}},
-        \{"name": "West Ramps", "distance": 800, "eastbound": {heavy}, "westbound": {light}, {rest}},
-        \{"name": "East Ramps", "distance": 1500, "eastbound": {light}, "westbound": {heavy}, {rest}},
-        \{"name": "Orchard Road", "distance": 700, "eastbound": {light}, "westbound": {light}, {rest}}
-      ]}
-      """
-
-    expect run_command("-", input: pine) == CommandResult { stdout: pine_report }
+    expect run_command("-", input: pine_json()) == CommandResult { stdout: pine_report }
   })
 }
