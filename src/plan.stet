@@ -7,6 +7,7 @@ import ./keeping { can_keep, kept_cycle }
 import ./phases { Phase, Side }
 import ./ranking { Rank }
 import ./safety { are_enough, differ_only_in_wave_speeds, invites_no_speeding, lets_driver_stop }
+import ./scores { Score, score }
 import ./search { best_wave }
 import ./splits
 import ./timing { Cycle, follows_fixed_arrows, lags_safely, there_is_no_yellow_trap }
@@ -15,12 +16,7 @@ import ./wave { Signal, Wave }
 
 pub type Percent = Int where it >= 0
 
-pub data Plan {
-  cycle: Cycle,
-  wave: Wave,
-  delay: F64,   // The vehicle-seconds lost in an hour, along the whole avenue.
-  excess: Int,  // The vehicles an hour that can't be carried.
-}
+pub data Plan { cycle: Cycle, wave: Wave, score: Score }
 
 // A plan for every cycle that fits, shortest first, and two positions in that list.
 pub data Study { plans: List<Plan>, baseline: Size, chosen: Size }
@@ -189,7 +185,7 @@ pub fn plan_for(road: Avenue, cycle: Cycle) -> Plan {
   claim if are_arrows_possible(road) { runs_arrows_as_given(result, road) }
 
   travel_times = road.travel_times()
-  var signals = List<Signal>(), delay = 0.0, excess = 0
+  var signals = List<Signal>(), total = Score {}
   for index, site in road.intersections {
     invariant signals.size == index
     invariant every i, signal in signals {
@@ -205,8 +201,7 @@ pub fn plan_for(road: Avenue, cycle: Cycle) -> Plan {
       Signal { timing: divided, offset: 0, travel_time: travel_times[index] }
     }
 
-    delay += splits.total_delay(signal.timing, groups)
-    excess += splits.total_excess(signal.timing, groups)
+    total = total.plus(score(signal.timing, groups))
     signals.push(signal)
   }
 
@@ -215,7 +210,7 @@ pub fn plan_for(road: Avenue, cycle: Cycle) -> Plan {
     is_safe_at(signal, road, i, cycle) and (signal.is_kept or follows_fixed_arrows(signal.timing))
   }
 
-  Plan { cycle, wave: best, delay, excess }
+  Plan { cycle, wave: best, score: total }
 }
 
 fn find_busier(road: Avenue) -> Side {
@@ -228,17 +223,17 @@ fn through_count(road: Avenue, side: Side) -> Int {
 
 // The plan with the least delay, among those that carry all the traffic if any do.
 fn find_baseline(plans: [Plan]) -> Size {
-  plans.find_min_by(plan => (plan.excess > 0, plan.delay)) else panic("some cycle fits")
+  plans.find_min_by(plan => (plan.score.excess > 0, plan.score.delay)) else panic("some cycle fits")
 }
 
 // The plan whose bands rank highest, among those that cost little enough beside the baseline.
 fn choose_cycle(plans: [Plan], baseline: Plan, extra_delay: Percent, busier: Side) -> Size {
-  claim result < plans.size and plans[result].excess <= baseline.excess
+  claim result < plans.size and plans[result].score.excess <= baseline.score.excess
 
-  allowed = baseline.delay * (1.0 + F64(extra_delay) / 100.0)
+  allowed = baseline.score.delay * (1.0 + F64(extra_delay) / 100.0)
   var best: Size? = none
   for index, plan in plans {
-    if plan.excess > baseline.excess or plan.delay > allowed { continue }
+    if plan.score.excess > baseline.score.excess or plan.score.delay > allowed { continue }
     if best is some(leader) and plan.merit(busier) <= plans[leader].merit(busier) { continue }
     best = index
   }
@@ -250,5 +245,5 @@ fn choose_cycle(plans: [Plan], baseline: Plan, extra_delay: Percent, busier: Sid
 fn Plan.merit(self, busier: Side) -> (Bool, Bool, F64, F64, F64) {
   rank = Rank(@wave.outbound.width, @wave.inbound.width, busier)
   (first, second) = (F64(rank.first) / F64(@cycle), F64(rank.second) / F64(@cycle))
-  (rank.is_busy_usable, rank.is_light_usable, first, second, -@delay)
+  (rank.is_busy_usable, rank.is_light_usable, first, second, -@score.delay)
 }

@@ -11,7 +11,7 @@ fn sketch(cycle: Cycle, outbound: Int, inbound: Int, delay: F64, excess: Int = 0
     inbound: Band { side: :inbound, start: 0, width: inbound },
   }
 
-  Plan { cycle, wave: bands, delay, excess }
+  Plan { cycle, wave: bands, score: Score { delay, excess } }
 }
 
 fn choice(plans: [Plan], extra_delay: Percent, busier: Side = :outbound) -> Int {
@@ -132,7 +132,7 @@ fn standing_against(plan: Plan, other: Plan, road: Avenue) -> (Int, Int, Int, F6
     model.standing(inbound, outbound)
   }
 
-  (standing.0, standing.1 * other.cycle, standing.2 * other.cycle, -plan.delay)
+  (standing.0, standing.1 * other.cycle, standing.2 * other.cycle, -plan.score.delay)
 }
 
 test "no cycle within the limits on delay and excess has better bands than the chosen one" (
@@ -143,8 +143,8 @@ test "no cycle within the limits on delay and excess has better bands than the c
   found = study(road, 60, 85, extra_delay)
   (baseline, chosen) = (found.plans[found.baseline], found.plans[found.chosen])
   allowed = found.plans.filter(plan => {
-    plan.excess <= baseline.excess
-      and plan.delay <= baseline.delay * (1.0 + F64(extra_delay) / 100.0)
+    plan.score.excess <= baseline.score.excess
+      and plan.score.delay <= baseline.score.delay * (1.0 + F64(extra_delay) / 100.0)
   })
 
   expect allowed.any(plan => plan.cycle == chosen.cycle)
@@ -160,6 +160,7 @@ test "no cycle would serve a lone signal's traffic better than the chosen one" (
   found = study(drawn_mills(seed, 1), 60, 85, extra_delay)
   chosen = found.plans[found.chosen]
   for rival in found.plans {
-    expect (chosen.excess > 0, chosen.delay) <= (rival.excess > 0, rival.delay)
+    expect (chosen.score.excess > 0, chosen.score.delay)
+      <= (rival.score.excess > 0, rival.score.delay)
   }
 }

@@ -4,10 +4,11 @@ import ./diagram
 import ./overloads { Overload, find_overloads }
 import ./plan { Plan, Study, has_best_bands, is_safe, runs_arrows_as_given }
 import ./safety { invites_no_speeding }
-import ./scores { Before, present_wave, score, score_present }
+import ./scores { Before, Score, present_wave, score, score_present }
 import ./sheet { lanes_name, table_of, timing_sheet }
 import ./shortfalls { find_shortfalls }
-import ./wave { Band }
+import ./traffic { lane_groups }
+import ./wave { Band, Wave }
 
 pub fn render(road: Avenue, study: Study) -> Text {
   // Whatever comes between the study and the report, the plan that's printed keeps the rules.
@@ -36,7 +37,7 @@ fn summary(road: Avenue, chosen: Plan) -> Text {
     rows.push(["Band {road.heading_of(band.side).name}", band_text(band, chosen.cycle)])
   }
 
-  rows.push(["Estimated delay", "{delay_text(chosen.delay)} vehicle-hours an hour"])
+  rows.push(["Estimated delay", "{delay_text(chosen.score.delay)} vehicle-hours an hour"])
   "{road.name}\n\n{table_of(rows, word_columns: 2)}"
 }
 
@@ -74,9 +75,10 @@ fn before_and_after(road: Avenue, present: [Before], chosen: Plan) -> Text {
     ],
   ]
   for before in present {
-    after = score(road, before.index, chosen.wave.signals[before.index].timing)
+    site = road.intersections[before.index]
+    after = score(chosen.wave.signals[before.index].timing, lane_groups(road, site))
     rows.push([
-      road.intersections[before.index].name,
+      site.name,
       "{before.signal.timing.cycle()}",
       delay_text(before.score.delay),
       delay_text(after.delay),
@@ -111,7 +113,12 @@ fn comparison(road: Avenue, study: Study, present: [Before]) -> Text {
   var rows: List<List<Text>> = [
     ["", "Cycle", "Delay", "Excess", "{outbound} band", "{inbound} band"],
   ]
-  if present.size == road.intersections.size { rows.push(present_row(present)) }
+  if present.size == road.intersections.size {
+    var total = Score {}
+    for before in present { total = total.plus(before.score) }
+    rows.push(cycle_row("present", total, present_wave(present)))
+  }
+
   for index, plan in study.plans {
     var notes = List<Str>()
     if index == 0 { notes.push("shortest") }
@@ -119,30 +126,23 @@ fn comparison(road: Avenue, study: Study, present: [Before]) -> Text {
     if index == study.chosen { notes.push("chosen") }
     if notes.is_empty() and plan.cycle % 10 != 0 { continue }
 
-    rows.push([
-      notes.join(", "),
-      "{plan.cycle}",
-      delay_text(plan.delay),
-      "{plan.excess}",
-      band_text(plan.wave.outbound, plan.cycle),
-      band_text(plan.wave.inbound, plan.cycle),
-    ])
+    rows.push(cycle_row(notes.join(", "), plan.score, plan.wave))
   }
 
   "CYCLES COMPARED\n{table_of(rows, word_columns: 1)}"
 }
 
-fn present_row(present: [Before]) -> List<Text> {
-  delay = delay_text(present.sum(before => before.score.delay))
-  excess = "{present.sum(before => before.score.excess)}"
-  bands = present_wave(present) else return ["present", "mixed", delay, excess, "none", "none"]
-  cycle = bands.signals[0].timing.cycle()
+// Controllers whose cycles differ have no wave.
+fn cycle_row(label: Str, total: Score, bands: read Wave?) -> List<Text> {
+  (delay, excess) = (delay_text(total.delay), "{total.excess}")
+  found = bands else return [label, "mixed", delay, excess, "none", "none"]
+  cycle = found.signals[0].timing.cycle()
   [
-    "present",
+    label,
     "{cycle}",
     delay,
     excess,
-    band_text(bands.outbound, cycle),
-    band_text(bands.inbound, cycle),
+    band_text(found.outbound, cycle),
+    band_text(found.inbound, cycle),
   ]
 }

@@ -1,18 +1,30 @@
-// Scores the timings that the controllers run now, in the same way as a plan's.
+// Scores a timing by its delay and excess, in the same way whether it's planned or runs now.
 import ./avenue { Avenue }
 import ./bands { is_driving_time, is_fully_measured, is_green_wave }
 import ./entered { runs_as_entered }
-import ./splits
 import ./timing { Timing }
-import ./traffic { lane_groups }
+import ./traffic { LaneGroup, lane_groups }
 import ./wave { Signal, Wave, widest_band }
 
-// One intersection's part of a plan's delay and excess, in the same units.
-pub data Score { delay: F64, excess: Int }
+// This is for one intersection, or for the whole avenue.
+pub data Score {
+  delay: F64 = 0.0,  // The vehicle-seconds lost in an hour.
+  excess: Int = 0,   // The vehicles an hour that can't be carried.
+}
 
-pub fn score(road: Avenue, index: Int, timing: Timing) -> Score {
-  groups = lane_groups(road, road.intersections[index])
-  Score { delay: splits.total_delay(timing, groups), excess: splits.total_excess(timing, groups) }
+pub fn Score.plus(self, other: Score) -> Score {
+  Score { delay: @delay + other.delay, excess: @excess + other.excess }
+}
+
+pub fn score(timing: Timing, groups: [LaneGroup]) -> Score {
+  var total = Score {}
+  for group in groups {
+    (green, cycle) = (timing.slot(group.phase).green, timing.cycle())
+    delay = F64(group.vehicles) * group.delay(green, cycle)
+    total = total.plus(Score { delay, excess: group.excess(green, cycle) })
+  }
+
+  total
 }
 
 // `index` is the intersection's place along the avenue.
@@ -31,7 +43,7 @@ pub fn score_present(road: Avenue) -> List<Before> {
   for index, site in road.intersections {
     present = site.present else continue
     signal = present.signal(road, site, travel_times[index])
-    scored.push(Before { index, signal, score: score(road, index, signal.timing) })
+    scored.push(Before { index, signal, score: score(signal.timing, lane_groups(road, site)) })
   }
 
   scored

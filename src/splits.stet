@@ -162,15 +162,3 @@ fn best_division(
 
   Division { cycle, avenue_split, left_splits }
 }
-
-// The vehicle-seconds that are lost at an intersection in an hour.
-pub fn total_delay(timing: Timing, groups: [LaneGroup]) -> F64 {
-  groups.sum(
-    group => F64(group.vehicles) * group.delay(timing.slot(group.phase).green, timing.cycle())
-  )
-}
-
-// The vehicles an hour that an intersection can't carry.
-pub fn total_excess(timing: Timing, groups: [LaneGroup]) -> Int {
-  groups.sum(group => group.excess(timing.slot(group.phase).green, timing.cycle()))
-}

@@ -1,5 +1,6 @@
 import ./avenue { Avenue }
 import ./clearance { needs_at }
+import ./scores { score }
 import ./testing/samples { alder }
 import ./traffic { lane_groups }
 
@@ -20,8 +21,8 @@ test "with no traffic, the spare time goes to the avenue" {
     == Division { cycle: 100, avenue_split: 56, left_splits: [12, 12, 12, 12] }
 }
 
-// Scores one division from its greens alone. It's none if a time is too short.
-fn score(needs: [ApproachTimes; 4], groups: [LaneGroup], division: Division) -> (Bool, F64)? {
+// Rates one division from its greens alone. It's none if a time is too short.
+fn rate(needs: [ApproachTimes; 4], groups: [LaneGroup], division: Division) -> (Bool, F64)? {
   var is_overloaded = false, delay = 0.0
   for side in Side.all {
     own = needs[Int(side)]
@@ -66,9 +67,9 @@ test "no other division is better" (index: SampleIndex, spare: Spare, scales: [P
 
   cycle = shortest_cycle(needs) + spare
   timing = divide(needs, groups, cycle) else panic("the cycle is long enough")
-  (is_overloaded, delay) = score(needs, groups, timing.division) else panic("a time is too short")
-  expect (total_delay(timing, groups) - delay).abs() < 0.001
-  expect (total_excess(timing, groups) > 0) == is_overloaded
+  (is_overloaded, delay) = rate(needs, groups, timing.division) else panic("a time is too short")
+  expect (score(timing, groups).delay - delay).abs() < 0.001
+  expect (score(timing, groups).excess > 0) == is_overloaded
 
   lefts = Side.all.map(side => {
     own = needs[Int(side)]
@@ -85,11 +86,8 @@ test "no other division is better" (index: SampleIndex, spare: Spare, scales: [P
       for b in lefts[1] {
         for c in lefts[2] {
           for d in lefts[3] {
-            other = score(needs, groups, Division {
-              cycle,
-              avenue_split,
-              left_splits: [a, b, c, d],
-            }) else continue
+            other = rate(needs, groups, Division { cycle, avenue_split, left_splits: [a, b, c, d] })
+              else continue
 
             expect (is_overloaded, delay - 0.001) <= other
           }
@@ -118,6 +116,6 @@ test "a small movement isn't overloaded to save a busy one time" {
 
   needs = needs_at(alder(), 0)
   selfish = best_division(needs, [group, small], 100, carries_all: false) else panic("it fits")
-  expect total_excess(Timing.new(needs, selfish), [group, small]) > 0
-  expect divide(needs, [group, small], 100).map(timing => total_excess(timing, [group, small])) == 0
+  expect score(Timing.new(needs, selfish), [group, small]).excess > 0
+  expect divide(needs, [group, small], 100).map(timing => score(timing, [group, small]).excess) == 0
 }
