@@ -4,6 +4,7 @@ import ./bands { block_time, is_driving_time }
 import ./entered { are_arrows_possible, is_arrow_possible }
 import ./phases { Side }
 import ./present { Present }
+import ./refusals { Invalid }
 import ./safety { invites_no_speeding }
 
 // These ranges are far wider than any real street needs. They keep the arithmetic exact.
@@ -106,8 +107,6 @@ pub spec fn has_distinct_names(road: Avenue) -> Bool {
     every earlier in 0..i { road.intersections[earlier].name != site.name }
   }
 }
-
-pub data Invalid { message: Text }
 
 pub fn read(source: [u8]) -> Avenue {
   // No file can shorten the flashing don't-walk by giving a pace above 4 ft/s or 1.22 m/s.

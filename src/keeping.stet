@@ -2,10 +2,9 @@
 import ./avenue { Avenue }
 import ./clearance { needs_at }
 import ./entered { has_no_shortfall }
+import ./refusals { NoPlan }
 import ./shortfalls { Shortfall, find_shortfalls }
 import ./timing { Cycle }
-
-pub data CantKeep { message: Text }
 
 spec fn is_fit_to_keep(road: Avenue, index: Int) -> Bool {
   site = road.intersections.get(index) else return false
@@ -46,7 +45,7 @@ pub fn kept_cycle(road: Avenue, shortest: Cycle, longest: Cycle) -> Cycle? {
     found = find_shortfalls(present.timing(road, site), road, index)
     if not found.is_empty() {
       reasons = found.map(shortfall => describe(shortfall)).join("; ")
-      fail CantKeep { message: "{site.name} can't be kept with a shortfall: {reasons}" }
+      fail NoPlan { message: "{site.name} can't be kept with a shortfall: {reasons}" }
     }
   }
 
@@ -56,17 +55,17 @@ pub fn kept_cycle(road: Avenue, shortest: Cycle, longest: Cycle) -> Cycle? {
     present = site.kept_timing() else continue
     if present.cycle() != cycle {
       both = "{first.name} runs {cycle} s, and {site.name} runs {present.cycle()} s"
-      fail CantKeep { message: "the kept cycles differ: {both}" }
+      fail NoPlan { message: "the kept cycles differ: {both}" }
     }
   }
 
   kept = "{first.name} is kept with a cycle of {cycle} s"
   if cycle < shortest {
-    fail CantKeep { message: "{kept}, but --min-cycle is {shortest}" }
+    fail NoPlan { message: "{kept}, but --min-cycle is {shortest}" }
   }
 
   if cycle > longest {
-    fail CantKeep { message: "{kept}, but --max-cycle is {longest}" }
+    fail NoPlan { message: "{kept}, but --max-cycle is {longest}" }
   }
 
   cycle

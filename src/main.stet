@@ -3,8 +3,7 @@ import cli
 import io
 import system
 import ./avenue
-import ./keeping { CantKeep }
-import ./plan { NoRoom, Percent }
+import ./plan { Percent }
 import ./report
 import ./timing { Cycle }
 
@@ -27,13 +26,6 @@ fn report_error(exit_code: u8, message: Str) -> u8 {
   io.report(exit_code, "greenwave: {system.unquoted_line(message)}")
 }
 
-fn no_room_message(lack: NoRoom, max_cycle: Cycle) -> Text {
-  need =
-    "{lack.intersection} needs a cycle of {lack.needed} s for its pedestrian and clearance times"
-  if lack.kept_cycle is some(cycle) { return "{need}, but the kept cycle is {cycle} s" }
-  "{need}, but --max-cycle is {max_cycle}"
-}
-
 fn main() -> u8 {
   options = cli.read<Options>("greenwave") catch e { return cli.report(e) }
   source = io.reader_or_stdin(options.file.path()).read_all() catch e {
@@ -42,10 +34,7 @@ fn main() -> u8 {
 
   road = avenue.read(source) catch e { return report_error(2, e.message) }
   study = plan.study(road, options.min_cycle, options.max_cycle, options.extra_delay) catch e {
-    return match e {
-      CantKeep(refusal) => report_error(1, refusal.message)
-      NoRoom(lack) => report_error(1, no_room_message(lack, options.max_cycle))
-    }
+    return report_error(1, e.message)
   }
 
   io.with_stdout(print => print(report.render(road, study))) catch e {

@@ -6,6 +6,7 @@ import ./entered { are_arrows_possible, has_no_shortfall, runs_arrow_as_given, r
 import ./keeping { can_keep, kept_cycle }
 import ./phases { Phase, Side }
 import ./ranking { Rank }
+import ./refusals { NoPlan }
 import ./safety { are_enough, differ_only_in_wave_speeds, invites_no_speeding, lets_driver_stop }
 import ./scores { Score, score }
 import ./search { best_wave }
@@ -20,9 +21,6 @@ pub data Plan { cycle: Cycle, wave: Wave, score: Score }
 
 // A plan for every cycle that fits, shortest first, and two positions in that list.
 pub data Study { plans: List<Plan>, baseline: Size, chosen: Size }
-
-// This intersection needs a longer cycle than any that was allowed, or than the kept one.
-pub data NoRoom { intersection: Text, needed: Int, kept_cycle: Cycle? = none }
 
 // Every intersection runs the common cycle, with no less than its own widths and speeds call for. A
 // kept one runs its present timing, and the others' yellows, reds and flashing are just those
@@ -157,11 +155,9 @@ pub fn study(road: Avenue, shortest: Cycle, longest: Cycle, extra_delay: Percent
   needed = List.filled_by(road.intersections.size, i => splits.shortest_cycle(needs_at(road, i)))
   tightest = needed.find_max_by(seconds => seconds) else panic("there's an intersection")
   if needed[tightest] > last {
-    fail NoRoom {
-      intersection: road.intersections[tightest].name,
-      needed: needed[tightest],
-      kept_cycle: kept,
-    }
+    need = "{road.intersections[tightest].name} needs a cycle of {needed[tightest]} s"
+    limit = if kept is none { "--max-cycle is {last}" } else { "the kept cycle is {last} s" }
+    fail NoPlan { message: "{need} for its pedestrian and clearance times, but {limit}" }
   }
 
   var plans = List<Plan>()

@@ -59,10 +59,8 @@ test "neither delay nor the wave is a reason to overload an approach" {
 test "cycles too short for the tightest intersection are left out" {
   expect study(alder(), 1, 89, 10).plans.map(plan => plan.cycle) == [87, 88, 89]
   expect study(alder(), 95, 95, 10).plans.map(plan => plan.cycle) == [95]
-  expect study(alder(), 1, 86, 10) fails NoRoom {
-    intersection: "Market Street",
-    needed: 87,
-    kept_cycle: none,
+  expect study(alder(), 1, 86, 10) fails NoPlan {
+    message: "Market Street needs a cycle of 87 s for its pedestrian and clearance times, but --max-cycle is 86",
   }
 }
 

@@ -2,7 +2,6 @@
 // use are in testing/.
 import random
 import ./avenue { Approach }
-import ./keeping
 import ./testing/checks { check_before_and_after, check_report, shortfalls_on }
 import ./testing/generators {
   Layout, drawn_sheet, set_arrow, town_avenue, with_fixed_arrows, with_wave_speeds,
@@ -20,9 +19,15 @@ const extra_delay = 10  // The command's default.
 // to differ, and a longer cycle would only slow the search.
 type Spare = Int where 0 <= it <= 31
 
+fn refusal_at(road: Avenue, cycle: Int) -> Text {
+  _ = plan.study(road, cycle, cycle, extra_delay) catch e { return e.message }
+  panic("a cycle of {cycle} s was accepted")
+}
+
+// Asks for a cycle that's too short, and reads what's needed from the refusal.
 fn shortest_cycle(road: Avenue) -> Int {
-  _ = plan.study(road, 1, 1, extra_delay) catch plan.NoRoom(lack) { return lack.needed }
-  panic("a cycle of one second can't fit")
+  (_, some(need)) = refusal_at(road, 1).cut_text(" needs a cycle of ") else panic("another refusal")
+  numbers_in(need)[0]
 }
 
 fn report_between(road: Avenue, shortest: Int, longest: Int) -> Text {
@@ -242,6 +247,12 @@ test "a town's plan, entered as the present timing, scores the same and can be k
   check_round_trip(town_avenue(town), spare, keeps)
 }
 
+const reasons_not_to_keep: List<Text> = [
+  "can't be kept with a shortfall",
+  "the kept cycles differ",
+  "is kept with a cycle of",
+]
+
 fn check_present_timings(take road: Avenue, seed: u64) {
   var rng = random.new(seed)
   cycle = shortest_cycle(road) + rng.below(50)
@@ -263,7 +274,8 @@ fn check_present_timings(take road: Avenue, seed: u64) {
     road.intersections[index].keep = true
     road = without_refused_arrows(road)
     if sheet.cycle != cycle or shortfalls_on(sheet, road, index) != [] {
-      expect plan.study(road, cycle, cycle, extra_delay) fails keeping.CantKeep { .. }
+      message = refusal_at(road, cycle)
+      expect reasons_not_to_keep.any(reason => message.contains(reason))
       road.intersections[index].keep = false
     }
   }
