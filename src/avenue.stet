@@ -1,6 +1,6 @@
 // What a technician knows about an avenue, and how it's read from a file.
 import json { Json }
-import ./bands { block_time, is_driving_time }
+import ./bands { block_time, is_driving_time, wave_speed_at }
 import ./entered { are_arrows_possible, is_arrow_possible }
 import ./phases { Side }
 import ./present { Present }
@@ -122,77 +122,66 @@ pub fn read(source: [u8]) -> Avenue {
   claim if succeeds { has_distinct_names(result) }
 
   avenue = json.decode_strict<Avenue>(source) catch e { fail Invalid { message: "{e}" } }
-  check_names(avenue)
-  if avenue.wave_speed is some(wave) and wave > avenue.speed {
-    limit = "{avenue.speed} {avenue.units.speed}"
-    fail Invalid { message: "wave_speed can't be above the avenue's speed of {limit}" }
-  }
-
-  for index, intersection in avenue.intersections {
-    if avenue.mistake(index) is some(mistake) {
-      fail Invalid { message: "{intersection.name}: {mistake}" }
-    }
-  }
-
+  if avenue.mistake() is some(message) { fail Invalid { message } }
   avenue
 }
 
-fn check_names(avenue: Avenue) {
-  claim succeeds == has_distinct_names(avenue)
+// What the claims of `read` need from the checks of one intersection.
+spec fn is_sound(road: Avenue, site: Intersection) -> Bool {
+  (site.walking_speed else road.units.top_pace) <= road.units.top_pace
+    and wave_speed_at(road, site) <= (site.speed else road.speed)
+    and every side: Side { is_arrow_possible(road, site, side) }
+}
+
+// Each check below returns the first mistake that it finds, or none. Repeated names come first,
+// since the later messages tell intersections apart by name.
+fn Avenue.mistake(self) -> Text? {
+  claim if result is none {
+    has_distinct_names(self) and every site in @intersections { is_sound(self, site) }
+  }
+
+  if @names_mistake() is some(mistake) { return mistake }
+  if @wave_speed_mistake() is some(mistake) { return mistake }
+  for index, site in @intersections {
+    if @intersection_mistake(index) is some(mistake) { return "{site.name}: {mistake}" }
+  }
+
+  none
+}
+
+fn Avenue.names_mistake(self) -> Text? {
+  claim (result is none) == has_distinct_names(self)
 
   var places = Map<Text, Size>()
-  for index, site in avenue.intersections {
-    invariant every name, place in places {
-      place < index and avenue.intersections[place].name == name
-    }
+  for index, site in @intersections {
+    invariant every name, place in places { place < index and @intersections[place].name == name }
 
     if places.get(site.name) is some(earlier) {
-      both = "intersections {earlier + 1} and {index + 1}"
-      fail Invalid { message: "{both} are both named {site.name}" }
+      return "intersections {earlier + 1} and {index + 1} are both named {site.name}"
     }
 
     places[site.name] = index
   }
+
+  none
 }
 
-// Checks what depends on the intersection's place in the avenue.
-fn Avenue.mistake(self, index: Int) -> Text? {
-  intersection = @intersections[index]
-  is_first = index == 0
-  if is_first and intersection.wave_speed is not none {
-    return "the first intersection takes no wave_speed, since none comes before it"
-  }
+fn Avenue.wave_speed_mistake(self) -> Text? {
+  wave = try @wave_speed
+  if wave <= @speed { return none }
+  "wave_speed can't be above the avenue's speed of {@speed} {@units.speed}"
+}
 
-  if is_first and (intersection.distance is not none or intersection.speed is not none) {
-    return "the first intersection takes no distance or speed, since none comes before it"
-  }
+fn Avenue.intersection_mistake(self, index: Int) -> Text? {
+  claim if result is none { is_sound(self, @intersections[index]) }
 
-  if not is_first and intersection.distance is none {
-    return "needs its distance from the intersection before"
-  }
-
-  if intersection.wave_speed is some(wave) and wave > @block_speed(index) {
-    return "wave_speed can't be above its block's speed of {@block_speed(index)} {@units.speed}"
-  }
-
+  site = @intersections[index]
+  if @block_mistake(index) is some(mistake) { return mistake }
+  if @approaches_mistake(site) is some(mistake) { return mistake }
+  if @walking_speed_mistake(site) is some(mistake) { return mistake }
+  if @present_mistake(site) is some(mistake) { return mistake }
   for side in Side.all {
-    if side.is_avenue and @approach(intersection, side) is none {
-      return "needs its {@heading_of(side).name} approach"
-    }
-  }
-
-  if intersection.walking_speed is some(pace) and pace > @units.top_pace {
-    return "walking_speed can't be above {@units.top_pace} {@units.length} a second"
-  }
-
-  if intersection.present is some(present) {
-    if present.mistake(self, intersection) is some(mistake) { return mistake }
-  } else if intersection.keep {
-    return "keep needs present, the timing to keep"
-  }
-
-  for side in Side.all {
-    if @arrow_mistake(intersection, side) is some(mistake) {
+    if @arrow_mistake(site, side) is some(mistake) {
       return "the {@heading_of(side).name} arrow {mistake}"
     }
   }
@@ -200,22 +189,61 @@ fn Avenue.mistake(self, index: Int) -> Text? {
   none
 }
 
-// Says why no sheet could run this approach's arrow in the order that the file gives.
-fn Avenue.arrow_mistake(self, intersection: Intersection, side: Side) -> Text? {
-  claim (result is none) == is_arrow_possible(self, intersection, side)
+// Checks the fields for the block that ends at this intersection. The first has no such block.
+fn Avenue.block_mistake(self, index: Int) -> Text? {
+  site = @intersections[index]
+  is_first = index == 0
+  if is_first and site.wave_speed is not none {
+    return "the first intersection takes no wave_speed, since none comes before it"
+  }
 
-  approach = try @approach(intersection, side)
+  if is_first and (site.distance is not none or site.speed is not none) {
+    return "the first intersection takes no distance or speed, since none comes before it"
+  }
+
+  if not is_first and site.distance is none {
+    return "needs its distance from the intersection before"
+  }
+
+  if site.wave_speed is some(wave) and wave > @block_speed(index) {
+    return "wave_speed can't be above its block's speed of {@block_speed(index)} {@units.speed}"
+  }
+
+  none
+}
+
+fn Avenue.approaches_mistake(self, site: Intersection) -> Text? {
+  missing = try Side.all.first_where(side => side.is_avenue and @approach(site, side) is none)
+  "needs its {@heading_of(missing).name} approach"
+}
+
+fn Avenue.walking_speed_mistake(self, site: Intersection) -> Text? {
+  pace = try site.walking_speed
+  if pace <= @units.top_pace { return none }
+  "walking_speed can't be above {@units.top_pace} {@units.length} a second"
+}
+
+fn Avenue.present_mistake(self, site: Intersection) -> Text? {
+  if site.present is some(present) { return present.mistake(self, site) }
+  if site.keep { "keep needs present, the timing to keep" } else { none }
+}
+
+// Says why no sheet could run this approach's arrow in the order that the file gives.
+fn Avenue.arrow_mistake(self, site: Intersection, side: Side) -> Text? {
+  claim (result is none) == is_arrow_possible(self, site, side)
+
+  approach = try @approach(site, side)
   order = try approach.arrow
   if not side.is_avenue { return "can't be fixed, since it's on the cross street" }
   if approach.left_turn != :protected { return "needs a protected left turn" }
 
   // A kept timing's yellow traps go by its own times, and are found with its other shortfalls.
-  if intersection.kept_timing() is some(present) {
+  if site.kept_timing() is some(present) {
     if present.lags(side) == (order == :lagging) { return none }
     return "is {order.name}, but the kept timing runs it in the other order"
   }
 
-  if order == :lagging and @approach(intersection, side.opposite())?.left_turn == :permitted {
+  if order == :lagging and @approach(site, side.opposite())?.left_turn == :permitted {
     oncoming = "the {@heading_of(side.opposite()).name} left turn"
     return "can't be lagging unless {oncoming} is protected or banned: it would set a yellow trap"
   }

@@ -2,10 +2,8 @@
 import ./avenue { Avenue, Intersection }
 import ./entered { runs_rows }
 import ./phases { Phase, Side, in_number_order }
-import ./timing { ApproachTimes, Change, Division, Timing, TurnOrder }
+import ./timing { ApproachTimes, Change, Division, Timing, TurnOrder, longest_cycle }
 import ./wave { Signal }
-
-const longest_cycle = 600
 
 // Whole seconds. The other limits are left to `mistake`, whose messages name the intersection.
 pub type Time = Int where it >= 0

@@ -2,7 +2,9 @@
 import ./avenue { ArrowOrder, LeftTurn }
 import ./phases { Phase, Ring, Side, conflicts, crosses_crosswalk }
 
-pub type Cycle = Int where 1 <= it <= 600
+pub const longest_cycle = 600  // Seconds, for a plan and for a present timing alike.
+
+pub type Cycle = Int where 1 <= it <= longest_cycle
 
 // Whole seconds. The upper limit is beyond anything that the input's ranges can lead to.
 pub type Seconds = Int where 0 <= it <= 100_000
