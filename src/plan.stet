@@ -2,7 +2,9 @@
 import ./avenue { Avenue }
 import ./bands { busier_side, is_driving_time, is_green_wave, ranks_highest, wave_speed_at }
 import ./clearance { needs_at }
-import ./entered { are_arrows_possible, has_no_shortfall, runs_arrow_as_given, runs_as_entered }
+import ./entered {
+  are_arrows_possible, has_no_shortfall, is_arrow_possible, runs_arrow_as_given, runs_as_entered,
+}
 import ./keeping { can_keep, kept_cycle }
 import ./phases { Phase, Side }
 import ./ranking { Rank }
@@ -124,6 +126,19 @@ pub spec fn runs_arrows_as_given(plan: Plan, road: Avenue) -> Bool {
   }
 }
 
+proof fn a_safe_signal_runs_its_arrow(
+  signal: Signal,
+  road: Avenue,
+  index: Int,
+  cycle: Int,
+  side: Side,
+) {
+  require is_safe_at(signal, road, index, cycle),
+    signal.is_kept or follows_fixed_arrows(signal.timing)
+  require is_arrow_possible(road, road.intersections[index], side)
+  claim runs_arrow_as_given(signal.timing, road, road.intersections[index], side) by { cases side }
+}
+
 // `extra_delay` is how much more than the baseline's delay may be spent on a better wave.
 pub fn study(road: Avenue, shortest: Cycle, longest: Cycle, extra_delay: Percent) -> Study {
   require shortest <= longest
@@ -204,6 +219,16 @@ pub fn plan_for(road: Avenue, cycle: Cycle) -> Plan {
   best = best_wave(signals, find_busier(road))
   prove every i, signal in best.signals {
     is_safe_at(signal, road, i, cycle) and (signal.is_kept or follows_fixed_arrows(signal.timing))
+  }
+
+  prove every i, signal in best.signals {
+    every side: Side {
+      if are_arrows_possible(road) {
+        runs_arrow_as_given(signal.timing, road, road.intersections[i], side)
+      }
+    }
+  } by {
+    a_safe_signal_runs_its_arrow(signal, road, i, cycle, side)
   }
 
   Plan { cycle, wave: best, score: total }
