@@ -1,32 +1,83 @@
 # greenwave
 
-Times a row of traffic signals. From turning counts, lane capacities, crossing widths and distances, it chooses one cycle length, and each intersection's green times, turn order and offset. It prints the overloaded approaches, a diagram of time against distance, and a timing sheet for each controller. It can also score the timing that runs now, and plan around controllers and turn orders that have to stay as they are.
+greenwave times a row of traffic signals along an avenue, so that drivers can go from one end to the other without stopping, in both directions, while the cross streets wait as little as they can. It's for the technician who retimes those signals.
 
-    stet build                       # writes tmp/main
-    tmp/main examples/alder.json     # prints examples/alder.txt
-    tmp/main examples/alder.json --min-cycle 100 --max-cycle 100
+You give it a file of turning counts, lane capacities, crossing widths and distances. It prints a timing sheet for each signal's controller, a diagram of time against distance, and a list of the approaches that have more traffic than they can carry. It can also score the timing that runs now, and plan around controllers and left-turn arrows that have to stay as they are.
 
-| Option | Default | |
+## Words used here
+- An **approach** is the traffic that enters an intersection from one direction.
+- The **cycle** is the time that a signal takes to serve every movement once. In a plan, all the signals share one cycle.
+- A **phase** is one movement's turn to go: its green, its yellow, and then a **red clearance**, which lets the last car leave. A controller runs two sequences of phases side by side, which are called **rings**.
+- A **split** is a phase's part of the cycle, which is its green, yellow and red clearance together.
+- A signal's **offset** is how many seconds after the start of the **master cycle**, a clock that all the signals share, its own cycle starts.
+- A **band** is the stretch of each cycle in which a car can set out and meet green at every signal. Each direction has one, and its width is in seconds. The two bands make the **wave**.
+- A left-turn arrow **leads** if it comes before the oncoming green, and **lags** if it comes after. Which arrows lag is a signal's **turn order**.
+- A **yellow trap** is when drivers who are waiting for a gap to turn left get a yellow, while the oncoming traffic keeps its green.
+- **Delay** is the estimated time that vehicles spend waiting. Lanes are **overloaded** if they have more traffic than their green can carry, and the **excess** is the vehicles an hour that are left over.
+- The **baseline** is the cycle with the least delay, among those that overload nothing if there are any.
+
+## Running it
+From the top of this project, build the program and give it an avenue:
+
+    stet build
+    tmp/main examples/alder.json
+
+The report begins like this, and [examples/alder.txt](examples/alder.txt) has all of it:
+
+    Alder Avenue
+
+    Cycle            125 s
+    Band eastbound   40 s (32%)
+    Band westbound   40 s (32%)
+    Estimated delay  108.5 vehicle-hours an hour
+
+    No approach is overloaded.
+
+    CYCLES COMPARED
+              Cycle  Delay  Excess     EB band     WB band
+    shortest     87  158.9      86  22 s (25%)  22 s (25%)
+                 90  112.7      17  21 s (23%)  21 s (23%)
+    baseline     97   98.7       0  21 s (22%)  21 s (22%)
+                100   99.1       0  25 s (25%)  25 s (25%)
+                110  102.0       0  30 s (27%)  30 s (27%)
+                120  106.3       0  34 s (28%)  34 s (28%)
+    chosen      125  108.5       0  40 s (32%)  40 s (32%)
+                130  110.9       0  43 s (33%)  43 s (33%)
+                140  115.6       0  48 s (34%)  48 s (34%)
+                150  120.6       0  53 s (35%)  53 s (35%)
+
+Here a cycle of 97 s would give the least delay, but bands of only 21 s. The program chose 125 s, which gives 40 s each way for just under 10% more delay. The diagram and the timing sheets follow.
+
+These options steer the choice of cycle, as in `tmp/main examples/alder.json --min-cycle 100 --max-cycle 100`:
+
+| Option | Default | Meaning |
 |-|-|-|
-| `--min-cycle SECONDS` | the shortest that fits | Give both the same number to fix the cycle. |
-| `--max-cycle SECONDS` | 150 | Up to 600. |
-| `--extra-delay PERCENT` | 10 | How much more delay to accept for a better wave. |
+| `--min-cycle SECONDS` | the shortest that fits | This is the shortest cycle to try. To fix the cycle, give `--max-cycle` the same number. |
+| `--max-cycle SECONDS` | 150 | This is the longest cycle to try, and can be up to 600. |
+| `--extra-delay PERCENT` | 10 | This is how much more delay than the baseline's to accept for a better wave. |
 
-A file named `-` is standard input. The exit code is 0 for a plan, even one with overloaded approaches, 1 if no allowed cycle has room for the pedestrian and clearance times or a controller can't be kept, 2 for a mistake in the file or the options, and 3 if the output couldn't be written.
+A file named `-` is standard input. The exit code is:
+- 0 for a plan, even one with overloaded approaches
+- 1 if no allowed cycle has room for the pedestrian and clearance times, or a controller can't be kept
+- 2 for a mistake in the file or the options
+- 3 if the output couldn't be written.
+
+## Reading a sheet
+Phases have their usual eight-phase numbers, with 2 for through traffic in the direction that the intersections are listed. `Start` counts from the start of the controller's own cycle, which is `offset` seconds into the master cycle. `Walk` and `Flashing` are the crosswalk's walk and flashing don't-walk, which together fill the green. `Load` is volume over capacity.
 
 ## The file
-It's JSON, and [examples/alder.json](examples/alder.json) is one to copy. A misspelled field is refused.
+The file is JSON, and [examples/alder.json](examples/alder.json) is one to copy. A misspelled field is refused.
 
-| The avenue | |
+| The avenue | Meaning |
 |-|-|
-| `name` | |
+| `name` | The title of the report |
 | `units` | `us` for feet and mph, or `metric` for metres and km/h. Lengths take two decimals, and speeds are whole. |
 | `heading` | `northbound`, `eastbound`, `southbound` or `westbound`: the way you drive to meet the intersections in the order listed |
 | `speed` | The speed that drivers really approach at, which sets the avenue's yellows and reds |
 | `wave_speed` | Optional: the speed of the wave, at most `speed` |
 | `intersections` | One or more |
 
-| An intersection | |
+| An intersection | Meaning |
 |-|-|
 | `name` | No two may have exactly the same one. |
 | `distance` | From the intersection before. The first has none. |
@@ -40,17 +91,17 @@ It's JSON, and [examples/alder.json](examples/alder.json) is one to copy. A miss
 | `present` | Optional: the timing that it runs now, as shown below |
 | `keep` | Optional: `true` to keep that timing as it is |
 
-| An approach | Default | |
+| An approach | Default | Meaning |
 |-|-|-|
 | `left`, `through`, `right` | 0, but `through` is needed | Vehicles an hour |
 | `lanes` | needed | Lanes, apart from those only for left turns |
-| `left_lanes` | 0 | |
+| `left_lanes` | 0 | Lanes that are only for left turns |
 | `lane_capacity` | 1800 | The cars that one lane carries in an hour of green |
 | `left_turn` | `permitted` | `permitted` turns wait for a gap, `protected` ones go only on an arrow and need `left_lanes`, and `banned` ones aren't made. |
 | `arrow` | free | `leading` or `lagging`, to fix the order of a `protected` left turn on the avenue |
 
 ## Fixing an arrow's order
-The program chooses whether each of the avenue's left arrows comes before the oncoming green or after it. To overrule it, give that arrow's own approach `"arrow": "leading"` or `"arrow": "lagging"`:
+The program chooses whether each of the avenue's left arrows leads or lags. To overrule it, give that arrow's own approach `"arrow": "leading"` or `"arrow": "lagging"`:
 
     "eastbound": {"left": 121, "through": 880, "lanes": 2, "left_lanes": 1, "left_turn": "protected", "arrow": "lagging"}
 
@@ -59,7 +110,7 @@ Every plan then runs it so, and the offsets and the other arrows give the best b
 The file is refused, with exit code 2, if `arrow` has any other value, or is:
 - on a cross-street approach, or one whose left turn isn't `protected`
 - at a kept controller whose present timing runs that arrow in the other order
-- `lagging` at an unkept controller where the oncoming left turn is `permitted`. That would set a *yellow trap*: those drivers would get a yellow while the traffic that they're waiting for keeps its green. Protect or ban that turn first.
+- `lagging` at an unkept controller where the oncoming left turn is `permitted`. That would set a yellow trap, so protect or ban that turn first.
 
 ## Trying other waves
 **Try other waves by changing `wave_speed`, and never by changing `speed`.** A lower `speed` shortens the yellows, though drivers come as fast as ever. At any one cycle, a `wave_speed` changes only the bands, offsets and turn orders, but those can lead to another choice of cycle.
@@ -87,7 +138,7 @@ To score the timing that a controller runs now, copy its sheet into `present`. T
 - Phases 1 and 2 together take as long as 5 and 6, and 3 and 4 as long as 7 and 8. The cycle is a ring's total, up to 600 s. Here it's 49 + 31 = 80 s.
 - `offset` is below the cycle. It's when the avenue's first phases start, which is before phase 2 turns green if phase 1 leads.
 
-By itself, `present` changes nothing in the plan. BEFORE AND AFTER compares each such intersection's delay, in vehicle-hours an hour, and its excess with the plan's. SHORTFALLS IN THE PRESENT TIMING lists each time that's below what a plan needs there. It also lists each *yellow trap*, where a phase's permitted left turns lose their green before oncoming traffic does. If every intersection has `present`, CYCLES COMPARED begins with a row for it, whose bands are the widest unbroken ones at the wave's speeds. If the present cycles differ, that row reads `mixed` and has no bands.
+By itself, `present` changes nothing in the plan. BEFORE AND AFTER compares each such intersection's delay, in vehicle-hours an hour, and its excess with the plan's. SHORTFALLS IN THE PRESENT TIMING lists each *shortfall*, which is a time that's below what a plan needs there, or a yellow trap. If every intersection has `present`, CYCLES COMPARED begins with a row for it, whose bands are the widest unbroken ones at the wave's speeds. If the present cycles differ, that row reads `mixed` and has no bands.
 
 ## Keeping a controller
 Add `"keep": true` beside `present`, and the controller keeps its times, turn order and offset, even if they overload an approach. Its sheet's title ends with "(kept)". Any number may be kept. Their cycle is the only one tried, their offsets set the master clock, and the others are set for the best bands that they allow.
@@ -95,10 +146,10 @@ Add `"keep": true` beside `present`, and the controller keeps its times, turn or
 There's no report, and the exit code is 1, if a kept timing has a shortfall, the kept cycles differ, their cycle is outside `--min-cycle` to `--max-cycle`, or another intersection has no room in it. So a kept cycle above 150 s needs `--max-cycle`.
 
 ## How it chooses
-1. **Safe times** come first, each rounded up to a whole second. The walk is at least 7 s, and the flashing don't-walk covers the whole width before the yellow starts. The yellow is 1 s to react, plus the speed over twice a braking rate of 10 ft/s² (3 m/s²), and at least 3 s. The red clearance covers the width and a car of 20 ft (6.1 m). An arrow is green for at least 5 s, and clears the wider street at no more than 20 mph (30 km/h). An agency should compare these with its own policy.
+1. **Safe times** come first, each rounded up to a whole second. They follow the common North American formulas for level ground. The walk is at least 7 s, and the flashing don't-walk covers the whole width before the yellow starts. The yellow is 1 s to react, plus the speed over twice a braking rate of 10 ft/s² (3 m/s²), and at least 3 s. The red clearance covers the width and a car of 20 ft (6.1 m). An arrow is green for at least 5 s, and clears the wider street at no more than 20 mph (30 km/h). An agency should compare these with its own policy.
 2. **Green times.** For each cycle, each intersection that isn't kept gets the division with the least delay, among those that overload nothing if there are any. Delay is the Highway Capacity Manual's estimate for an hour of random arrivals, so it takes no credit for the wave.
-3. **Offsets and turn orders** give the pair of bands that ranks highest, as listed below. An arrow without `arrow` lags only where those widths need it. Driving times go by the wave's speeds, and are rounded to the nearest second.
-4. **The cycle.** The *baseline* is the cycle with the least delay, among those that overload nothing if there are any. Of the cycles with no more excess traffic than that, and at most `--extra-delay` more delay, the one whose bands rank highest wins. Here widths are compared as shares of the cycle, though "usable" still goes by seconds, and the least delay settles a tie. A lone intersection has no wave, so it always gets the baseline, though its greens are printed as bands.
+3. **Offsets and turn orders** give the pair of bands that ranks highest, as listed below. An arrow without `arrow` lags only where those widths need it, and never against a permitted left turn. Driving times go by the wave's speeds, and are rounded to the nearest second. Nothing is taken off the bands to allow for that.
+4. **The cycle.** Of the cycles with no more excess traffic than the baseline, and at most `--extra-delay` more delay, the one whose bands rank highest wins. Here widths are compared as shares of the cycle, though "usable" still goes by seconds, and the least delay settles a tie. A lone intersection has no wave, so it always gets the baseline, though its greens are printed as bands.
 
 A band is *usable* if it's at least 5 s wide. A narrower one is still printed and drawn. The *busier* direction has more through traffic along the whole avenue, or on a tie, is the `heading`. Pairs of bands rank in this order:
 1. Both are usable. The narrower band counts first, and then the other. If the two could be swapped at one cycle, the busier direction gets the wider.
@@ -106,11 +157,10 @@ A band is *usable* if it's at least 5 s wide. A narrower one is still printed an
 3. Only the lighter direction's is usable. Again that band counts first.
 4. Neither is usable. These rank among themselves as in 1.
 
-## Reading a sheet
-Phases have their usual eight-phase numbers, with 2 for through traffic along `heading`. `Start` counts from the start of the controller's own cycle, which is `offset` seconds into the master cycle. `Split` is green, yellow and red clearance together. `Walk` and `Flashing` fill the green. `Load` is volume over capacity, and `Excess` is the vehicles an hour that can't be carried.
+So 5 s each way beats 22 s one way, but 18 s one way beats 4 s each way.
 
 ## What's proved
-The proofs begin once the JSON is decoded, and stop before anything is turned into text. They don't rule out a crash, which would print no plan.
+A rule that's proved holds for every file, and not only for those that were tried. The proofs begin once the JSON is decoded, and stop before anything is turned into text. They don't rule out a crash, which would print no plan.
 
 In every plan:
 - Every controller runs the common cycle. In each ring, the phases follow one another in whole seconds that add up to it exactly.
@@ -130,31 +180,44 @@ In every plan:
 In a present timing:
 - Each phase has the times that were entered.
 - If a time is below its safe time, or there's a yellow trap, at least one shortfall is found.
-- Where the cycles agree, the timing gives no wider bands than those that are found.
+- Where the cycles agree, a car in either band that's found meets green at every signal, and the timing gives no wider band.
 
 A file that's accepted gets a plan, unless a kept timing has a shortfall, or no allowed cycle both matches every kept controller and is long enough for every intersection.
 
-**Checked on every run:** that a car in a band meets green at every signal, both in the plan and in the present timing. The program would crash rather than print a band that fails this, and that much is proved.
+**Checked on every run:** a car in one of the plan's bands meets green at every signal. The program would crash rather than print a band that fails this, and that much is proved.
 
-**What these leave open:**
+**The proofs leave three things open:**
 - **Bands go by rounded driving times.** Each block's time is proved to follow from its distance and its wave's speed, to the microsecond, and the total is rounded to the nearest second. So at the exact speed, a car at the very edge of a band can miss a green by half a second along `heading`, and by up to a second the other way.
 - **Safe times are proved long enough, but could be too long.** Only tests show that they're no longer than step 1 says. Shortfalls and the shortest cycle go by those same times, so it's also only tested that a good timing gets no shortfall, and that no cycle with enough room is refused.
 - **Capacity is an estimate,** from the lanes, the green and the turn weights in NOTES.md. It assumes that a permitted left turn finds some gaps, even when the oncoming lanes are overloaded.
 
-**Only tested:**
-- that no other green times give less delay, and that no plan with the same bands has fewer lagging arrows or better centered bands (each against brute force, on small cases)
-- the delay estimates, and the choice of cycle
-- that `wave_speed` and `arrow` leave a cycle's splits, loads, delays and overloads as they were, and that free arrows lead where there's no band
-- which shortfalls are listed and in what order, and a present timing's delay and excess
-- that `present` alone changes no plan, and that a printed plan scores the same when it's entered as the present timing
-- reading the file, including that a good one is accepted
-- that heavy left turns don't slow the search (test/speed.sh)
-- all printing, including the diagram.
+## What's only tested
+- No other green times give less delay, and no plan with the same bands has fewer lagging arrows or better centered bands. Each of these is compared with brute force, on small cases.
+- The delay estimates are right, and so is the choice of cycle.
+- `wave_speed` and `arrow` leave a cycle's splits, loads, delays and overloads as they were, and free arrows lead where there's no band.
+- Fixing arrows never gives better bands, and fixing them just as a plan runs them gives the same report.
+- The right shortfalls are listed, in the right order, and a present timing's delay and excess are right.
+- `present` alone changes no plan. A printed plan that's entered as the present timing scores the same, and comes out the same whichever of its controllers are kept.
+- The file is read rightly, and a good one is accepted.
+- Heavy left turns don't slow the search.
+- Everything is printed rightly, including the diagram.
 
-The claims have their own copies of the numbers, in src/safety.stet, src/demand.stet and src/bands.stet, so a rule has to be changed there as well as in the code. src/entered.stet says what they mean by a present timing, a fixed arrow and a shortfall.
+To check the printing, the tests generate avenues, with and without wave speeds, fixed arrows, present timings and kept controllers. They read each report back, and compare it with a model that calls none of the program's code. That covers each sheet's sums, conflicts, labels, safe times, yellow traps, fixed arrows, loads and delays. It also covers the list of overloads, the present timings' scores and shortfalls, and the diagram's lights and bands. The bands are measured by driving cars through the sheets. In the table of cycles, only the present row and the chosen cycle's excess are compared with the model, and the rest is compared with saved reports.
 
-Four tests read back the printed reports of generated avenues, and compare them with a model that calls none of the program's code (src/testing/model.tests). They check each sheet's sums, conflicts, labels, safe times, yellow traps, fixed arrows, loads and delays, the overload list, and the diagram's lights and bands, and drive cars through the sheets to measure the bands. Two of them add wave speeds, and also compare the report with the one for the same avenue without them. In the table of cycles, they read back only the chosen one's excess, and the rest is compared with the examples' saved output.
+## Working on the code
+`stet prove --thorough` proves the claims, and `stet test --thorough --scripts` runs the tests. NOTES.md has the rules that must always hold, and the smaller ones that this page leaves out.
 
-Four more add present timings. Two enter a printed plan and keep any of its controllers, and expect the same plan and scores. Two draw timings at random, check their scores, shortfalls and bands against the model, and read back the report with some of them kept.
+| In src/ | What it does |
+|-|-|
+| main, refusals | Run the command, and say why there's no report. |
+| avenue, present | Read the file and check it. |
+| phases, timing, clearance | Describe one controller's cycle, and its safe times. |
+| traffic, splits, scores | Estimate delay, divide a cycle, and score a timing. |
+| wave, ranking | Describe signals and bands, and rank a pair of bands. |
+| search, widths, kept_signals, placing | Find the best bands at one cycle, and the offsets and turn orders that give them. |
+| plan, keeping | Try each cycle that's allowed, and choose one. |
+| report, sheet, diagram, overloads, shortfalls | Make the report. |
+| safety, demand, bands, entered | Say what the claims mean by a safe time, capacity, a band, a present timing, a fixed arrow and a shortfall. |
+| testing/, golden/ | Hold the tests' samples, generators, reader, checks and model, and their saved reports. |
 
-Three more fix a town's arrows. One compares the report with that for free arrows, one fixes arrows just as a plan runs them and expects the same report, and one adds present timings.
+The claims have their own copies of the numbers, in src/safety.stet, src/demand.stet and src/bands.stet, and so does src/testing/model.tests. That's so that one slip can't change both the code and its check, so a rule has to be changed there as well as in the code. The scripts in test/ run the built program on the examples and on very long avenues, and time it.

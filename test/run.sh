@@ -8,6 +8,11 @@ diff "$examples/alder.txt" out
 "$PROGRAM" "$examples/cedar.json" > out
 diff "$examples/cedar.txt" out
 
+# README.md shows the top of Alder Avenue's report, indented.
+sed -n '/^    Alder Avenue$/,/^[^ ]/p' "$examples/../README.md" | sed '$d; s/^    //' > shown
+test -s shown
+head -n "$(wc -l < shown)" "$examples/alder.txt" | diff - shown
+
 code=0
 "$PROGRAM" missing 2> err || code=$?
 test "$code" = 2
